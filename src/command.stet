@@ -1,0 +1,88 @@
+// Turns a line that a player typed into a command. Capitals don't matter, except in messages.
+
+const max_name_size = 12
+const default_hideout = "den"
+
+// Thieves are named in the middle of commands, so none may be called by a word that commands use.
+const reserved_words: List<Text> = [
+  "i", "me", "mine", "my", "you", "yours", "your", "and", "if", "unless", "on", "get", "gets",
+  "diamond", "ruby", "emerald", "sapphire", "opal", "pearl", "topaz", "error",
+]
+
+// What's wrong with a line, in words for whoever typed it.
+pub data Mistake { advice: Text }
+
+Mistake is Shown {
+  fn text(self) -> Text { @advice }
+}
+
+pub type Command = help | quit | join(name: Text, hideout: Text) | move(Move)
+
+// A command that only a member of a gang can give.
+pub type Move = say(Text) | tell(name: Text, message: Text)
+
+// Returns none for a blank line.
+pub fn parse(line: [u8]) -> Command? fails Mistake {
+  text = line.utf8() else fail Mistake { advice: "Send text in UTF-8." }
+
+  // With a control character, such as CR, a message could pass for someone else's.
+  if text.chars.any(char => char.is_unsafe_to_print()) {
+    fail Mistake { advice: "A line can't have control characters." }
+  }
+
+  if text.is_blank() { return none }
+  (verb, rest) = split_first_word(text)
+  lowered = rest.lower_ascii()
+  words = lowered.words().list()
+  match verb.lower_ascii() {
+    "help" => :help
+    "quit" => :quit
+    "join" => parse_join(words)
+    "say" => :move(parse_say(rest))
+    "tell" => :move(parse_tell(rest))
+    else => fail Mistake { advice: "That isn't a command. Type help to see them." }
+  }
+}
+
+fn split_first_word(text: Str) -> (Str, Str) {
+  (first, rest) = text.trim().cut(' ')
+  (first, (rest else "").trim())
+}
+
+fn usage(form: Str) -> Mistake { Mistake { advice: "Type it like this: {form}" } }
+
+fn parse_join(words: [Str]) -> Command {
+  match words {
+    [name] => :join(parse_thief_name(name), default_hideout)
+    [name, hideout] => :join(parse_thief_name(name), parse_name(hideout))
+    else => fail usage("join NAME, or join NAME HIDEOUT")
+  }
+}
+
+fn parse_name(word: Str) -> Text {
+  if word.size > max_name_size or not word.bytes.all(byte => byte is 'a'..='z') {
+    fail Mistake { advice: "A name is 1 to {max_name_size} letters, from a to z." }
+  }
+
+  word
+}
+
+fn parse_thief_name(word: Str) -> Text {
+  name = parse_name(word)
+  if reserved_words.has(name) {
+    fail Mistake { advice: "The game uses that word. Choose another name." }
+  }
+
+  name
+}
+
+fn parse_say(message: Str) -> Move {
+  if message.is_empty() { fail usage("say MESSAGE") }
+  :say(message)
+}
+
+fn parse_tell(text: Str) -> Move {
+  (name, message) = split_first_word(text)
+  if message.is_empty() { fail usage("tell NAME MESSAGE") }
+  :tell(name.lower_ascii(), message)
+}

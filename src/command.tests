@@ -1,0 +1,28 @@
+expect parse("  ") == none
+expect parse("JOIN Ann") == :join("ann", "den")
+expect parse(" join  ann  Attic ") == :join("ann", "attic")
+expect parse("say Trust  ME") == :move(:say("Trust  ME"))
+expect parse("tell Bob Not you") == :move(:tell("bob", "Not you"))
+
+test "a line that isn't a command is refused" {
+  line = each(
+    "steal",
+    "join",
+    "join a b c",
+    "join ann!",
+    "join abcdefghijklm",
+    "join ruby",
+    "join you",
+    "say",
+    "tell bob",
+    "say a\rbob says: b",
+    "say \u{1b}[2J",
+  )
+  expect parse(line) fails Mistake { .. }
+}
+
+expect parse([0xff]) fails Mistake { .. }
+
+test "no line makes the parser panic" (line: List<u8>) {
+  _ = parse(line) catch _ { none }
+}

@@ -1,0 +1,80 @@
+// The state that all connections share: the gangs, and who is in which. A change runs on a draft,
+// so if it fails or panics, the state stays as it was and nothing is sent.
+import shared_state { SharedState, Table, Tx, Visitor }
+import ./command { Command, Mistake, Move }
+import ./gang { Gang }
+import ./help
+import ./post { ClientId, Post }
+
+pub shared port Shared = SharedState<State>
+
+type GangId = Int
+
+pub type State {
+  pub post: Post = Post.new(),
+  gangs: Table<GangId, Gang> = Table(),
+  gang_of: Table<ClientId, GangId> = Table(),
+  gathering: Table<Text, GangId> = Table(),  // the gang in each hideout that still has room
+  next_gang: GangId = 0,
+}
+
+fn State.visit_tables(edit self, edit visitor: Visitor) {
+  @post.visit_tables(edit visitor)
+  @gangs.visit(edit visitor)
+  @gang_of.visit(edit visitor)
+  @gathering.visit(edit visitor)
+}
+
+pub fn new() -> SharedState<State> { shared_state.new(State {}, State.visit_tables) }
+
+pub fn State.connect(edit self, edit tx: Tx) -> ClientId {
+  client = @post.open()
+  @post.send(edit tx, client, help.welcome)
+  client
+}
+
+// It's safe to call this twice.
+pub fn State.disconnect(edit self, edit tx: Tx, client: ClientId) {
+  @post.close(client)
+  id = @gang_of.get(client) else return
+  @gang_of.remove(client)
+  letters = @gangs.at_to_edit(id).leave(client)
+  @post.deliver(edit tx, letters)
+  if @gangs.at(id).is_deserted() { @disband(id) }
+}
+
+pub fn State.run(edit self, edit tx: Tx, client: ClientId, command: Command) {
+  match command {
+    :help => @post.send(edit tx, client, help.commands)
+    :quit => @post.hang_up(edit tx, client, "Goodbye.")
+    :join(name, hideout) => @join(edit tx, client, name, hideout)
+    :move(move) => @play(edit tx, client, move)
+  }
+}
+
+fn State.join(edit self, edit tx: Tx, client: ClientId, name: Str, hideout: Str) {
+  if @gang_of.has(client) { fail Mistake { advice: "You're already in a gang." } }
+  if not @gathering.has(hideout) {
+    @gangs.put(@next_gang, Gang.new(hideout))
+    @gathering.put(hideout, @next_gang)
+    @next_gang += 1
+  }
+
+  id = @gathering.at(hideout)
+  @gang_of.put(client, id)
+  letters = @gangs.at_to_edit(id).join(client, name)
+  @post.deliver(edit tx, letters)
+  if @gangs.at(id).is_full() { @gathering.remove(hideout) }
+}
+
+fn State.play(edit self, edit tx: Tx, client: ClientId, move: Move) {
+  id = @gang_of.get(client) else fail Mistake { advice: "Join a gang first: join NAME" }
+  letters = @gangs.at_to_edit(id).play(client, move)
+  @post.deliver(edit tx, letters)
+}
+
+fn State.disband(edit self, id: GangId) {
+  hideout = @gangs.at(id).hideout
+  if @gathering.get(hideout) == id { @gathering.remove(hideout) }
+  @gangs.remove(id)
+}

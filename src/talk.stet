@@ -1,0 +1,68 @@
+// Handles one connection: it sends what's in the outbox, and runs each line that arrives.
+import net
+import shared_state
+import tasks
+import server/listener
+import ./command
+import ./post { ClientId }
+import ./state { Shared }
+
+const max_line_size = 512
+
+pub const options: listener.Options = listener.Options {
+  idle_timeout: 30m,
+  shutdown_timeout: 4s,
+  files_per_connection: 0,
+  memory_per_connection: 1 << 20,  // a full outbox, and a share of a game
+  limits: tasks.Limits { cpu: :per_slice(10s), memory: 16 << 20 },
+}
+
+// However the connection ends, even in a panic, this is dropped, and that runs the cleanup.
+unique type Visit { client: ClientId } cleanup disconnect(client)
+
+fn disconnect(client: ClientId) {
+  shared_state.change(Shared, (state, tx) => state.disconnect(edit tx, client))
+}
+
+pub fn handle_connection(edit connection: listener.Connection) {
+  visit = Visit { client: shared_state.change(Shared, (state, tx) => state.connect(edit tx)) }
+  client = visit.client
+  loop {
+    outbox = shared_state.change(Shared, (state, _) => state.post.collect(client))
+    connection.send(outbox.text)
+    if outbox.is_last { return }
+
+    connection.mark_idle()
+    line = connection.read_line_or(
+      max_line_size,
+      post.doorbell(client),
+      () => shared_state.read(Shared, state => state.post.has_mail(client)),
+    ) catch :too_long {
+      connection.skip_line()
+      complain(client, "A line can have at most {max_line_size} bytes.")
+      continue
+    }
+
+    // People type these lines, so a mistake doesn't close the connection.
+    run_line(client, line else continue) catch e { complain(client, "{e}") }
+  }
+}
+
+fn run_line(client: ClientId, line: [u8]) {
+  parsed = command.parse(line) else return
+  shared_state.change(Shared, (state, tx) => state.run(edit tx, client, parsed))
+}
+
+fn complain(client: ClientId, reason: Str) {
+  shared_state.change(Shared, (state, tx) => state.post.send(edit tx, client, "Error: {reason}"))
+}
+
+// The listener calls this whenever a connection ends, unless handle_connection returned normally.
+pub fn send_goodbye(socket: net.Conn, reason: listener.EndReason) {
+  match reason {
+    :full => _ = Net.write(socket, "The server is full. Try again later.\n")
+    :idle => _ = Net.write(socket, "You've been silent for too long. Goodbye.\n")
+    :draining => _ = Net.write(socket, "The server is shutting down.\n")
+    :too_long | :stopped(_) | :closed | :aborted => {}
+  }
+}
