@@ -1,0 +1,203 @@
+// The rules of one game. Its secrets are private to this module, and leave it only in a `View`.
+import random
+import ./loot { Jewel, Outcome, Seat, Split, Values, Vote, jewel_count, seats, thief_count }
+
+pub type Refusal =
+  | not_bargaining
+  | already_ready
+  | not_your_turn
+  | too_early
+  | already_proposed
+  | incomplete_split
+  | nothing_to_vote_on
+  | no_vote
+  | already_voted
+  | game_over
+
+pub type Ballots = [Vote?; thief_count]
+pub data Tally { yes: Int, no: Int }
+
+pub type Event =
+  | readied(Seat)
+  | bargaining_ended
+  | proposed(Split)
+  | voted(Seat)
+  // The tally is none if nothing was proposed.
+  | rejected(author: Seat, tally: Tally?, lost: Jewel)
+  | accepted(author: Seat, tally: Tally)
+  | round_began
+  | ended
+
+type Phase =
+  | bargaining(is_ready: [Bool; thief_count])
+  | proposing
+  | voting(split: Split, ballots: Ballots)
+  | over(Outcome)
+
+const fresh_round: Phase = :bargaining([false; thief_count])
+
+// All of the jewels, in the order that rejections lose them.
+type LossOrder = List<Jewel> where it.size == jewel_count and Jewel.all.all(jewel => it.has(jewel))
+
+pub type Game {
+  values: List<Values>,
+  loss_order: LossOrder,
+  author: Seat = 0,  // whose turn it is, which is also the number of rejections before it
+  phase: Phase = fresh_round,
+}
+  // A proposal gives each jewel that's left to a thief, and a rejected author has no say in it.
+  claim if @phase is :voting(split, ballots) {
+    split.is_complete(@loss_order[..@author]) and every seat in 0..@author { ballots[seat] is none }
+  }
+  // In the end, either a proposal gave out all that was left, or nobody gets anything.
+  claim if @phase is :over(outcome) {
+    outcome == Outcome {}
+      or (outcome.author == @author and outcome.split.is_complete(@loss_order[..@author]))
+  }
+  // A lost jewel or vote never comes back.
+  claim every method { @loss_order == old @loss_order and @author >= old @author }
+
+pub fn Game.new(edit rng: random.Rng) -> Game {
+  var loss_order = copy Jewel.all[..]
+  rng.shuffle(edit loss_order)
+
+  // allow(slow-guard): it checks seven jewels, once in a game.
+  Game { values: loot.draw_values(edit rng), loss_order }
+}
+
+pub fn Game.is_over(self) -> Bool { @phase is :over(_) }
+
+fn Game.lost(self) -> [Jewel] { @loss_order[..@author] }
+
+// Those before the author have had their own proposals rejected.
+fn Game.has_vote(self, seat: Seat) -> Bool { seat >= @author }
+
+// The author has to wait for everyone, or could rush a vote before anyone has made a deal.
+pub fn Game.ready(edit self, seat: Seat) -> List<Event> fails Refusal {
+  :bargaining(before) = @phase else fail Refusal.not_bargaining
+  if before[seat] { fail Refusal.already_ready }
+  var is_ready = before
+  is_ready[seat] = true
+  if is_ready.has(false) {
+    @phase = :bargaining(is_ready)
+    return [:readied(seat)]
+  }
+
+  @phase = :proposing
+  [:readied(seat), :bargaining_ended]
+}
+
+pub fn Game.propose(edit self, seat: Seat, split: Split) -> List<Event> fails Refusal {
+  claim succeeds
+    == (seat == old @author and old @phase is :proposing and split.is_complete(@lost()))
+
+  if seat != @author { fail Refusal.not_your_turn }
+  match @phase {
+    :bargaining(_) => fail Refusal.too_early
+    :proposing => {}
+    :voting(_, _) => fail Refusal.already_proposed
+    :over(_) => fail Refusal.game_over
+  }
+
+  if not split.is_complete(@lost()) { fail Refusal.incomplete_split }
+  @phase = :voting(split, [none; thief_count])
+  [:proposed(split)]
+}
+
+pub fn Game.vote(edit self, seat: Seat, vote: Vote) -> List<Event> fails Refusal {
+  :voting(split, before) = @phase else fail Refusal.nothing_to_vote_on
+  if not @has_vote(seat) { fail Refusal.no_vote }
+  if before[seat] is not none { fail Refusal.already_voted }
+  var ballots = before
+  ballots[seat] = vote
+  @phase = :voting(split, ballots)
+  var events: List<Event> = [:voted(seat)]
+  if @awaited().is_empty() { events.append(@count_votes(split, ballots)) }
+  events
+}
+
+fn Game.count_votes(edit self, split: Split, ballots: Ballots) -> List<Event> {
+  proved require @phase == :voting(split, ballots)
+
+  // More than half of the votes that are left accept a proposal, and nothing else does.
+  claim if 2 * ballots.count(ballot => ballot == :yes) > thief_count - old @author {
+    @phase == :over(Outcome { author: old @author, split })
+  } else {
+    was_rejected(old self, self)
+  }
+
+  tally = Tally {
+    yes: ballots.count(ballot => ballot == :yes),
+    no: ballots.count(ballot => ballot == :no),
+  }
+
+  if 2 * tally.yes <= thief_count - @author { return @reject(tally) }
+  @phase = :over(Outcome { author: @author, split })
+  [:accepted(@author, tally), :ended]
+}
+
+// The author's vote and one more jewel are gone. With the last vote, all of the jewels go.
+spec fn was_rejected(before: Game, after: Game) -> Bool {
+  if before.author == thief_count - 1 { return after.phase == :over(Outcome {}) }
+  after.author == before.author + 1 and after.phase == fresh_round
+}
+
+fn Game.reject(edit self, tally: Tally?) -> List<Event> {
+  claim was_rejected(old self, self)
+
+  rejection = Event.rejected(@author, tally, @loss_order[@author])
+  if @author == thief_count - 1 {
+    @phase = :over(Outcome {})
+    return [rejection, :ended]
+  }
+
+  @author += 1
+  @phase = fresh_round
+  [rejection, :round_began]
+}
+
+// Those who have yet to act in this phase.
+fn Game.awaited(self) -> List<Seat> {
+  match @phase {
+    :bargaining(is_ready) => seats.filter(seat => not is_ready[seat])
+    :proposing => [@author]
+    :voting(_, ballots) => seats.filter(seat => @has_vote(seat) and ballots[seat] is none)
+    :over(_) => []
+  }
+}
+
+pub type Stage = bargaining | proposing | voting(Split) | over
+
+pub fn Game.stage(self) -> Stage {
+  match @phase {
+    :bargaining(_) => :bargaining
+    :proposing => :proposing
+    :voting(split, _) => :voting(split)
+    :over(_) => :over
+  }
+}
+
+// All that one thief may know before the end.
+pub data View {
+  seat: Seat,
+  values: Values,
+  author: Seat,
+  stage: Stage,
+  awaited: List<Seat>,
+  lost: List<Jewel>,
+  at_stake: Jewel,
+}
+
+pub fn Game.view(self, seat: Seat) -> View {
+  claim result.values == @values[seat]
+
+  View {
+    seat,
+    values: @values[seat],
+    author: @author,
+    stage: @stage(),
+    awaited: @awaited(),
+    lost: @lost(),
+    at_stake: @loss_order[@author],
+  }
+}

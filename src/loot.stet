@@ -1,0 +1,62 @@
+// The thieves, the jewels, and the ways that they can be divided.
+import random
+
+pub const thief_count = 5
+pub const jewel_count = 7
+
+// Thieves propose in the order of their seats, and each at most once. So a seat also names a
+// proposal.
+pub type Seat = Int where 0 <= it < thief_count
+pub const seats: [Seat; thief_count] = [0, 1, 2, 3, 4]
+
+pub type Jewel = diamond | ruby | emerald | sapphire | opal | pearl | topaz
+pub type Vote = yes | no
+
+// What each jewel is worth to one thief.
+pub data Values { points: [u8; jewel_count] }
+
+// Every thief has these values, each in an order of their own, so that all can score the same.
+const point_ladder: [u8; jewel_count] = [30, 22, 16, 12, 9, 7, 4]
+
+pub fn Values.of(self, jewel: Jewel) -> Int { @points[Int(jewel)] }
+
+// Draws values for each seat, no two alike.
+pub fn draw_values(edit rng: random.Rng) -> List<Values> {
+  var drawn = List<Values>()
+  while drawn.size < thief_count {
+    var points = point_ladder
+    rng.shuffle(edit points)
+    _ = drawn.push_unique(Values { points })
+  }
+
+  drawn
+}
+
+// Who gets each jewel. A jewel has one owner or none, so it can't be shared or given twice.
+pub data Split { owners: [Seat?; jewel_count] = [none; jewel_count] }
+
+pub fn Split.owner(self, jewel: Jewel) -> Seat? { @owners[Int(jewel)] }
+
+pub fn Split.share(self, seat: Seat) -> List<Jewel> {
+  Jewel.all.filter(jewel => @owner(jewel) == seat)
+}
+
+// Whether this gives out all of the jewels that are left, and no others.
+pub fn Split.is_complete(self, lost: [Jewel]) -> Bool {
+  claim result == every jewel: Jewel { (@owner(jewel) is none) == lost.has(jewel) }
+
+  Jewel.all.all(jewel => (@owner(jewel) is none) == lost.has(jewel))
+}
+
+// How a game ends: whose proposal passed, if any did, and who got what.
+pub data Outcome { author: Seat? = none, split: Split = Split {} }
+
+test "the thieves value the jewels differently, and the whole loot the same" (seed: Int) {
+  var rng = random.new(seed)
+  drawn = draw_values(edit rng)
+  expect drawn.size == 5
+  for values in drawn {
+    expect drawn.count(other => other == values) == 1
+    expect Jewel.all.sum(jewel => values.of(jewel)) == 100
+  }
+}
