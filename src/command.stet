@@ -1,4 +1,5 @@
 // Turns a line that a player typed into a command. Capitals don't matter, except in messages.
+import ./loot { Vote }
 
 const max_name_size = 12
 const default_hideout = "den"
@@ -19,7 +20,10 @@ Mistake is Shown {
 pub type Command = help | quit | join(name: Text, hideout: Text) | move(Move)
 
 // A command that only a member of a gang can give.
-pub type Move = say(Text) | tell(name: Text, message: Text)
+pub type Move = say(Text) | tell(name: Text, message: Text) | look | act(Action)
+
+// A move that changes the game. Text that names thieves is left for a `phrase.Speaker` to read.
+pub type Action = ready | propose(Text) | vote(Vote)
 
 // Returns none for a blank line.
 pub fn parse(line: [u8]) -> Command? fails Mistake {
@@ -40,6 +44,10 @@ pub fn parse(line: [u8]) -> Command? fails Mistake {
     "join" => parse_join(words)
     "say" => :move(parse_say(rest))
     "tell" => :move(parse_tell(rest))
+    "look" => :move(:look)
+    "ready" => :move(:act(:ready))
+    "propose" => :move(:act(:propose(lowered)))
+    "vote" => :move(:act(:vote(Vote.from_name(lowered) else fail usage("vote yes, or vote no"))))
     else => fail Mistake { advice: "That isn't a command. Type help to see them." }
   }
 }

@@ -3,6 +3,7 @@ expect parse("JOIN Ann") == :join("ann", "den")
 expect parse(" join  ann  Attic ") == :join("ann", "attic")
 expect parse("say Trust  ME") == :move(:say("Trust  ME"))
 expect parse("tell Bob Not you") == :move(:tell("bob", "Not you"))
+expect parse("Vote YES") == :move(:act(:vote(:yes)))
 
 test "a line that isn't a command is refused" {
   line = each(
@@ -13,6 +14,8 @@ test "a line that isn't a command is refused" {
     "join abcdefghijklm",
     "join ruby",
     "join you",
+    "vote",
+    "vote maybe",
     "say",
     "tell bob",
     "say a\rbob says: b",

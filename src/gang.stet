@@ -1,43 +1,100 @@
-// The players who share a hideout. A change returns the letters that tell them about it.
-import ./command { Mistake, Move }
+// The players who share a hideout, and then a game. A change returns the letters that tell them
+// about it.
+import random
+import ./command { Action, Mistake, Move }
+import ./game { Event, Game, Refusal }
+import ./loot { Seat, seats, thief_count }
+import ./phrase { Speaker }
 import ./post { ClientId, Letter }
+import ./story { Narrator }
 
-const thief_count = 5
+// `client` is none if the player's connection ended during the game.
+data Member { name: Text, client: ClientId? }
 
-data Member { name: Text, client: ClientId }
-
-pub type Gang { pub readonly hideout: Text, members: List<Member> = [] }
+pub type Gang {
+  pub readonly hideout: Text,
+  members: List<Member> = [],  // by seat, once the game has begun
+  game: Game? = none,
+}
 
 pub fn Gang.new(hideout: Str) -> Gang { Gang { hideout } }
 
 pub fn Gang.is_full(self) -> Bool { @members.size == thief_count }
 
-pub fn Gang.is_deserted(self) -> Bool { @members.is_empty() }
+pub fn Gang.clients(self) -> List<ClientId> { @members.filter_map(member => member.client) }
 
-pub fn Gang.join(edit self, client: ClientId, name: Str) -> List<Letter> {
+pub fn Gang.is_finished(self) -> Bool { @clients().is_empty() or @game?.is_over() == true }
+
+// The fifth to join starts the game, and `seed` then decides the seats, the values and the losses.
+pub fn Gang.join(edit self, client: ClientId, name: Str, seed: u64) -> List<Letter> {
   if @names().has(name) {
     fail Mistake { advice: "That name is taken in this hideout." }
   }
 
   @members.push(Member { name, client })
-  @to_all("{name} slips into the {@hideout}. {@roll_call()}")
+  var letters = @to_all("{name} slips into the {@hideout}. {@roll_call()}")
+  if not @is_full() { return letters }
+
+  var rng = random.new(seed)
+  rng.shuffle(edit @members)
+  @game = Game.new(edit rng)
+  for seat in seats { letters.append(@to(seat, @narrator(seat).opening())) }
+  letters
 }
 
 pub fn Gang.leave(edit self, client: ClientId) -> List<Letter> {
-  member = @members.remove(@place_of(client))
-  @to_all("{member.name} leaves. {@roll_call()}")
+  seat = @seat_of(client)
+  name = @members[seat].name
+  if @game is none {
+    _ = @members.remove(seat)
+    return @to_all("{name} leaves. {@roll_call()}")
+  }
+
+  @members[seat].client = none
+  @to_all("{name} has gone, but keeps their seat.")
 }
 
 pub fn Gang.play(edit self, client: ClientId, move: Move) -> List<Letter> {
-  place = @place_of(client)
-  name = @members[place].name
+  seat = @seat_of(client)
+  name = @members[seat].name
   match move {
     :say(message) => @to_all("{name} says: {message}")
     :tell(other, message) => {
-      listener = @names().find(other) else fail Mistake { advice: "Nobody here has that name." }
-      @to(listener, "{name} whispers: {message}") + @to(place, "You whisper to {other}: {message}")
+      listener = @seat_named(other)
+      @to(listener, "{name} whispers: {message}") + @to(seat, "You whisper to {other}: {message}")
+    }
+    :look if @game is none => @to(seat, @roll_call())
+    :look => @to(seat, @narrator(seat).status())
+    :act(action) => {
+      events = @act(seat, action) catch Refusal(refusal) {
+        fail Mistake { advice: @narrator(seat).explain(refusal) }
+      }
+
+      @report(events)
     }
   }
+}
+
+fn Gang.act(edit self, seat: Seat, action: Action) -> List<Event> {
+  speaker = Speaker { names: @names(), seat }
+  edit playing = @game else fail Mistake { advice: "The game begins when there are five of you." }
+  match action {
+    :ready => playing.ready(seat)
+    :propose(text) => playing.propose(seat, speaker.split(text))
+    :vote(vote) => playing.vote(seat, vote)
+  }
+}
+
+fn Gang.report(self, events: [Event]) -> List<Letter> {
+  seats.flat_map(seat => {
+    narrator = @narrator(seat)
+    events.flat_map(event => @to(seat, narrator.tell(event)))
+  })
+}
+
+fn Gang.narrator(self, seat: Seat) -> Narrator {
+  playing = @game else panic("the game has begun")
+  Narrator { names: @names(), view: playing.view(seat) }
 }
 
 fn Gang.names(self) -> List<Text> { @members.map(member => member.name) }
@@ -46,14 +103,18 @@ fn Gang.roll_call(self) -> Text {
   "Here: {@names().join(", ")} ({@members.size} of {thief_count})."
 }
 
-fn Gang.place_of(self, client: ClientId) -> Size {
+fn Gang.seat_of(self, client: ClientId) -> Seat {
   @members.find_where(member => member.client == client) else panic("the client is a member")
 }
 
-fn Gang.to(self, place: Size, text: Str) -> List<Letter> {
-  [Letter { client: @members[place].client, text }]
+fn Gang.seat_named(self, name: Str) -> Seat {
+  @names().find(name) else fail Mistake { advice: "Nobody here has that name." }
+}
+
+fn Gang.to(self, seat: Seat, text: Str) -> List<Letter> {
+  [Letter { client: @members[seat].client else return [], text }]
 }
 
 fn Gang.to_all(self, text: Str) -> List<Letter> {
-  @members.map(member => Letter { client: member.client, text })
+  @clients().map(client => Letter { client, text })
 }

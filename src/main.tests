@@ -15,6 +15,32 @@ fn send(connection: Str, line: Str) -> Text {
   write_bytes(connection, "{line}\n", 1s).bytes().utf8_lossy()
 }
 
+const five: List<Text> = ["ann", "bob", "cat", "dan", "eve"]
+
+// Returns the text that's between two others.
+fn between(text: Str, before: Str, after: Str) -> Text {
+  (text.cut_text(before).1 else panic("no \"{before}\" in: {text}")).cut_text(after).0
+}
+
+// Starts a game, and returns the names in the order of their turns. Each has a connection of the
+// same name, with nothing left to read.
+fn start_game() -> List<Text> {
+  for name in five { _ = send(name, "join {name}") }
+  order = between(receive("ann"), "in this order: ", ".")
+  skip_news()
+  order.split_text(", ").map(name => name)
+}
+
+fn skip_news() {
+  for name in five { _ = receive(name) }
+}
+
+fn all_send(names: [Text], line: Str) {
+  for name in names { expect not send(name, line).contains("Error") }
+}
+
+const everything = "diamond ruby emerald sapphire opal pearl topaz"
+
 test "players gather in a hideout, talk and leave" with scenarios {
   with_server(() => {
     expect receive("a").starts_with("FIVE THIEVES, SEVEN JEWELS\n")
@@ -50,7 +76,7 @@ test "of six who join at once, five make a gang and one starts the next" with sc
   with_server(() => {
     six = ["ann", "bob", "cat", "dan", "eve", "fay"]
     heard = simulate(only: [], () => tasks.map(six, name => send(name, "join {name}")))
-    expect heard.count(text => text.contains("(5 of 5)")) == 5
+    expect heard.count(text => text.contains("(5 of 5).\nThe gang is complete")) == 5
     expect heard.count(text => text.ends_with("(1 of 5).\n")) == 1
   })
 }
@@ -63,5 +89,40 @@ test "a shutdown doesn't wait for an idle player" with scenarios {
     expect since.exit_codes() == [0]
     expect checkpoint().at - since.at < 1000
     expect receive("a") == "The server is shutting down.\n"
+  })
+}
+
+test "a proposal fails, the next one passes, and the players can start again" with scenarios {
+  with_server(() => {
+    order = start_game()
+    [first, second, third, ..] = order else panic("there are five")
+    at_stake = between(send(first, "look"), "loses their vote, and the ", " ")
+    expect send(first, "propose me {everything}") == "Error: Wait until everyone is ready.\n"
+    all_send(order, "ready")
+    expect send(second, "propose me {everything}").ends_with("It's {first}'s turn to propose.\n")
+    expect send(first, "propose me {everything}").contains("topaz (worth 100 to you)\n")
+    all_send(order[..2], "vote yes")
+    all_send(order[2..], "vote no")
+    expect receive(first).contains(
+      "{first}'s proposal fails, 2 for and 3 against. {first} loses their vote, and the {at_stake} is lost."
+    )
+
+    all_send(order, "ready")
+    expect send(second, "propose me {everything}").contains("Error: Give out all of these")
+    all_send([second], "propose {third} {everything.replace(at_stake, "")}")
+    expect send(first, "vote no").ends_with("You lost your vote when your proposal failed.\n")
+    all_send(order[1..], "vote yes")
+    expect receive(first).contains("{second}'s proposal passes, 4 for and 0 against.")
+    expect send(first, "join zed") == "zed slips into the den. Here: zed (1 of 5).\n"
+  })
+}
+
+test "votes that arrive at once are each counted once" with scenarios {
+  with_server(() => {
+    order = start_game()
+    all_send(order, "ready")
+    all_send([order[0]], "propose me {everything}")
+    heard = simulate(only: [], () => tasks.map(five, name => send(name, "vote yes\nvote no")))
+    expect heard.all(text => text.count("passes, 5 for and 0 against") == 1)
   })
 }

@@ -4,7 +4,7 @@ import shared_state { SharedState, Table, Tx, Visitor }
 import ./command { Command, Mistake, Move }
 import ./gang { Gang }
 import ./help
-import ./post { ClientId, Post }
+import ./post { ClientId, Letter, Post }
 
 pub shared port Shared = SharedState<State>
 
@@ -39,8 +39,7 @@ pub fn State.disconnect(edit self, edit tx: Tx, client: ClientId) {
   id = @gang_of.get(client) else return
   @gang_of.remove(client)
   letters = @gangs.at_to_edit(id).leave(client)
-  @post.deliver(edit tx, letters)
-  if @gangs.at(id).is_deserted() { @disband(id) }
+  @follow_up(edit tx, id, letters)
 }
 
 pub fn State.run(edit self, edit tx: Tx, client: ClientId, command: Command) {
@@ -62,19 +61,27 @@ fn State.join(edit self, edit tx: Tx, client: ClientId, name: Str, hideout: Str)
 
   id = @gathering.at(hideout)
   @gang_of.put(client, id)
-  letters = @gangs.at_to_edit(id).join(client, name)
-  @post.deliver(edit tx, letters)
+  letters = @gangs.at_to_edit(id).join(client, name, seed: Random.bytes(8).load_le64(0))
+  @follow_up(edit tx, id, letters)
   if @gangs.at(id).is_full() { @gathering.remove(hideout) }
 }
 
 fn State.play(edit self, edit tx: Tx, client: ClientId, move: Move) {
   id = @gang_of.get(client) else fail Mistake { advice: "Join a gang first: join NAME" }
   letters = @gangs.at_to_edit(id).play(client, move)
-  @post.deliver(edit tx, letters)
+  @follow_up(edit tx, id, letters)
 }
 
-fn State.disband(edit self, id: GangId) {
-  hideout = @gangs.at(id).hideout
-  if @gathering.get(hideout) == id { @gathering.remove(hideout) }
+// Every change to a gang ends here. Its letters are sent, and if it has finished, it's forgotten.
+fn State.follow_up(edit self, edit tx: Tx, id: GangId, letters: [Letter]) {
+  @post.deliver(edit tx, letters)
+  changed = @gangs.at(id)
+  if not changed.is_finished() { return }
+  for client in changed.clients() {
+    @gang_of.remove(client)
+    @post.send(edit tx, client, "To play again, type join NAME.")
+  }
+
+  if @gathering.get(changed.hideout) == id { @gathering.remove(changed.hideout) }
   @gangs.remove(id)
 }

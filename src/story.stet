@@ -1,0 +1,121 @@
+// Puts a game into words for one thief. It sees only that thief's `View`, so it has no secrets to
+// let slip.
+import ./game { Event, Refusal, Tally, View }
+import ./loot { Jewel, Seat, Split, seats, thief_count }
+
+// `names` is in the order of the seats.
+pub data Narrator { names: List<Text>, view: View }
+
+pub fn Narrator.opening(self) -> Text {
+  """
+    The gang is complete, and will propose in this order: {@list_names(seats)}.
+    {@tell(:round_began)}
+    """
+}
+
+pub fn Narrator.tell(self, event: Event) -> Text {
+  match event {
+    :readied(seat) => "{@names[seat]} is ready."
+    :bargaining_ended => "The bargaining is over. {@prompt()}"
+    :proposed(_) => @prompt()
+    :voted(seat) => "{@names[seat]} has voted."
+    :rejected(author, tally, lost) => @rejection(author, tally, lost)
+    :accepted(author, tally) => "{@names[author]}'s proposal passes, {count(tally)}."
+    :round_began => "\n{@situation()}"
+    :ended => "The game is over."
+  }
+}
+
+// The answer to `look`.
+pub fn Narrator.status(self) -> Text { "{@situation()}\nWaiting for {@list_names(@view.awaited)}." }
+
+fn Narrator.situation(self) -> Text {
+  author = @names[@view.author]
+  left = Jewel.all.filter(jewel => not @view.lost.has(jewel))
+  dearest_first = left.sorted_by(jewel => -@view.values.of(jewel))
+  voters = seats[@view.author..]
+  """
+    == Round {@view.author + 1} of {thief_count}: {author}'s turn ==
+    The loot, as only you value it: {dearest_first.map(jewel => @priced(jewel)).join(", ")}.
+    Voting: {@list_names(voters)}. It takes {voters.size / 2 + 1} to pass.
+    If it fails, {author} loses their vote, and {@stake()}.
+    {@prompt()}
+    """
+}
+
+fn Narrator.stake(self) -> Text {
+  if @view.author == thief_count - 1 { return "all of the loot is lost" }
+  "the {@view.at_stake.name} is lost"
+}
+
+// Says what the game is waiting for.
+fn Narrator.prompt(self) -> Text {
+  author = @names[@view.author]
+  is_awaited = @view.awaited.has(@view.seat)
+  match @view.stage {
+    :bargaining if is_awaited => "Bargain now, and type ready when you're done."
+    :bargaining => "The others are still bargaining."
+    :proposing if is_awaited => "Divide the loot: propose NAME JEWEL JEWEL, NAME JEWEL, ..."
+    :proposing => "{author} is dividing the loot."
+    :voting(split) => {
+      request = if is_awaited { "Type vote yes, or vote no." } else { "The others are voting." }
+      "{author} proposes:\n{@shares(split)}\n{request}"
+    }
+    :over => "The game is over."
+  }
+}
+
+fn Narrator.shares(self, split: Split) -> Text {
+  seats
+    .map(seat => {
+      share = split.share(seat)
+      worth = share.sum(jewel => @view.values.of(jewel))
+      note = if seat == @view.seat { " (worth {worth} to you)" } else { "" }
+      "  {@names[seat]}: {list_jewels(share)}{note}"
+    })
+    .join("\n")
+}
+
+fn Narrator.rejection(self, author: Seat, tally: Tally?, lost: Jewel) -> Text {
+  name = @names[author]
+  cause = match tally {
+    some(votes) => "{name}'s proposal fails, {count(votes)}."
+    none => "{name} proposed nothing in time."
+  }
+
+  if author == thief_count - 1 {
+    return "{cause} Nobody has a vote left, so all the loot is lost."
+  }
+
+  "{cause} {name} loses their vote, and the {lost.name} is lost."
+}
+
+fn Narrator.priced(self, jewel: Jewel) -> Text { "{jewel.name} {@view.values.of(jewel)}" }
+
+fn Narrator.list_names(self, thieves: [Seat]) -> Text {
+  thieves.map(seat => @names[seat]).join(", ")
+}
+
+fn list_jewels(jewels: [Jewel]) -> Text {
+  if jewels.is_empty() { "nothing" } else { jewels.map(jewel => jewel.name).join(", ") }
+}
+
+fn count(tally: Tally) -> Text { "{tally.yes} for and {tally.no} against" }
+
+pub fn Narrator.explain(self, refusal: Refusal) -> Text {
+  match refusal {
+    :not_bargaining => "This round's bargaining is over."
+    :already_ready => "You're ready already."
+    :not_your_turn => "It's {@names[@view.author]}'s turn to propose."
+    :too_early => "Wait until everyone is ready."
+    :already_proposed => "You've made your proposal."
+    :incomplete_split => {
+      left = Jewel.all.filter(jewel => not @view.lost.has(jewel))
+      "Give out all of these, and no others: {list_jewels(left)}."
+    }
+    :nothing_to_vote_on => "There's no proposal to vote on yet."
+    :no_vote => "You lost your vote when your proposal failed."
+    :already_voted => "You've voted already."
+    :game_over => "The game is over."
+  }
+}
