@@ -56,6 +56,8 @@ pub type Game {
   }
   // A lost jewel or vote never comes back.
   claim every method { @loss_order == old @loss_order and @author >= old @author }
+  // No move takes the game back to an earlier phase.
+  claim every method { @phases_left() <= old @phases_left() }
 
 pub fn Game.new(edit rng: random.Rng) -> Game {
   var loss_order = copy Jewel.all[..]
@@ -66,6 +68,20 @@ pub fn Game.new(edit rng: random.Rng) -> Game {
 }
 
 pub fn Game.is_over(self) -> Bool { @phase is :over(_) }
+
+// The most phases that the game can still have, counting this one.
+pub fn Game.phases_left(self) -> Size {
+  claim (result == 0) == @is_over()
+  claim result <= 15
+
+  in_later_rounds = 3 * (thief_count - 1 - @author)
+  match @phase {
+    :bargaining(_) => in_later_rounds + 3
+    :proposing => in_later_rounds + 2
+    :voting(_, _) => in_later_rounds + 1
+    :over(_) => 0
+  }
+}
 
 fn Game.lost(self) -> [Jewel] { @loss_order[..@author] }
 
@@ -116,6 +132,34 @@ pub fn Game.vote(edit self, seat: Seat, vote: Vote) -> List<Event> fails Refusal
   events
 }
 
+// Ends the phase without those who haven't acted.
+pub fn Game.time_out(edit self) -> List<Event> {
+  claim @is_over() or @phases_left() < old @phases_left()
+  claim if old @phase is :proposing { was_rejected(old self, self) }
+
+  match @phase {
+    :bargaining(_) => {
+      @phase = :proposing
+      [:bargaining_ended]
+    }
+    :proposing => @reject(none)
+    :voting(split, cast) => {
+      var ballots = cast
+      for seat in @author..thief_count {
+        if ballots[seat] is none { ballots[seat] = @silent_vote(seat) }
+      }
+
+      @phase = :voting(split, ballots)
+      @count_votes(split, ballots)
+    }
+    :over(_) => []
+  }
+}
+
+fn Game.silent_vote(self, seat: Seat) -> Vote {
+  if seat == @author { :yes } else { :no }
+}
+
 fn Game.count_votes(edit self, split: Split, ballots: Ballots) -> List<Event> {
   proved require @phase == :voting(split, ballots)
 
@@ -143,6 +187,7 @@ spec fn was_rejected(before: Game, after: Game) -> Bool {
 }
 
 fn Game.reject(edit self, tally: Tally?) -> List<Event> {
+  proved require not @is_over()
   claim was_rejected(old self, self)
 
   rejection = Event.rejected(@author, tally, @loss_order[@author])

@@ -81,3 +81,16 @@ test "each move waits for its turn, and is made once" {
   expect game.vote(2, :yes) == [:voted(2)]
   expect game.vote(2, :no) fails :already_voted
 }
+
+test "when time is up, a silent author votes yes and anyone else no" {
+  var game = sample_game()
+  game.open_vote(game.all_to(0))
+  _ = game.vote(3, :yes)
+  expect game.time_out() == [:rejected(0, Tally { yes: 2, no: 3 }, :diamond), :round_began]
+}
+
+test "an author who proposes nothing in time is rejected" {
+  var game = sample_game()
+  expect game.time_out() == [:bargaining_ended]
+  expect game.time_out() == [:rejected(0, none, :diamond), :round_began]
+}

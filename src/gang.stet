@@ -11,13 +11,20 @@ import ./story { Narrator }
 // `client` is none if the player's connection ended during the game.
 data Member { name: Text, client: ClientId? }
 
+// How long a round's bargaining may take, and how long its proposal and its vote may each take.
+pub data Pace { bargain_time: Duration, move_time: Duration }
+
 pub type Gang {
   pub readonly hideout: Text,
+  pace: Pace,
+  phase_began: MonotonicTime,
   members: List<Member> = [],  // by seat, once the game has begun
   game: Game? = none,
 }
 
-pub fn Gang.new(hideout: Str) -> Gang { Gang { hideout } }
+pub fn Gang.new(hideout: Str, pace: Pace, now: MonotonicTime) -> Gang {
+  Gang { hideout, pace, phase_began: now }
+}
 
 pub fn Gang.is_full(self) -> Bool { @members.size == thief_count }
 
@@ -26,7 +33,13 @@ pub fn Gang.clients(self) -> List<ClientId> { @members.filter_map(member => memb
 pub fn Gang.is_finished(self) -> Bool { @clients().is_empty() or @game?.is_over() == true }
 
 // The fifth to join starts the game, and `seed` then decides the seats, the values and the losses.
-pub fn Gang.join(edit self, client: ClientId, name: Str, seed: u64) -> List<Letter> {
+pub fn Gang.join(
+  edit self,
+  client: ClientId,
+  name: Str,
+  seed: u64,
+  now: MonotonicTime,
+) -> List<Letter> {
   if @names().has(name) {
     fail Mistake { advice: "That name is taken in this hideout." }
   }
@@ -38,7 +51,8 @@ pub fn Gang.join(edit self, client: ClientId, name: Str, seed: u64) -> List<Lett
   var rng = random.new(seed)
   rng.shuffle(edit @members)
   @game = Game.new(edit rng)
-  for seat in seats { letters.append(@to(seat, @narrator(seat).opening())) }
+  @phase_began = now
+  for seat in seats { letters.append(@to(seat, @narrator(seat, now).opening())) }
   letters
 }
 
@@ -54,7 +68,7 @@ pub fn Gang.leave(edit self, client: ClientId) -> List<Letter> {
   @to_all("{name} has gone, but keeps their seat.")
 }
 
-pub fn Gang.play(edit self, client: ClientId, move: Move) -> List<Letter> {
+pub fn Gang.play(edit self, client: ClientId, move: Move, now: MonotonicTime) -> List<Letter> {
   seat = @seat_of(client)
   name = @members[seat].name
   match move {
@@ -64,13 +78,15 @@ pub fn Gang.play(edit self, client: ClientId, move: Move) -> List<Letter> {
       @to(listener, "{name} whispers: {message}") + @to(seat, "You whisper to {other}: {message}")
     }
     :look if @game is none => @to(seat, @roll_call())
-    :look => @to(seat, @narrator(seat).status())
+    :look => @to(seat, @narrator(seat, now).status())
     :act(action) => {
+      phases_before = @game?.phases_left()
       events = @act(seat, action) catch Refusal(refusal) {
-        fail Mistake { advice: @narrator(seat).explain(refusal) }
+        fail Mistake { advice: @narrator(seat, now).explain(refusal) }
       }
 
-      @report(events)
+      if @game?.phases_left() != phases_before { @phase_began = now }
+      @report(events, now)
     }
   }
 }
@@ -85,16 +101,32 @@ fn Gang.act(edit self, seat: Seat, action: Action) -> List<Event> {
   }
 }
 
-fn Gang.report(self, events: [Event]) -> List<Letter> {
+pub fn Gang.is_overdue(self, now: MonotonicTime) -> Bool {
+  @game is some(playing) and now >= @deadline(playing)
+}
+
+pub fn Gang.time_out(edit self, now: MonotonicTime) -> List<Letter> {
+  edit playing = @game else panic("only a game has a deadline")
+  events = playing.time_out()
+  @phase_began = now
+  @to_all("Time is up.") + @report(events, now)
+}
+
+fn Gang.deadline(self, playing: Game) -> MonotonicTime {
+  @phase_began + if playing.stage() is :bargaining { @pace.bargain_time } else { @pace.move_time }
+}
+
+fn Gang.report(self, events: [Event], now: MonotonicTime) -> List<Letter> {
   seats.flat_map(seat => {
-    narrator = @narrator(seat)
+    narrator = @narrator(seat, now)
     events.flat_map(event => @to(seat, narrator.tell(event)))
   })
 }
 
-fn Gang.narrator(self, seat: Seat) -> Narrator {
+fn Gang.narrator(self, seat: Seat, now: MonotonicTime) -> Narrator {
   playing = @game else panic("the game has begun")
-  Narrator { names: @names(), view: playing.view(seat) }
+  time_left = max(@deadline(playing) - now, 0s)  // A deadline is noticed up to a second late.
+  Narrator { names: @names(), view: playing.view(seat), time_left }
 }
 
 fn Gang.names(self) -> List<Text> { @members.map(member => member.name) }

@@ -1,7 +1,7 @@
 // These tests run the real main on a simulated network and clock, so a wait takes no time and a
 // race can be repeated.
 import tasks
-import server/scenarios { checkpoint, close, send_sigterm, write_bytes }
+import server/scenarios { checkpoint, close, send_sigterm, wait, write_bytes }
 
 fn with_server(scenario: fn()) {
   scenarios.run(main, settings: ["--listen", "127.0.0.1:8090"], scenario)
@@ -124,5 +124,45 @@ test "votes that arrive at once are each counted once" with scenarios {
     all_send([order[0]], "propose me {everything}")
     heard = simulate(only: [], () => tasks.map(five, name => send(name, "vote yes\nvote no")))
     expect heard.all(text => text.count("passes, 5 for and 0 against") == 1)
+  })
+}
+
+test "each phase has its own time, which moves within it don't extend" with scenarios {
+  with_server(() => {
+    order = start_game()
+    wait(170s)
+    all_send(order[1..], "ready")
+    expect not receive(order[0]).contains("Time is up")
+    wait(10s)
+    expect receive(order[0]).starts_with("Time is up.\nThe bargaining is over. Divide the loot")
+
+    wait(80s)
+    expect send(order[0], "propose me {everything}").ends_with("[1:30 left]\n")
+    all_send(order[1..3], "vote yes")
+    wait(85s)
+    expect not receive(order[0]).contains("Time is up")
+    wait(6s)
+    expect receive(order[0]).contains("proposal passes, 3 for and 2 against.")
+  })
+}
+
+test "a game ends even if four leave and the fifth is silent" with scenarios {
+  with_server(() => {
+    _ = start_game()
+    for name in five[1..] { close(name) }
+    for _ in 0..5 { wait(272s) }
+    heard = receive("ann")
+    expect heard.count("proposed nothing in time") == 5
+    expect heard.contains("all the loot is lost")
+  })
+}
+
+test "only a client that's in no gang is dropped for its silence" with scenarios {
+  with_server(() => {
+    _ = receive("idle")
+    _ = send("waiting", "join ann")
+    wait(11m)
+    expect receive("idle") == "You've been silent for too long. Goodbye.\n"
+    expect send("waiting", "look") == "Here: ann (1 of 5).\n"
   })
 }

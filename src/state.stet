@@ -1,8 +1,9 @@
 // The state that all connections share: the gangs, and who is in which. A change runs on a draft,
 // so if it fails or panics, the state stays as it was and nothing is sent.
 import shared_state { SharedState, Table, Tx, Visitor }
+import tasks
 import ./command { Command, Mistake, Move }
-import ./gang { Gang }
+import ./gang { Gang, Pace }
 import ./help
 import ./post { ClientId, Letter, Post }
 
@@ -11,6 +12,7 @@ pub shared port Shared = SharedState<State>
 type GangId = Int
 
 pub type State {
+  pace: Pace,
   pub post: Post = Post.new(),
   gangs: Table<GangId, Gang> = Table(),
   gang_of: Table<ClientId, GangId> = Table(),
@@ -25,7 +27,9 @@ fn State.visit_tables(edit self, edit visitor: Visitor) {
   @gathering.visit(edit visitor)
 }
 
-pub fn new() -> SharedState<State> { shared_state.new(State {}, State.visit_tables) }
+pub fn new(pace: Pace) -> SharedState<State> {
+  shared_state.new(State { pace }, State.visit_tables)
+}
 
 pub fn State.connect(edit self, edit tx: Tx) -> ClientId {
   client = @post.open()
@@ -42,6 +46,8 @@ pub fn State.disconnect(edit self, edit tx: Tx, client: ClientId) {
   @follow_up(edit tx, id, letters)
 }
 
+pub fn State.is_in_gang(self, client: ClientId) -> Bool { @gang_of.has(client) }
+
 pub fn State.run(edit self, edit tx: Tx, client: ClientId, command: Command) {
   match command {
     :help => @post.send(edit tx, client, help.commands)
@@ -53,22 +59,47 @@ pub fn State.run(edit self, edit tx: Tx, client: ClientId, command: Command) {
 
 fn State.join(edit self, edit tx: Tx, client: ClientId, name: Str, hideout: Str) {
   if @gang_of.has(client) { fail Mistake { advice: "You're already in a gang." } }
+  now = Clock.monotonic()
   if not @gathering.has(hideout) {
-    @gangs.put(@next_gang, Gang.new(hideout))
+    @gangs.put(@next_gang, Gang.new(hideout, @pace, now))
     @gathering.put(hideout, @next_gang)
     @next_gang += 1
   }
 
   id = @gathering.at(hideout)
   @gang_of.put(client, id)
-  letters = @gangs.at_to_edit(id).join(client, name, seed: Random.bytes(8).load_le64(0))
+  letters = @gangs.at_to_edit(id).join(client, name, seed: Random.bytes(8).load_le64(0), now: now)
   @follow_up(edit tx, id, letters)
   if @gangs.at(id).is_full() { @gathering.remove(hideout) }
 }
 
 fn State.play(edit self, edit tx: Tx, client: ClientId, move: Move) {
   id = @gang_of.get(client) else fail Mistake { advice: "Join a gang first: join NAME" }
-  letters = @gangs.at_to_edit(id).play(client, move)
+  letters = @gangs.at_to_edit(id).play(client, move, Clock.monotonic())
+  @follow_up(edit tx, id, letters)
+}
+
+// Moves on each game whose time is up, until the server stops.
+pub fn keep_time() {
+  while tasks.sleep(1s) is :woke {
+    now = Clock.monotonic()
+    overdue =
+      shared_state.read(Shared, state => state.gangs.keys_where((_, each) => each.is_overdue(now)))
+    for id in overdue {
+      tasks.isolated(
+        () => shared_state.change(Shared, (state, tx) => state.time_out(edit tx, id))
+      ) catch why {
+        Log.line("game {id} couldn't move on: {why}")
+      }
+    }
+  }
+}
+
+fn State.time_out(edit self, edit tx: Tx, id: GangId) {
+  // The players may have moved on, or left, since the game was found to be overdue.
+  now = Clock.monotonic()
+  if @gangs.get(id)?.is_overdue(now) != true { return }
+  letters = @gangs.at_to_edit(id).time_out(now)
   @follow_up(edit tx, id, letters)
 }
 

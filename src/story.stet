@@ -4,7 +4,7 @@ import ./game { Event, Refusal, Tally, View }
 import ./loot { Jewel, Seat, Split, seats, thief_count }
 
 // `names` is in the order of the seats.
-pub data Narrator { names: List<Text>, view: View }
+pub data Narrator { names: List<Text>, view: View, time_left: Duration }
 
 pub fn Narrator.opening(self) -> Text {
   """
@@ -53,16 +53,22 @@ fn Narrator.prompt(self) -> Text {
   author = @names[@view.author]
   is_awaited = @view.awaited.has(@view.seat)
   match @view.stage {
-    :bargaining if is_awaited => "Bargain now, and type ready when you're done."
-    :bargaining => "The others are still bargaining."
-    :proposing if is_awaited => "Divide the loot: propose NAME JEWEL JEWEL, NAME JEWEL, ..."
-    :proposing => "{author} is dividing the loot."
+    :bargaining if is_awaited => "Bargain now, and type ready when you're done. {@clock()}"
+    :bargaining => "The others are still bargaining. {@clock()}"
+    :proposing if is_awaited =>
+      "Divide the loot: propose NAME JEWEL JEWEL, NAME JEWEL, ... {@clock()}"
+    :proposing => "{author} is dividing the loot. {@clock()}"
     :voting(split) => {
       request = if is_awaited { "Type vote yes, or vote no." } else { "The others are voting." }
-      "{author} proposes:\n{@shares(split)}\n{request}"
+      "{author} proposes:\n{@shares(split)}\n{request} {@clock()}"
     }
     :over => "The game is over."
   }
+}
+
+fn Narrator.clock(self) -> Text {
+  seconds = @time_left.ms().ceil_div(1000)
+  "[{seconds / 60}:{(seconds % 60).zero_pad(2)} left]"
 }
 
 fn Narrator.shares(self, split: Split) -> Text {

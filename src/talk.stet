@@ -8,9 +8,10 @@ import ./post { ClientId }
 import ./state { Shared }
 
 const max_line_size = 512
+const max_silence = 10m
 
 pub const options: listener.Options = listener.Options {
-  idle_timeout: 30m,
+  read_timeout: max_silence,
   shutdown_timeout: 4s,
   files_per_connection: 0,
   memory_per_connection: 1 << 20,  // a full outbox, and a share of a game
@@ -32,6 +33,9 @@ pub fn handle_connection(edit connection: listener.Connection) {
     connection.send(outbox.text)
     if outbox.is_last { return }
 
+    // A member of a gang may only be listening, or waiting for the rest to arrive.
+    is_in_gang = shared_state.read(Shared, state => state.is_in_gang(client))
+    connection.idle_timeout = if is_in_gang { forever } else { max_silence }
     connection.mark_idle()
     line = connection.read_line_or(
       max_line_size,
