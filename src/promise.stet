@@ -1,0 +1,43 @@
+// Promised votes, and whether two of them could pull a thief both ways.
+import ./loot { Jewel, Seat, Split, Vote }
+
+// A vote on the proposal by `author`. It's due if that proposal gives each jewel that's in `gifts`
+// to the thief named there, so it's always due if `gifts` is empty. `is_unless` turns that around.
+pub data Promise { author: Seat, vote: Vote, gifts: Split = Split {}, is_unless: Bool = false }
+
+pub fn Promise.is_due(self, author: Seat, proposal: Split) -> Bool {
+  author == @author and includes(proposal, @gifts) != @is_unless
+}
+
+fn includes(whole: Split, some_of: Split) -> Bool {
+  claim result == every jewel: Jewel {
+    some_of.owner(jewel) is none or some_of.owner(jewel) == whole.owner(jewel)
+  }
+
+  Jewel.all.all(jewel => some_of.owner(jewel) is none or some_of.owner(jewel) == whole.owner(jewel))
+}
+
+// Whether some proposal could make one of these call for yes, and the other for no.
+pub fn can_clash(a: Promise, b: Promise, lost: [Jewel]) -> Bool {
+  claim every author: Seat, proposal: Split {
+    if proposal.is_complete(lost) and a.is_due(author, proposal) and b.is_due(author, proposal) {
+      result or a.vote == b.vote
+    }
+  }
+
+  if a.author != b.author or a.vote == b.vote { return false }
+  if not a.can_be_due(lost) or not b.can_be_due(lost) { return false }
+  match (a.is_unless, b.is_unless) {
+    (false, false) => Jewel.all.all(jewel => can_agree(a.gifts.owner(jewel), b.gifts.owner(jewel)))
+    (false, true) => not includes(a.gifts, b.gifts)
+    (true, false) => not includes(b.gifts, a.gifts)
+    (true, true) => true  // With five thieves, a jewel can always go to one whom neither names.
+  }
+}
+
+fn Promise.can_be_due(self, lost: [Jewel]) -> Bool {
+  if @is_unless { return @gifts != Split {} }
+  lost.all(jewel => @gifts.owner(jewel) is none)
+}
+
+fn can_agree(a: Seat?, b: Seat?) -> Bool { a is none or b is none or a == b }
