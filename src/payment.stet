@@ -1,0 +1,116 @@
+// Promised payments, and the most that they could come to.
+import ./loot { Jewel, Outcome, Seat, seats }
+
+// What each thief starts with. A coin is worth one point.
+pub const purse = 30
+
+pub type Coins = Int where 1 <= it <= purse
+
+// Something that only the end of the game settles: who gets a jewel, or whose proposal passes. The
+// answer is a thief, or nobody.
+pub type Question = owner(Jewel) | author
+
+const questions: [Question; 8] = [
+  :author,
+  :owner(:diamond),
+  :owner(:ruby),
+  :owner(:emerald),
+  :owner(:sapphire),
+  :owner(:opal),
+  :owner(:pearl),
+  :owner(:topaz),
+]
+
+pub data Condition { question: Question, answer: Seat, is_unless: Bool = false }
+pub data Payment { coins: Coins, condition: Condition? = none }
+
+fn answer_to(question: Question, outcome: Outcome) -> Seat? {
+  match question {
+    :owner(jewel) => outcome.split.owner(jewel)
+    :author => outcome.author
+  }
+}
+
+// A payment with no condition is due whatever the answer, so any one question will do for it.
+fn Payment.question(self) -> Question { @condition?.question else :author }
+
+fn Payment.is_due_given(self, answer: Seat?) -> Bool {
+  condition = @condition else return true
+  (answer == condition.answer) != condition.is_unless
+}
+
+// What this payment costs if the game ends in this way.
+pub fn Payment.cost(self, outcome: Outcome) -> Int {
+  claim result == match @condition {
+    none => @coins
+    some(Condition { question: :owner(jewel), answer, is_unless }) => if (outcome.split.owner(jewel)
+          == answer)
+        != is_unless {
+      @coins
+    } else {
+      0
+    }
+    some(Condition { question: :author, answer, is_unless }) => if (outcome.author == answer)
+        != is_unless {
+      @coins
+    } else {
+      0
+    }
+  }
+
+  if @is_due_given(answer_to(@question(), outcome)) { @coins } else { 0 }
+}
+
+// Each lost jewel stands for one rejected proposal, and neither can come back.
+pub fn is_still_open(question: Question, answer: Seat, lost: [Jewel]) -> Bool {
+  match question {
+    :owner(jewel) => not lost.has(jewel)
+    :author => answer >= lost.size
+  }
+}
+
+pub spec fn can_happen(outcome: Outcome, lost: [Jewel]) -> Bool {
+  (every jewel in lost { outcome.split.owner(jewel) is none })
+    and (if outcome.author is some(author) { author >= lost.size })
+}
+
+// The most that these payments could come to. A question has only one answer, so payments that
+// need different answers to it don't add up.
+pub fn worst_case(payments: [Payment], lost: [Jewel]) -> Int {
+  claim every outcome: Outcome {
+    if can_happen(outcome, lost) { payments.sum(payment => payment.cost(outcome)) <= result }
+  } by {
+    costs_by_question(payments, outcome)
+  }
+
+  questions.sum(question => worst_answer(payments, question, lost))
+}
+
+fn worst_answer(payments: [Payment], question: Question, lost: [Jewel]) -> Int {
+  claim result >= cost_of_answer(payments, question, none)
+  claim every seat: Seat {
+    if is_still_open(question, seat, lost) { result >= cost_of_answer(payments, question, seat) }
+  }
+
+  var worst = cost_of_answer(payments, question, none)
+  for seat in seats {
+    if is_still_open(question, seat, lost) {
+      worst = max(worst, cost_of_answer(payments, question, seat))
+    }
+  }
+
+  worst
+}
+
+fn cost_of_answer(payments: [Payment], question: Question, answer: Seat?) -> Int {
+  payments.sum(payment => {
+    if payment.question() == question and payment.is_due_given(answer) { payment.coins } else { 0 }
+  })
+}
+
+proof fn costs_by_question(payments: [Payment], outcome: Outcome) {
+  claim payments.sum(payment => payment.cost(outcome))
+    == questions.sum(question => cost_of_answer(payments, question, answer_to(question, outcome)))
+
+  if payments.size > 0 { costs_by_question(payments[..payments.size - 1], outcome) }
+}

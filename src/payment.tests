@@ -1,0 +1,48 @@
+import ./loot { Split }
+
+fn if_gets(coins: Coins, seat: Seat, jewel: Jewel) -> Payment {
+  Payment { coins, condition: Condition { question: :owner(jewel), answer: seat } }
+}
+
+fn unless_gets(coins: Coins, seat: Seat, jewel: Jewel) -> Payment {
+  Payment { coins, condition: Condition { question: :owner(jewel), answer: seat, is_unless: true } }
+}
+
+fn if_passes(coins: Coins, author: Seat) -> Payment {
+  Payment { coins, condition: Condition { question: :author, answer: author } }
+}
+
+expect worst_case([], []) == 0
+expect worst_case([Payment { coins: 5 }, if_passes(7, 0), if_gets(9, 0, :ruby)], []) == 21
+
+// Only one thief can get a jewel, and only one proposal can pass.
+expect worst_case([if_gets(20, 0, :ruby), if_gets(25, 1, :ruby)], []) == 25
+expect worst_case([if_gets(20, 0, :ruby), if_gets(25, 0, :opal)], []) == 45
+expect worst_case([if_gets(20, 0, :ruby), unless_gets(25, 0, :ruby)], []) == 25
+expect worst_case([if_gets(20, 0, :ruby), unless_gets(25, 1, :ruby)], []) == 45
+expect worst_case([if_passes(20, 0), if_passes(10, 1)], []) == 20
+
+// A rejection frees the coins that were waiting on that proposal, or on the lost jewel.
+expect worst_case([if_passes(20, 0), if_passes(10, 1)], [:opal]) == 10
+expect worst_case([if_gets(20, 0, :ruby), unless_gets(5, 0, :ruby)], [:ruby]) == 5
+
+type SmallPayment { coins: Coins, is_about_ruby: Bool, answer: Seat, is_unless: Bool }
+
+test "the worst case is the dearest of all the answers" (drawn: List<SmallPayment>) {
+  payments = drawn.map(small => {
+    question: Question = if small.is_about_ruby { :owner(:ruby) } else { :author }
+    condition = Condition { question, answer: small.answer, is_unless: small.is_unless }
+    Payment { coins: small.coins, condition }
+  })
+
+  answers: [Seat?; 6] = [none, 0, 1, 2, 3, 4]
+  var dearest = 0
+  for author in answers {
+    for owner in answers {
+      split = Split { owners: [none, owner, none, none, none, none, none] }
+      dearest = max(dearest, payments.sum(payment => payment.cost(Outcome { author, split })))
+    }
+  }
+
+  expect worst_case(payments, []) == dearest
+}
