@@ -48,6 +48,10 @@ pub fn Split.is_complete(self, lost: [Jewel]) -> Bool {
   Jewel.all.all(jewel => (@owner(jewel) is none) == lost.has(jewel))
 }
 
+pub spec fn Split.leaves_out(self, lost: [Jewel]) -> Bool {
+  every jewel in lost { @owner(jewel) is none }
+}
+
 // How a game ends: whose proposal passed, if any did, and who got what.
 pub data Outcome { author: Seat? = none, split: Split = Split {} }
 

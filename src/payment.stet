@@ -70,8 +70,7 @@ pub fn is_still_open(question: Question, answer: Seat, lost: [Jewel]) -> Bool {
 }
 
 pub spec fn can_happen(outcome: Outcome, lost: [Jewel]) -> Bool {
-  (every jewel in lost { outcome.split.owner(jewel) is none })
-    and (if outcome.author is some(author) { author >= lost.size })
+  outcome.split.leaves_out(lost) and (if outcome.author is some(author) { author >= lost.size })
 }
 
 // The most that these payments could come to. A question has only one answer, so payments that

@@ -20,7 +20,7 @@ fn includes(whole: Split, some_of: Split) -> Bool {
 // Whether some proposal could make one of these call for yes, and the other for no.
 pub fn can_clash(a: Promise, b: Promise, lost: [Jewel]) -> Bool {
   claim every author: Seat, proposal: Split {
-    if proposal.is_complete(lost) and a.is_due(author, proposal) and b.is_due(author, proposal) {
+    if proposal.leaves_out(lost) and a.is_due(author, proposal) and b.is_due(author, proposal) {
       result or a.vote == b.vote
     }
   }

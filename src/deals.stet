@@ -1,0 +1,216 @@
+// The book of deals, which refuses any that its signers might be unable to keep.
+//
+// An offer binds its maker for as long as it's open. So a thief is only ever refused because of
+// their own deals, and a refusal says nothing about anyone else's.
+import ./loot { Jewel, Outcome, Seat, Split, Vote, thief_count }
+import ./payment { Payment, can_happen, purse }
+import ./promise { Promise }
+
+// The most signed deals and open offers that one thief can have made.
+pub const max_deals = 40
+
+pub type Objection =
+  | with_yourself
+  | too_many_deals
+  | no_such_offer
+  | jewel_is_lost(Jewel)
+  | already_rejected(author: Seat)
+  | will_have_no_vote(voter: Seat, author: Seat)
+  | could_vote_both_ways(author: Seat)
+  | could_owe(coins: Int)
+
+// One signer's side of a deal. The payments go to the other signer.
+pub data Pledge { payments: List<Payment> = [], promises: List<Promise> = [] }
+
+pub fn Pledge.cost(self, outcome: Outcome) -> Int { @payments.sum(each => each.cost(outcome)) }
+
+pub fn Pledge.calls_for(self, vote: Vote, author: Seat, proposal: Split) -> Bool {
+  @promises.any(each => each.vote == vote and each.is_due(author, proposal))
+}
+
+pub data Offer { maker: Seat, taker: Seat, given: Pledge, asked: Pledge }
+
+pub fn Offer.involves(self, seat: Seat) -> Bool { seat == @maker or seat == @taker }
+
+// Each pair of thieves numbers its own deals, since a gap in a shared count would give others away.
+// `signed_in` is the round, counting from 0, and is none while the offer is open.
+pub data Deal { offer: Offer, number: Int, signed_in: Seat? = none }
+
+pub fn Deal.is_signed(self) -> Bool { @signed_in is not none }
+
+// What this deal holds a thief to.
+fn Deal.pledge_of(self, seat: Seat) -> Pledge {
+  if seat == @offer.maker { return @offer.given }
+  if seat == @offer.taker and @is_signed() { @offer.asked } else { Pledge {} }
+}
+
+pub type Book {
+  pub readonly deals: List<Deal> = [],
+  offers_made: [[Int; thief_count]; thief_count] = [[0; thief_count]; thief_count],
+}
+
+pub fn Book.new() -> Book {
+  claim result.deals.is_empty()
+
+  Book {}
+}
+
+pub spec fn Book.owed_by(self, seat: Seat, outcome: Outcome) -> Int {
+  @deals.sum(deal => deal.pledge_of(seat).cost(outcome))
+}
+
+pub fn Book.binds(self, seat: Seat, vote: Vote, author: Seat, proposal: Split) -> Bool {
+  @deals.any(deal => deal.pledge_of(seat).calls_for(vote, author, proposal))
+}
+
+// However the game goes on from here, everyone can keep all of their deals.
+pub spec fn Book.can_be_kept(self, lost: [Jewel]) -> Bool {
+  (every seat: Seat, outcome: Outcome {
+    if can_happen(outcome, lost) { @owed_by(seat, outcome) <= purse }
+  })
+    and every seat: Seat, author: Seat, proposal: Split {
+      if proposal.leaves_out(lost) {
+        not (@binds(seat, :yes, author, proposal) and @binds(seat, :no, author, proposal))
+      }
+    }
+}
+
+pub fn Book.seen_by(self, seat: Seat) -> List<Deal> {
+  @deals.filter(deal => deal.offer.involves(seat))
+}
+
+pub fn Book.offer(edit self, offer: Offer, lost: [Jewel]) -> Deal fails Objection {
+  claim if (old self).can_be_kept(lost) { @can_be_kept(lost) }
+  claim if succeeds {
+    @deals == old @deals + [result] and result.offer == offer and not result.is_signed()
+  } else {
+    self == old self
+  }
+
+  Offer { maker, taker, .. } = offer
+  if maker == taker { fail Objection.with_yourself }
+  if @deals.count(deal => deal.offer.maker == maker) >= max_deals { fail Objection.too_many_deals }
+  check_is_current(offer.given, maker, lost)
+  check_is_current(offer.asked, taker, lost)
+
+  // The taker's other deals are secret, so their side is weighed alone until they sign.
+  Book {}.check_can_add(taker, offer.asked, lost)
+  @check_can_add(maker, offer.given, lost)
+
+  @offers_made[maker][taker] += 1
+  deal = Deal { offer, number: @offers_made[maker][taker] + @offers_made[taker][maker] }
+  @deals.push(deal)
+  deal
+}
+
+pub fn Book.sign(
+  edit self,
+  taker: Seat,
+  maker: Seat,
+  number: Int,
+  round: Seat,
+  lost: [Jewel],
+) -> Deal fails Objection {
+  claim if (old self).can_be_kept(lost) { @can_be_kept(lost) }
+  claim if succeeds {
+    result.offer.taker == taker and result.offer.maker == maker
+  } else {
+    self == old self
+  }
+
+  at = @find_open(taker, maker, number)
+  if @deals[at].offer.taker != taker { fail Objection.no_such_offer }
+  @check_can_add(taker, @deals[at].offer.asked, lost)
+  @deals[at].signed_in = round
+  @deals[at]
+}
+
+// Withdraws or declines an open offer.
+pub fn Book.drop(edit self, seat: Seat, other: Seat, number: Int) -> Deal fails Objection {
+  claim every lost: List<Jewel> {
+    if (old self).can_be_kept(lost) { @can_be_kept(lost) }
+  }
+
+  @deals.remove(@find_open(seat, other, number))
+}
+
+pub fn Book.drop_open_offers(edit self) {
+  claim every lost: List<Jewel> {
+    if (old self).can_be_kept(lost) { @can_be_kept(lost) }
+  }
+
+  @deals.retain(deal => deal.is_signed())
+}
+
+fn Book.find_open(self, seat: Seat, other: Seat, number: Int) -> Size {
+  if seat == other { fail Objection.with_yourself }
+  @deals.find_where(deal => {
+    deal.offer.involves(seat)
+      and deal.offer.involves(other)
+      and deal.number == number
+      and not deal.is_signed()
+  }) else fail Objection.no_such_offer
+}
+
+// Fails unless the thief could keep this pledge along with all of their others.
+fn Book.check_can_add(self, seat: Seat, added: Pledge, lost: [Jewel]) {
+  claim every outcome: Outcome {
+    if succeeds and can_happen(outcome, lost) {
+      @owed_by(seat, outcome) + added.cost(outcome) <= purse
+    }
+  }
+
+  claim every author: Seat, proposal: Split, vote: Vote, other: Vote {
+    if succeeds
+        and proposal.leaves_out(lost)
+        and added.calls_for(vote, author, proposal)
+        and other != vote {
+      not added.calls_for(other, author, proposal) and not @binds(seat, other, author, proposal)
+    }
+  }
+
+  promises = @deals.flat_map(deal => deal.pledge_of(seat).promises) + added.promises
+  for each in added.promises {
+    if promises.any(other => promise.can_clash(each, other, lost)) {
+      fail Objection.could_vote_both_ways(each.author)
+    }
+  }
+
+  payments = @deals.flat_map(deal => deal.pledge_of(seat).payments) + added.payments
+  most = payment.worst_case(payments, lost)
+  prove every outcome: Outcome {
+    payments.sum(each => each.cost(outcome)) == @owed_by(seat, outcome) + added.cost(outcome)
+  } by {
+    costs_by_deal(@deals, seat, outcome)
+  }
+
+  if most > purse { fail Objection.could_owe(most) }
+}
+
+proof fn costs_by_deal(deals: [Deal], seat: Seat, outcome: Outcome) {
+  claim deals.flat_map(deal => deal.pledge_of(seat).payments).sum(each => each.cost(outcome))
+    == deals.sum(deal => deal.pledge_of(seat).cost(outcome))
+
+  if deals.size > 0 { costs_by_deal(deals[..deals.size - 1], seat, outcome) }
+}
+
+// Fails if a term is about something that's already settled, so that nobody is sold an empty
+// promise.
+fn check_is_current(pledge: Pledge, seat: Seat, lost: [Jewel]) {
+  for each in pledge.payments {
+    condition = each.condition else continue
+    if payment.is_still_open(condition.question, condition.answer, lost) { continue }
+    fail match condition.question {
+      :owner(jewel) => Objection.jewel_is_lost(jewel)
+      :author => Objection.already_rejected(condition.answer)
+    }
+  }
+
+  for each in pledge.promises {
+    if each.author < lost.size { fail Objection.already_rejected(each.author) }
+    if seat < each.author { fail Objection.will_have_no_vote(seat, each.author) }
+    if lost.first_where(jewel => each.gifts.owner(jewel) is not none) is some(jewel) {
+      fail Objection.jewel_is_lost(jewel)
+    }
+  }
+}
