@@ -1,5 +1,6 @@
 // The rules of one game. Its secrets are private to this module, and leave it only in a `View`.
 import random
+import ./deals { Book, Deal, Objection, Offer }
 import ./loot { Jewel, Outcome, Seat, Split, Values, Vote, jewel_count, seats, thief_count }
 
 pub type Refusal =
@@ -12,6 +13,8 @@ pub type Refusal =
   | nothing_to_vote_on
   | no_vote
   | already_voted
+  | promised(Vote)
+  | no_deals_now
   | game_over
 
 pub type Ballots = [Vote?; thief_count]
@@ -19,6 +22,9 @@ pub data Tally { yes: Int, no: Int }
 
 pub type Event =
   | readied(Seat)
+  | offered(Deal)
+  | signed(Deal)
+  | dropped(by: Seat, deal: Deal)
   | bargaining_ended
   | proposed(Split)
   | voted(Seat)
@@ -27,6 +33,14 @@ pub type Event =
   | accepted(author: Seat, tally: Tally)
   | round_began
   | ended
+
+pub fn Event.is_seen_by(self, seat: Seat) -> Bool {
+  match self {
+    :offered(deal) | :signed(deal) | :dropped(_, deal) => deal.offer.involves(seat)
+    :readied(_) | :bargaining_ended | :proposed(_) | :voted(_) => true
+    :rejected(_, _, _) | :accepted(_, _) | :round_began | :ended => true
+  }
+}
 
 type Phase =
   | bargaining(is_ready: [Bool; thief_count])
@@ -40,11 +54,24 @@ const fresh_round: Phase = :bargaining([false; thief_count])
 type LossOrder = List<Jewel> where it.size == jewel_count and Jewel.all.all(jewel => it.has(jewel))
 
 pub type Game {
-  values: List<Values>,
+  values: [Values; thief_count],
   loss_order: LossOrder,
   author: Seat = 0,  // whose turn it is, which is also the number of rejections before it
   phase: Phase = fresh_round,
+  book: Book = Book.new(),
 }
+  // Nobody can be made to vote both ways, or to pay more than they have.
+  claim @book.can_be_kept(@loss_order[..@author])
+  // No ballot breaks a promise, and an offer that wasn't signed in time binds nobody.
+  claim if @phase is :voting(split, ballots) {
+    keeps_promises(ballots, @book, @author, split) and @book.deals.all(deal => deal.is_signed())
+  }
+  // A signed deal is never changed or torn up.
+  claim every method {
+    every deal in old @book.deals {
+      if deal.is_signed() { @book.deals.has(deal) }
+    }
+  }
   // A proposal gives each jewel that's left to a thief, and a rejected author has no say in it.
   claim if @phase is :voting(split, ballots) {
     split.is_complete(@loss_order[..@author]) and every seat in 0..@author { ballots[seat] is none }
@@ -58,6 +85,12 @@ pub type Game {
   claim every method { @loss_order == old @loss_order and @author >= old @author }
   // No move takes the game back to an earlier phase.
   claim every method { @phases_left() <= old @phases_left() }
+
+spec fn keeps_promises(ballots: Ballots, book: Book, author: Seat, split: Split) -> Bool {
+  every seat: Seat, vote: Vote {
+    if book.binds(seat, vote, author, split) { ballots[seat] is none or ballots[seat] == vote }
+  }
+}
 
 pub fn Game.new(edit rng: random.Rng) -> Game {
   var loss_order = copy Jewel.all[..]
@@ -88,6 +121,46 @@ fn Game.lost(self) -> [Jewel] { @loss_order[..@author] }
 // Those before the author have had their own proposals rejected.
 fn Game.has_vote(self, seat: Seat) -> Bool { seat >= @author }
 
+pub fn Game.offer(edit self, offer: Offer) -> Event fails Refusal | Objection {
+  claim if succeeds { is_between(offer.maker, offer.taker, result, old self, self) }
+
+  @check_can_deal()
+  :offered(@book.offer(offer, @loss_order[..@author]))
+}
+
+pub fn Game.sign(edit self, taker: Seat, maker: Seat, number: Int) -> Event
+    fails Refusal | Objection {
+  claim if succeeds { is_between(maker, taker, result, old self, self) }
+
+  @check_can_deal()
+  :signed(@book.sign(taker, maker, number, @author, @loss_order[..@author]))
+}
+
+pub fn Game.drop(edit self, seat: Seat, other: Seat, number: Int) -> Event
+    fails Refusal | Objection {
+  claim if succeeds { is_between(seat, other, result, old self, self) }
+
+  @check_can_deal()
+  :dropped(seat, @book.drop(seat, other, number))
+}
+
+// Nobody but these two is told of the event, or can see that anything has changed.
+spec fn is_between(a: Seat, b: Seat, event: Event, before: Game, after: Game) -> Bool {
+  every seat: Seat {
+    if seat != a and seat != b {
+      not event.is_seen_by(seat) and after.view(seat) == before.view(seat)
+    }
+  }
+}
+
+fn Game.check_can_deal(self) {
+  match @phase {
+    :bargaining(_) | :proposing => {}
+    :voting(_, _) => fail Refusal.no_deals_now
+    :over(_) => fail Refusal.game_over
+  }
+}
+
 // The author has to wait for everyone, or could rush a vote before anyone has made a deal.
 pub fn Game.ready(edit self, seat: Seat) -> List<Event> fails Refusal {
   :bargaining(before) = @phase else fail Refusal.not_bargaining
@@ -116,6 +189,7 @@ pub fn Game.propose(edit self, seat: Seat, split: Split) -> List<Event> fails Re
   }
 
   if not split.is_complete(@lost()) { fail Refusal.incomplete_split }
+  @book.drop_open_offers()
   @phase = :voting(split, [none; thief_count])
   [:proposed(split)]
 }
@@ -124,6 +198,7 @@ pub fn Game.vote(edit self, seat: Seat, vote: Vote) -> List<Event> fails Refusal
   :voting(split, before) = @phase else fail Refusal.nothing_to_vote_on
   if not @has_vote(seat) { fail Refusal.no_vote }
   if before[seat] is not none { fail Refusal.already_voted }
+  if @promised_vote(seat) is some(promised) and vote != promised { fail Refusal.promised(promised) }
   var ballots = before
   ballots[seat] = vote
   @phase = :voting(split, ballots)
@@ -157,11 +232,20 @@ pub fn Game.time_out(edit self) -> List<Event> {
 }
 
 fn Game.silent_vote(self, seat: Seat) -> Vote {
+  if @promised_vote(seat) is some(vote) { return vote }
   if seat == @author { :yes } else { :no }
+}
+
+// How a thief's deals make them vote on the proposal that's on the table.
+fn Game.promised_vote(self, seat: Seat) -> Vote? {
+  :voting(split, _) = @phase else return none
+  if @book.binds(seat, :yes, @author, split) { return :yes }
+  if @book.binds(seat, :no, @author, split) { :no } else { none }
 }
 
 fn Game.count_votes(edit self, split: Split, ballots: Ballots) -> List<Event> {
   proved require @phase == :voting(split, ballots)
+  proved require every seat in @author..thief_count { ballots[seat] is not none }
 
   // More than half of the votes that are left accept a proposal, and nothing else does.
   claim if 2 * ballots.count(ballot => ballot == :yes) > thief_count - old @author {
@@ -190,6 +274,7 @@ fn Game.reject(edit self, tally: Tally?) -> List<Event> {
   proved require not @is_over()
   claim was_rejected(old self, self)
 
+  @book.drop_open_offers()
   rejection = Event.rejected(@author, tally, @loss_order[@author])
   if @author == thief_count - 1 {
     @phase = :over(Outcome {})
@@ -231,10 +316,13 @@ pub data View {
   awaited: List<Seat>,
   lost: List<Jewel>,
   at_stake: Jewel,
+  deals: List<Deal>,
+  promised_vote: Vote?,
 }
 
 pub fn Game.view(self, seat: Seat) -> View {
   claim result.values == @values[seat]
+  claim every deal in result.deals { deal.offer.maker == seat or deal.offer.taker == seat }
 
   View {
     seat,
@@ -244,5 +332,7 @@ pub fn Game.view(self, seat: Seat) -> View {
     awaited: @awaited(),
     lost: @lost(),
     at_stake: @loss_order[@author],
+    deals: @book.seen_by(seat),
+    promised_vote: @promised_vote(seat),
   }
 }

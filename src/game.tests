@@ -1,3 +1,6 @@
+import ./deals { Pledge }
+import ./promise { Promise }
+
 // A game that loses its jewels in their usual order, beginning with the diamond.
 fn sample_game() -> Game {
   var rng = random.new(1)
@@ -93,4 +96,50 @@ test "an author who proposes nothing in time is rejected" {
   var game = sample_game()
   expect game.time_out() == [:bargaining_ended]
   expect game.time_out() == [:rejected(0, none, :diamond), :round_began]
+}
+
+// The first thief asks another to vote yes, if that thief gets the ruby.
+fn Game.ask_for_vote(edit self, taker: Seat) -> Event {
+  gifts = Split { owners: [none, taker, none, none, none, none, none] }
+  asked = Pledge { promises: [Promise { author: 0, vote: :yes, gifts }] }
+  @offer(Offer { maker: 0, taker, given: Pledge {}, asked })
+}
+
+test "a promised vote can't be broken, but binds only when its condition holds" {
+  var game = sample_game()
+  for taker in [1, 2] {
+    _ = game.ask_for_vote(taker)
+    _ = game.sign(taker, 0, 1)
+  }
+
+  game.open_vote(game.all_to(1))
+  expect game.vote(1, :no) fails :promised(:yes)
+  expect game.vote(1, :yes) == [:voted(1)]
+  expect game.vote(2, :no) == [:voted(2)]
+}
+
+test "a promised vote is cast for a thief who stays silent" {
+  var game = sample_game()
+  _ = game.ask_for_vote(1)
+  _ = game.sign(1, 0, 1)
+  game.open_vote(game.all_to(1))
+  _ = game.vote(2, :yes)
+  expect game.time_out() == [:accepted(0, Tally { yes: 3, no: 2 }), :ended]
+}
+
+test "a proposal ends the dealing, and open offers lapse" {
+  var game = sample_game()
+  _ = game.ask_for_vote(1)
+  game.open_vote(game.all_to(1))
+  expect game.sign(1, 0, 1) fails :no_deals_now
+  expect game.ask_for_vote(2) fails :no_deals_now
+  expect game.view(1).deals == []
+  expect game.vote(1, :no) == [:voted(1)]
+}
+
+test "an offer is seen only by its two thieves" {
+  var game = sample_game()
+  event = game.ask_for_vote(3)
+  expect seats.filter(seat => event.is_seen_by(seat)) == [0, 3]
+  expect seats.filter(seat => not game.view(seat).deals.is_empty()) == [0, 3]
 }

@@ -119,7 +119,9 @@ fn Gang.deadline(self, playing: Game) -> MonotonicTime {
 fn Gang.report(self, events: [Event], now: MonotonicTime) -> List<Letter> {
   seats.flat_map(seat => {
     narrator = @narrator(seat, now)
-    events.flat_map(event => @to(seat, narrator.tell(event)))
+    events
+      .filter(event => event.is_seen_by(seat))
+      .flat_map(event => @to(seat, narrator.tell(event)))
   })
 }
 

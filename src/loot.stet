@@ -1,4 +1,5 @@
 // The thieves, the jewels, and the ways that they can be divided.
+import arrays
 import random
 
 pub const thief_count = 5
@@ -21,7 +22,7 @@ const point_ladder: [u8; jewel_count] = [30, 22, 16, 12, 9, 7, 4]
 pub fn Values.of(self, jewel: Jewel) -> Int { @points[Int(jewel)] }
 
 // Draws values for each seat, no two alike.
-pub fn draw_values(edit rng: random.Rng) -> List<Values> {
+pub fn draw_values(edit rng: random.Rng) -> [Values; thief_count] {
   var drawn = List<Values>()
   while drawn.size < thief_count {
     var points = point_ladder
@@ -29,7 +30,7 @@ pub fn draw_values(edit rng: random.Rng) -> List<Values> {
     _ = drawn.push_unique(Values { points })
   }
 
-  drawn
+  arrays.map(seats, seat => drawn[seat])
 }
 
 // Who gets each jewel. A jewel has one owner or none, so it can't be shared or given twice.

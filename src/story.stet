@@ -1,7 +1,9 @@
 // Puts a game into words for one thief. It sees only that thief's `View`, so it has no secrets to
 // let slip.
+import ./deals { Deal }
 import ./game { Event, Refusal, Tally, View }
 import ./loot { Jewel, Seat, Split, seats, thief_count }
+import ./wording
 
 // `names` is in the order of the seats.
 pub data Narrator { names: List<Text>, view: View, time_left: Duration }
@@ -16,6 +18,8 @@ pub fn Narrator.opening(self) -> Text {
 pub fn Narrator.tell(self, event: Event) -> Text {
   match event {
     :readied(seat) => "{@names[seat]} is ready."
+    :offered(deal) | :signed(deal) => @describe(deal)
+    :dropped(by, deal) => "Dropped by {@names[by]} ({@label(deal)})."
     :bargaining_ended => "The bargaining is over. {@prompt()}"
     :proposed(_) => @prompt()
     :voted(seat) => "{@names[seat]} has voted."
@@ -59,11 +63,30 @@ fn Narrator.prompt(self) -> Text {
       "Divide the loot: propose NAME JEWEL JEWEL, NAME JEWEL, ... {@clock()}"
     :proposing => "{author} is dividing the loot. {@clock()}"
     :voting(split) => {
-      request = if is_awaited { "Type vote yes, or vote no." } else { "The others are voting." }
+      request = if is_awaited { @ballot_request() } else { "The others are voting." }
       "{author} proposes:\n{@shares(split)}\n{request} {@clock()}"
     }
     :over => "The game is over."
   }
+}
+
+fn Narrator.ballot_request(self) -> Text {
+  vote = @view.promised_vote else return "Type vote yes, or vote no."
+  "You're bound by a deal: type vote {vote.name}."
+}
+
+// What this thief calls a deal in commands: the other signer's name, and its number.
+fn Narrator.label(self, deal: Deal) -> Text {
+  other = if deal.offer.maker == @view.seat { deal.offer.taker } else { deal.offer.maker }
+  "{@names[other]} {deal.number}"
+}
+
+fn Narrator.describe(self, deal: Deal) -> Text {
+  label = @label(deal)
+  terms = wording.terms(deal.offer, @names)
+  if deal.is_signed() { return "Signed ({label}): {terms}." }
+  if deal.offer.maker == @view.seat { return "You offer ({label}): {terms}." }
+  "{@names[deal.offer.maker]} offers: {terms}. Type sign {label}, or drop {label}."
 }
 
 fn Narrator.clock(self) -> Text {
@@ -122,6 +145,8 @@ pub fn Narrator.explain(self, refusal: Refusal) -> Text {
     :nothing_to_vote_on => "There's no proposal to vote on yet."
     :no_vote => "You lost your vote when your proposal failed."
     :already_voted => "You've voted already."
+    :promised(vote) => "You signed a deal to vote {vote.name}."
+    :no_deals_now => "No deals can be made during a vote."
     :game_over => "The game is over."
   }
 }
