@@ -7,7 +7,8 @@ const default_hideout = "den"
 // Thieves are named in the middle of commands, so none may be called by a word that commands use.
 const reserved_words: List<Text> = [
   "i", "me", "mine", "my", "you", "yours", "your", "and", "if", "unless", "on", "get", "gets",
-  "diamond", "ruby", "emerald", "sapphire", "opal", "pearl", "topaz", "error",
+  "proposal", "coin", "coins", "diamond", "ruby", "emerald", "sapphire", "opal", "pearl", "topaz",
+  "error",
 ]
 
 // What's wrong with a line, in words for whoever typed it.
@@ -17,13 +18,19 @@ Mistake is Shown {
   fn text(self) -> Text { @advice }
 }
 
-pub type Command = help | quit | join(name: Text, hideout: Text) | move(Move)
+pub type Command = help | help_deals | quit | join(name: Text, hideout: Text) | move(Move)
 
 // A command that only a member of a gang can give.
-pub type Move = say(Text) | tell(name: Text, message: Text) | look | act(Action)
+pub type Move = say(Text) | tell(name: Text, message: Text) | look | list_deals | act(Action)
 
 // A move that changes the game. Text that names thieves is left for a `phrase.Speaker` to read.
-pub type Action = ready | propose(Text) | vote(Vote)
+pub type Action =
+  | offer(name: Text, terms: Text)
+  | sign(name: Text, number: Int)
+  | drop(name: Text, number: Int)
+  | ready
+  | propose(Text)
+  | vote(Vote)
 
 // Returns none for a blank line.
 pub fn parse(line: [u8]) -> Command? fails Mistake {
@@ -39,12 +46,15 @@ pub fn parse(line: [u8]) -> Command? fails Mistake {
   lowered = rest.lower_ascii()
   words = lowered.words().list()
   match verb.lower_ascii() {
-    "help" => :help
+    "help" => if lowered is "deals" | "offer" { :help_deals } else { :help }
     "quit" => :quit
     "join" => parse_join(words)
     "say" => :move(parse_say(rest))
     "tell" => :move(parse_tell(rest))
     "look" => :move(:look)
+    "deals" => :move(:list_deals)
+    "offer" => :move(:act(parse_offer(lowered)))
+    "sign" | "drop" => :move(:act(parse_answer(verb.lower_ascii(), words)))
     "ready" => :move(:act(:ready))
     "propose" => :move(:act(:propose(lowered)))
     "vote" => :move(:act(:vote(Vote.from_name(lowered) else fail usage("vote yes, or vote no"))))
@@ -93,4 +103,17 @@ fn parse_tell(text: Str) -> Move {
   (name, message) = split_first_word(text)
   if message.is_empty() { fail usage("tell NAME MESSAGE") }
   :tell(name.lower_ascii(), message)
+}
+
+fn parse_offer(text: Str) -> Action {
+  (name, terms) = split_first_word(text)
+  if terms.is_empty() { fail usage("offer NAME TERM, TERM, ... See help deals.") }
+  :offer(name.trim_suffix(":"), terms)
+}
+
+// The number is required, or an offer could be swapped for another just before it's signed.
+fn parse_answer(verb: Str, words: [Str]) -> Action {
+  [name, digits] = words else fail usage("{verb} NAME NUMBER")
+  number = digits.to_int() else fail usage("{verb} NAME NUMBER")
+  if verb == "sign" { :sign(name, number) } else { :drop(name, number) }
 }

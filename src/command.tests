@@ -3,6 +3,9 @@ expect parse("JOIN Ann") == :join("ann", "den")
 expect parse(" join  ann  Attic ") == :join("ann", "attic")
 expect parse("say Trust  ME") == :move(:say("Trust  ME"))
 expect parse("tell Bob Not you") == :move(:tell("bob", "Not you"))
+expect parse("offer Bob: I pay 5") == :move(:act(:offer("bob", "i pay 5")))
+expect parse("SIGN bob 2") == :move(:act(:sign("bob", 2)))
+expect parse("drop bob 2") == :move(:act(:drop("bob", 2)))
 expect parse("Vote YES") == :move(:act(:vote(:yes)))
 
 test "a line that isn't a command is refused" {
@@ -16,6 +19,9 @@ test "a line that isn't a command is refused" {
     "join you",
     "vote",
     "vote maybe",
+    "offer bob",
+    "sign bob",
+    "drop bob one",
     "say",
     "tell bob",
     "say a\rbob says: b",

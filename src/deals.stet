@@ -16,8 +16,8 @@ pub type Objection =
   | jewel_is_lost(Jewel)
   | already_rejected(author: Seat)
   | will_have_no_vote(voter: Seat, author: Seat)
-  | could_vote_both_ways(author: Seat)
-  | could_owe(coins: Int)
+  | could_vote_both_ways(voter: Seat, author: Seat)
+  | could_owe(payer: Seat, coins: Int)
 
 // One signer's side of a deal. The payments go to the other signer.
 pub data Pledge { payments: List<Payment> = [], promises: List<Promise> = [] }
@@ -172,7 +172,7 @@ fn Book.check_can_add(self, seat: Seat, added: Pledge, lost: [Jewel]) {
   promises = @deals.flat_map(deal => deal.pledge_of(seat).promises) + added.promises
   for each in added.promises {
     if promises.any(other => promise.can_clash(each, other, lost)) {
-      fail Objection.could_vote_both_ways(each.author)
+      fail Objection.could_vote_both_ways(seat, each.author)
     }
   }
 
@@ -184,7 +184,7 @@ fn Book.check_can_add(self, seat: Seat, added: Pledge, lost: [Jewel]) {
     costs_by_deal(@deals, seat, outcome)
   }
 
-  if most > purse { fail Objection.could_owe(most) }
+  if most > purse { fail Objection.could_owe(seat, most) }
 }
 
 proof fn costs_by_deal(deals: [Deal], seat: Seat, outcome: Outcome) {

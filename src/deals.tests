@@ -20,7 +20,7 @@ fn Book.ask(edit self, maker: Seat, taker: Seat, asked: Pledge) -> Int {
 test "an open offer holds its maker's coins until it's dropped" {
   var book = Book.new()
   _ = book.give(0, 1, pays(20))
-  expect book.give(0, 2, pays(11)) fails :could_owe(31)
+  expect book.give(0, 2, pays(11)) fails :could_owe(0, 31)
   _ = book.give(0, 2, pays(10))
   dropper: Seat = each(0, 1)
   _ = book.drop(dropper, 1 - dropper, 1)
@@ -31,7 +31,7 @@ test "the same coins can back two payments that can't both fall due" {
   var book = Book.new()
   _ = book.give(0, 1, pays_if_ruby_goes_to(30, 1))
   _ = book.give(0, 2, pays_if_ruby_goes_to(30, 2))
-  expect book.give(0, 3, pays_if_ruby_goes_to(1, 2)) fails :could_owe(31)
+  expect book.give(0, 3, pays_if_ruby_goes_to(1, 2)) fails :could_owe(0, 31)
   _ = book.give(0, 3, pays(30), lost: [:ruby])
 }
 
@@ -40,7 +40,7 @@ test "coins that a thief is promised can't be spent" {
   _ = book.give(0, 1, pays(20))
   _ = book.sign(1, 0, 1, 0, [])
   _ = book.give(1, 2, pays(30))
-  expect book.give(1, 2, pays(1)) fails :could_owe(31)
+  expect book.give(1, 2, pays(1)) fails :could_owe(1, 31)
 }
 
 test "a vote that's already sold is refused to its seller, and not to the second buyer" {
@@ -48,8 +48,8 @@ test "a vote that's already sold is refused to its seller, and not to the second
   _ = book.ask(0, 3, votes(:yes, 0))
   _ = book.sign(3, 0, 1, 0, [])
   _ = book.ask(1, 3, votes(:no, 0))
-  expect book.sign(3, 1, 1, 0, []) fails :could_vote_both_ways(0)
-  expect book.give(3, 2, votes(:no, 0)) fails :could_vote_both_ways(0)
+  expect book.sign(3, 1, 1, 0, []) fails :could_vote_both_ways(3, 0)
+  expect book.give(3, 2, votes(:no, 0)) fails :could_vote_both_ways(3, 0)
 
   // Selling the same vote twice is allowed.
   _ = book.ask(2, 3, votes(:yes, 0))
@@ -59,10 +59,10 @@ test "a vote that's already sold is refused to its seller, and not to the second
 test "an offer that nobody could keep is refused at once" {
   var book = Book.new()
   both = Pledge { promises: votes(:yes, 0).promises + votes(:no, 0).promises }
-  expect book.ask(0, 1, both) fails :could_vote_both_ways(0)
+  expect book.ask(0, 1, both) fails :could_vote_both_ways(1, 0)
   expect book.ask(0, 1, Pledge {
     payments: pays(20).payments + pays(20).payments,
-  }) fails :could_owe(40)
+  }) fails :could_owe(1, 40)
 
   expect book.give(0, 0, pays(1)) fails :with_yourself
 }

@@ -2,6 +2,7 @@
 // about it.
 import random
 import ./command { Action, Mistake, Move }
+import ./deals { Objection }
 import ./game { Event, Game, Refusal }
 import ./loot { Seat, seats, thief_count }
 import ./phrase { Speaker }
@@ -65,7 +66,7 @@ pub fn Gang.leave(edit self, client: ClientId) -> List<Letter> {
   }
 
   @members[seat].client = none
-  @to_all("{name} has gone, but keeps their seat.")
+  @to_all("{name} has gone, but their deals stand.")
 }
 
 pub fn Gang.play(edit self, client: ClientId, move: Move, now: MonotonicTime) -> List<Letter> {
@@ -79,10 +80,16 @@ pub fn Gang.play(edit self, client: ClientId, move: Move, now: MonotonicTime) ->
     }
     :look if @game is none => @to(seat, @roll_call())
     :look => @to(seat, @narrator(seat, now).status())
+    :list_deals if @game is none => fail not_begun()
+    :list_deals => @to(seat, @narrator(seat, now).deal_list())
     :act(action) => {
       phases_before = @game?.phases_left()
-      events = @act(seat, action) catch Refusal(refusal) {
-        fail Mistake { advice: @narrator(seat, now).explain(refusal) }
+      events = @act(seat, action) catch e {
+        fail match e {
+          Mistake(mistake) => mistake
+          Refusal(refusal) => Mistake { advice: @narrator(seat, now).explain(refusal) }
+          Objection(objection) => Mistake { advice: @narrator(seat, now).object(objection) }
+        }
       }
 
       if @game?.phases_left() != phases_before { @phase_began = now }
@@ -93,12 +100,21 @@ pub fn Gang.play(edit self, client: ClientId, move: Move, now: MonotonicTime) ->
 
 fn Gang.act(edit self, seat: Seat, action: Action) -> List<Event> {
   speaker = Speaker { names: @names(), seat }
-  edit playing = @game else fail Mistake { advice: "The game begins when there are five of you." }
+  edit playing = @game else fail not_begun()
   match action {
+    :offer(name, terms) => [
+      playing.offer(Speaker { ..speaker, addressee: speaker.known_thief(name) }.offer(terms)),
+    ]
+    :sign(name, number) => [playing.sign(seat, speaker.known_thief(name), number)]
+    :drop(name, number) => [playing.drop(seat, speaker.known_thief(name), number)]
     :ready => playing.ready(seat)
     :propose(text) => playing.propose(seat, speaker.split(text))
     :vote(vote) => playing.vote(seat, vote)
   }
+}
+
+fn not_begun() -> Mistake {
+  Mistake { advice: "The game begins when there are five of you." }
 }
 
 pub fn Gang.is_overdue(self, now: MonotonicTime) -> Bool {

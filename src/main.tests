@@ -166,3 +166,40 @@ test "only a client that's in no gang is dropped for its silence" with scenarios
     expect send("waiting", "look") == "Here: ann (1 of 5).\n"
   })
 }
+
+test "two thieves sign a deal that nobody else hears of, and the vote is enforced" with scenarios {
+  with_server(() => {
+    order = start_game()
+    [buyer, seller, rival, ..] = order else panic("there are five")
+    terms = "{buyer} pays 5; {seller} votes yes on {buyer}'s proposal"
+    expect send(buyer, "offer {seller} i pay 5, you vote yes on mine")
+      == "You offer ({seller} 1): {terms}.\n"
+    expect receive(seller) == "{buyer} offers: {terms}. Type sign {buyer} 1, or drop {buyer} 1.\n"
+    expect send(seller, "sign {buyer} 1") == "Signed ({buyer} 1): {terms}.\n"
+    expect send(buyer, "deals") == "Signed ({seller} 1): {terms}.\n".repeat(2)
+    expect send(rival, "deals") == "You have no deals, and no open offers.\n"
+
+    all_send([rival], "offer {seller} i pay 9, you vote no on {buyer}'s")
+    expect send(seller, "sign {rival} 1")
+      .ends_with("Error: That could make {seller} vote both ways on {buyer}'s proposal.\n")
+    expect receive(rival) == ""
+    all_send([seller], "drop {rival} 1")
+    expect receive(rival) == "Dropped by {seller} ({seller} 1).\n"
+
+    all_send(order, "ready")
+    all_send([buyer], "propose me {everything}")
+    expect receive(seller).contains("You're bound by a deal: type vote yes.")
+    expect send(seller, "vote no") == "Error: You signed a deal to vote yes.\n"
+  })
+}
+
+test "an offer that's signed and withdrawn at once ends one way, for both thieves" with scenarios {
+  with_server(() => {
+    _ = start_game()
+    all_send(["ann"], "offer bob i pay 5")
+    moves = [("ann", "drop bob 1"), ("bob", "sign ann 1")]
+    heard = simulate(only: [], () => tasks.map(moves, ((name, line)) => send(name, line)))
+    expect heard.count(text => text.contains("Error: There's no such offer")) == 1
+    expect heard.all(text => text.contains("Signed")) != heard.all(text => text.contains("Dropped"))
+  })
+}

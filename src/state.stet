@@ -51,6 +51,7 @@ pub fn State.is_in_gang(self, client: ClientId) -> Bool { @gang_of.has(client) }
 pub fn State.run(edit self, edit tx: Tx, client: ClientId, command: Command) {
   match command {
     :help => @post.send(edit tx, client, help.commands)
+    :help_deals => @post.send(edit tx, client, help.deals)
     :quit => @post.hang_up(edit tx, client, "Goodbye.")
     :join(name, hideout) => @join(edit tx, client, name, hideout)
     :move(move) => @play(edit tx, client, move)

@@ -1,8 +1,9 @@
 // Puts a game into words for one thief. It sees only that thief's `View`, so it has no secrets to
 // let slip.
-import ./deals { Deal }
+import ./deals { Deal, Objection, max_deals }
 import ./game { Event, Refusal, Tally, View }
 import ./loot { Jewel, Seat, Split, seats, thief_count }
+import ./payment { purse }
 import ./wording
 
 // `names` is in the order of the seats.
@@ -32,6 +33,12 @@ pub fn Narrator.tell(self, event: Event) -> Text {
 
 // The answer to `look`.
 pub fn Narrator.status(self) -> Text { "{@situation()}\nWaiting for {@list_names(@view.awaited)}." }
+
+// The answer to `deals`.
+pub fn Narrator.deal_list(self) -> Text {
+  if @view.deals.is_empty() { return "You have no deals, and no open offers." }
+  @view.deals.map(deal => @describe(deal)).join("\n")
+}
 
 fn Narrator.situation(self) -> Text {
   author = @names[@view.author]
@@ -148,5 +155,20 @@ pub fn Narrator.explain(self, refusal: Refusal) -> Text {
     :promised(vote) => "You signed a deal to vote {vote.name}."
     :no_deals_now => "No deals can be made during a vote."
     :game_over => "The game is over."
+  }
+}
+
+pub fn Narrator.object(self, objection: Objection) -> Text {
+  match objection {
+    :with_yourself => "A deal takes two thieves."
+    :too_many_deals => "You can make at most {max_deals} deals, counting your open offers."
+    :no_such_offer => "There's no such offer open to you. Type deals to list them."
+    :jewel_is_lost(jewel) => "The {jewel.name} is already lost."
+    :already_rejected(author) => "{@names[author]}'s proposal has already failed."
+    :will_have_no_vote(voter, author) =>
+      "{@names[voter]} proposes before {@names[author]}, so has no vote on that proposal."
+    :could_vote_both_ways(voter, author) =>
+      "That could make {@names[voter]} vote both ways on {@names[author]}'s proposal."
+    :could_owe(payer, coins) => "That could make {@names[payer]} pay {coins} coins, of {purse}."
   }
 }
