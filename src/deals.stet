@@ -44,6 +44,25 @@ fn Deal.pledge_of(self, seat: Seat) -> Pledge {
   if seat == @offer.taker and @is_signed() { @offer.asked } else { Pledge {} }
 }
 
+// The coins that a thief pays under this deal, if the game ends in this way.
+pub fn Deal.takes_from(self, seat: Seat, outcome: Outcome) -> Int {
+  claim if @is_signed() and seat == @offer.maker { result == @offer.given.cost(outcome) }
+  claim if @is_signed() and seat == @offer.taker and seat != @offer.maker {
+    result == @offer.asked.cost(outcome)
+  }
+
+  claim if not (@is_signed() and @offer.involves(seat)) { result == 0 }
+
+  if not @is_signed() { return 0 }
+  @pledge_of(seat).cost(outcome)
+}
+
+// The coins that a thief is paid under this deal, which are those that the other signer pays.
+pub fn Deal.pays_to(self, seat: Seat, outcome: Outcome) -> Int {
+  if seat == @offer.maker { return @takes_from(@offer.taker, outcome) }
+  if seat == @offer.taker { @takes_from(@offer.maker, outcome) } else { 0 }
+}
+
 pub type Book {
   pub readonly deals: List<Deal> = [],
   offers_made: [[Int; thief_count]; thief_count] = [[0; thief_count]; thief_count],
@@ -63,6 +82,12 @@ pub fn Book.binds(self, seat: Seat, vote: Vote, author: Seat, proposal: Split) -
   @deals.any(deal => deal.pledge_of(seat).calls_for(vote, author, proposal))
 }
 
+// Paying up never costs more than the book allowed for.
+pub proof fn settling_is_covered(book: Book, seat: Seat, outcome: Outcome) {
+  claim book.signed().sum(deal => deal.takes_from(seat, outcome)) <= book.owed_by(seat, outcome)
+  claim book.signed().sum(deal => deal.pays_to(seat, outcome)) >= 0
+}
+
 // However the game goes on from here, everyone can keep all of their deals.
 pub spec fn Book.can_be_kept(self, lost: [Jewel]) -> Bool {
   (every seat: Seat, outcome: Outcome {
@@ -74,6 +99,8 @@ pub spec fn Book.can_be_kept(self, lost: [Jewel]) -> Bool {
       }
     }
 }
+
+pub fn Book.signed(self) -> List<Deal> { @deals.filter(deal => deal.is_signed()) }
 
 pub fn Book.seen_by(self, seat: Seat) -> List<Deal> {
   @deals.filter(deal => deal.offer.involves(seat))

@@ -1,7 +1,9 @@
-// The rules of one game. Its secrets are private to this module, and leave it only in a `View`.
+// The rules of one game. Its secrets are private to this module, and leave it only in a `View`,
+// or in the `Ending`.
 import random
 import ./deals { Book, Deal, Objection, Offer }
 import ./loot { Jewel, Outcome, Seat, Split, Values, Vote, jewel_count, seats, thief_count }
+import ./reckoning { Ending }
 
 pub type Refusal =
   | not_bargaining
@@ -32,13 +34,12 @@ pub type Event =
   | rejected(author: Seat, tally: Tally?, lost: Jewel)
   | accepted(author: Seat, tally: Tally)
   | round_began
-  | ended
 
 pub fn Event.is_seen_by(self, seat: Seat) -> Bool {
   match self {
     :offered(deal) | :signed(deal) | :dropped(_, deal) => deal.offer.involves(seat)
     :readied(_) | :bargaining_ended | :proposed(_) | :voted(_) => true
-    :rejected(_, _, _) | :accepted(_, _) | :round_began | :ended => true
+    :rejected(_, _, _) | :accepted(_, _) | :round_began => true
   }
 }
 
@@ -261,7 +262,7 @@ fn Game.count_votes(edit self, split: Split, ballots: Ballots) -> List<Event> {
 
   if 2 * tally.yes <= thief_count - @author { return @reject(tally) }
   @phase = :over(Outcome { author: @author, split })
-  [:accepted(@author, tally), :ended]
+  [:accepted(@author, tally)]
 }
 
 // The author's vote and one more jewel are gone. With the last vote, all of the jewels go.
@@ -278,7 +279,7 @@ fn Game.reject(edit self, tally: Tally?) -> List<Event> {
   rejection = Event.rejected(@author, tally, @loss_order[@author])
   if @author == thief_count - 1 {
     @phase = :over(Outcome {})
-    return [rejection, :ended]
+    return [rejection]
   }
 
   @author += 1
@@ -335,4 +336,25 @@ pub fn Game.view(self, seat: Seat) -> View {
     deals: @book.seen_by(seat),
     promised_vote: @promised_vote(seat),
   }
+}
+
+// Everything is revealed, but only once the game is over.
+pub fn Game.ending(self) -> Ending? {
+  claim (result is not none) == @is_over()
+  claim if result is some(ending) {
+    @phase == :over(ending.outcome) and ending.deals == @book.signed()
+  }
+
+  // Nobody ends in debt.
+  claim if result is some(ending) {
+    every seat: Seat { ending.coins(seat) >= 0 }
+  }
+
+  :over(outcome) = @phase else return none
+  ending = Ending { outcome, values: @values, deals: @book.signed() }
+  prove every seat: Seat { ending.coins(seat) >= 0 } by {
+    deals.settling_is_covered(@book, seat, outcome)
+  }
+
+  ending
 }

@@ -34,7 +34,7 @@ fn Game.play_round(edit self, votes: [Vote]) -> List<Event> {
 test "three votes of five accept a proposal" {
   var game = sample_game()
   events = game.play_round([:yes, :no, :yes, :no, :yes])
-  expect events == [:voted(4), :accepted(0, Tally { yes: 3, no: 2 }), :ended]
+  expect events == [:voted(4), :accepted(0, Tally { yes: 3, no: 2 })]
   expect game.phase == :over(Outcome { author: 0, split: Split { owners: [0; 7] } })
 }
 
@@ -124,7 +124,7 @@ test "a promised vote is cast for a thief who stays silent" {
   _ = game.sign(1, 0, 1)
   game.open_vote(game.all_to(1))
   _ = game.vote(2, :yes)
-  expect game.time_out() == [:accepted(0, Tally { yes: 3, no: 2 }), :ended]
+  expect game.time_out() == [:accepted(0, Tally { yes: 3, no: 2 })]
 }
 
 test "a proposal ends the dealing, and open offers lapse" {

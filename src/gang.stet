@@ -3,6 +3,7 @@
 import random
 import ./command { Action, Mistake, Move }
 import ./deals { Objection }
+import ./finale { Finale }
 import ./game { Event, Game, Refusal }
 import ./loot { Seat, seats, thief_count }
 import ./phrase { Speaker }
@@ -133,12 +134,15 @@ fn Gang.deadline(self, playing: Game) -> MonotonicTime {
 }
 
 fn Gang.report(self, events: [Event], now: MonotonicTime) -> List<Letter> {
-  seats.flat_map(seat => {
+  news = seats.flat_map(seat => {
     narrator = @narrator(seat, now)
     events
       .filter(event => event.is_seen_by(seat))
       .flat_map(event => @to(seat, narrator.tell(event)))
   })
+
+  ending = @game?.ending() else return news
+  news + @to_all(Finale { names: @names(), ending }.text())
 }
 
 fn Gang.narrator(self, seat: Seat, now: MonotonicTime) -> Narrator {

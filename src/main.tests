@@ -167,7 +167,8 @@ test "only a client that's in no gang is dropped for its silence" with scenarios
   })
 }
 
-test "two thieves sign a deal that nobody else hears of, and the vote is enforced" with scenarios {
+test "two thieves sign a deal that nobody else hears of, and it's enforced and settled"
+    with scenarios {
   with_server(() => {
     order = start_game()
     [buyer, seller, rival, ..] = order else panic("there are five")
@@ -190,6 +191,16 @@ test "two thieves sign a deal that nobody else hears of, and the vote is enforce
     all_send([buyer], "propose me {everything}")
     expect receive(seller).contains("You're bound by a deal: type vote yes.")
     expect send(seller, "vote no") == "Error: You signed a deal to vote yes.\n"
+
+    all_send(order[..4], "vote yes")
+    reckoning = send(order[4], "vote no")
+    expect reckoning.contains(
+      "Round 1, {buyer} and {seller}: {terms}.\n    {buyer} pays up: 5 coins.\n\n"
+    )
+    expect reckoning.contains(
+      "{buyer} 125 = 100 in jewels + 25 in coins\n  {seller}  35 = 0 in jewels + 35 in coins\n"
+    )
+    expect reckoning.contains("\n{buyer} wins.\n")
   })
 }
 

@@ -27,7 +27,6 @@ pub fn Narrator.tell(self, event: Event) -> Text {
     :rejected(author, tally, lost) => @rejection(author, tally, lost)
     :accepted(author, tally) => "{@names[author]}'s proposal passes, {count(tally)}."
     :round_began => "\n{@situation()}"
-    :ended => "The game is over."
   }
 }
 

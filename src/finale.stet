@@ -1,0 +1,67 @@
+// Puts the end of a game into words, which are the same for everyone.
+import ./loot { Jewel, Seat, seats }
+import ./reckoning { Ending }
+import ./wording
+
+// `names` is in the order of the seats.
+pub data Finale { names: List<Text>, ending: Ending }
+
+pub fn Finale.text(self) -> Text {
+  ["\n== The reckoning ==", @value_table(), @deal_list(), @scores()].join("\n\n")
+}
+
+fn Finale.value_table(self) -> Text {
+  heading = " ".repeat(@name_width()) + Jewel.all.map(jewel => jewel.name.pad_start(9)).join("")
+  rows = seats.map(seat => {
+    cells = Jewel.all.map(jewel => {
+      mark = if @ending.outcome.split.owner(jewel) == seat { "*" } else { "" }
+      "{mark}{@ending.values[seat].of(jewel)}".pad_start(9)
+    })
+
+    @names[seat].pad_end(@name_width()) + cells.join("")
+  })
+
+  section("What each jewel was worth to each thief (* marks who got it):", [heading] + rows)
+}
+
+fn Finale.deal_list(self) -> Text {
+  if @ending.deals.is_empty() { return "No deals were signed." }
+  var lines = List<Text>()
+  for deal in @ending.deals.sorted_by(
+    deal => deal.signed_in else panic("open offers have lapsed")
+  ) {
+    round = (deal.signed_in else panic("open offers have lapsed")) + 1
+    signers = [deal.offer.maker, deal.offer.taker]
+    lines.push("Round {round}, {@list_names(signers)}: {wording.terms(deal.offer, @names)}.")
+    for signer in signers {
+      paid = deal.takes_from(signer, @ending.outcome)
+      if paid > 0 {
+        lines.push("  {@names[signer]} pays up: {paid.with_noun("coin", "coins")}.")
+      }
+    }
+  }
+
+  section("The deals:", lines)
+}
+
+fn Finale.scores(self) -> Text {
+  rows = seats.sorted_by(seat => -@ending.score(seat)).map(seat => {
+    score = "{@ending.score(seat)}".pad_start(3)
+    parts = "{@ending.worth(seat)} in jewels + {@ending.coins(seat)} in coins"
+    "{@names[seat].pad_end(@name_width())} {score} = {parts}"
+  })
+
+  winners = @ending.winners()
+  verdict = if winners.size == 1 { "wins" } else { "share the win" }
+  "{section("The scores:", rows)}\n{@list_names(winners)} {verdict}."
+}
+
+fn Finale.name_width(self) -> Size {
+  @names.map(name => name.size).max() else panic("there are five")
+}
+
+fn Finale.list_names(self, thieves: [Seat]) -> Text {
+  thieves.map(seat => @names[seat]).join(" and ")
+}
+
+fn section(title: Str, lines: [Text]) -> Text { "{title}\n  {lines.join("\n  ")}" }
