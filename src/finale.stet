@@ -1,13 +1,20 @@
 // Puts the end of a game into words, which are the same for everyone.
-import ./loot { Jewel, Seat, seats }
-import ./reckoning { Ending }
+import ./loot { Jewel, Seat, Vote, seats }
+import ./reckoning { Ending, Poll }
 import ./wording
 
 // `names` is in the order of the seats.
 pub data Finale { names: List<Text>, ending: Ending }
 
 pub fn Finale.text(self) -> Text {
-  ["\n== The reckoning ==", @value_table(), @deal_list(), @scores()].join("\n\n")
+  [
+    "\n== The reckoning ==",
+    @value_table(),
+    @poll_list(),
+    @deal_list(),
+    @double_dealers(),
+    @scores(),
+  ].join("\n\n")
 }
 
 fn Finale.value_table(self) -> Text {
@@ -22,6 +29,20 @@ fn Finale.value_table(self) -> Text {
   })
 
   section("What each jewel was worth to each thief (* marks who got it):", [heading] + rows)
+}
+
+fn Finale.poll_list(self) -> Text {
+  if @ending.polls.is_empty() { return "Nothing came to a vote." }
+  section(
+    "The ballots:",
+    @ending.polls.map(
+      poll => "{@names[poll.author]}'s proposal. For: {@voters(poll, :yes)}. Against: {@voters(poll, :no)}."
+    ),
+  )
+}
+
+fn Finale.voters(self, poll: Poll, vote: Vote) -> Text {
+  @list_names(seats.filter(seat => poll.ballots[seat] == vote))
 }
 
 fn Finale.deal_list(self) -> Text {
@@ -44,6 +65,15 @@ fn Finale.deal_list(self) -> Text {
   section("The deals:", lines)
 }
 
+fn Finale.double_dealers(self) -> Text {
+  lines = @ending.double_dealers().map(found => {
+    sides = "{@list_names(found.backers)} (for) and with {@list_names(found.opponents)} (against)"
+    "{@names[found.seat]}, on {@names[found.author]}'s proposal, had deals with {sides}."
+  })
+
+  if lines.is_empty() { "Nobody played both sides." } else { section("Playing both sides:", lines) }
+}
+
 fn Finale.scores(self) -> Text {
   rows = seats.sorted_by(seat => -@ending.score(seat)).map(seat => {
     score = "{@ending.score(seat)}".pad_start(3)
@@ -61,7 +91,9 @@ fn Finale.name_width(self) -> Size {
 }
 
 fn Finale.list_names(self, thieves: [Seat]) -> Text {
-  thieves.map(seat => @names[seat]).join(" and ")
+  last = thieves.last() else return "nobody"
+  others = thieves[..thieves.size - 1].map(seat => @names[seat])
+  if others.is_empty() { @names[last] } else { "{others.join(", ")} and {@names[last]}" }
 }
 
 fn section(title: Str, lines: [Text]) -> Text { "{title}\n  {lines.join("\n  ")}" }

@@ -2,8 +2,10 @@
 // or in the `Ending`.
 import random
 import ./deals { Book, Deal, Objection, Offer }
-import ./loot { Jewel, Outcome, Seat, Split, Values, Vote, jewel_count, seats, thief_count }
-import ./reckoning { Ending }
+import ./loot {
+  Ballots, Jewel, Outcome, Seat, Split, Values, Vote, jewel_count, seats, thief_count,
+}
+import ./reckoning { Ending, Poll }
 
 pub type Refusal =
   | not_bargaining
@@ -19,7 +21,6 @@ pub type Refusal =
   | no_deals_now
   | game_over
 
-pub type Ballots = [Vote?; thief_count]
 pub data Tally { yes: Int, no: Int }
 
 pub type Event =
@@ -60,6 +61,7 @@ pub type Game {
   author: Seat = 0,  // whose turn it is, which is also the number of rejections before it
   phase: Phase = fresh_round,
   book: Book = Book.new(),
+  polls: List<Poll> = [],
 }
   // Nobody can be made to vote both ways, or to pay more than they have.
   claim @book.can_be_kept(@loss_order[..@author])
@@ -255,6 +257,7 @@ fn Game.count_votes(edit self, split: Split, ballots: Ballots) -> List<Event> {
     was_rejected(old self, self)
   }
 
+  @polls.push(Poll { author: @author, ballots })
   tally = Tally {
     yes: ballots.count(ballot => ballot == :yes),
     no: ballots.count(ballot => ballot == :no),
@@ -351,7 +354,7 @@ pub fn Game.ending(self) -> Ending? {
   }
 
   :over(outcome) = @phase else return none
-  ending = Ending { outcome, values: @values, deals: @book.signed() }
+  ending = Ending { outcome, values: @values, deals: @book.signed(), polls: @polls }
   prove every seat: Seat { ending.coins(seat) >= 0 } by {
     deals.settling_is_covered(@book, seat, outcome)
   }

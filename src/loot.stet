@@ -12,6 +12,7 @@ pub const seats: [Seat; thief_count] = [0, 1, 2, 3, 4]
 
 pub type Jewel = diamond | ruby | emerald | sapphire | opal | pearl | topaz
 pub type Vote = yes | no
+pub type Ballots = [Vote?; thief_count]
 
 // What each jewel is worth to one thief.
 pub data Values { points: [u8; jewel_count] }

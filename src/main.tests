@@ -186,6 +186,8 @@ test "two thieves sign a deal that nobody else hears of, and it's enforced and s
     expect receive(rival) == ""
     all_send([seller], "drop {rival} 1")
     expect receive(rival) == "Dropped by {seller} ({seller} 1).\n"
+    all_send([seller], "offer {order[4]} you pay 3 unless {buyer}'s passes")
+    all_send([order[4]], "sign {seller} 1")
 
     all_send(order, "ready")
     all_send([buyer], "propose me {everything}")
@@ -195,11 +197,14 @@ test "two thieves sign a deal that nobody else hears of, and it's enforced and s
     all_send(order[..4], "vote yes")
     reckoning = send(order[4], "vote no")
     expect reckoning.contains(
-      "Round 1, {buyer} and {seller}: {terms}.\n    {buyer} pays up: 5 coins.\n\n"
+      "Round 1, {buyer} and {seller}: {terms}.\n    {buyer} pays up: 5 coins.\n"
     )
     expect reckoning.contains(
       "{buyer} 125 = 100 in jewels + 25 in coins\n  {seller}  35 = 0 in jewels + 35 in coins\n"
     )
+    expect reckoning.contains("Against: {order[4]}.\n")
+    expect between(reckoning, "Playing both sides:\n  ", "\n\n")
+      == "{seller}, on {buyer}'s proposal, had deals with {buyer} (for) and with {order[4]} (against)."
     expect reckoning.contains("\n{buyer} wins.\n")
   })
 }

@@ -1,9 +1,17 @@
 // What's settled and revealed when a game is over.
 import ./deals { Deal }
-import ./loot { Outcome, Seat, Values, seats, thief_count }
+import ./loot { Ballots, Outcome, Seat, Values, Vote, seats, thief_count }
 import ./payment { purse }
 
-pub data Ending { outcome: Outcome, values: [Values; thief_count], deals: List<Deal> }
+// How everyone voted on one proposal.
+pub data Poll { author: Seat, ballots: Ballots }
+
+pub data Ending {
+  outcome: Outcome,
+  values: [Values; thief_count],
+  deals: List<Deal>,
+  polls: List<Poll>,
+}
 
 // A thief's coins, once every signed deal has been paid.
 pub fn Ending.coins(self, seat: Seat) -> Int {
@@ -35,4 +43,33 @@ pub fn Ending.score(self, seat: Seat) -> Int { @worth(seat) + @coins(seat) }
 // A tie has several winners.
 pub fn Ending.winners(self) -> List<Seat> {
   seats.filter(seat => seats.all(other => @score(other) <= @score(seat)))
+}
+
+// A thief who had deals with both a backer and an opponent of one proposal.
+pub data DoubleDealer { seat: Seat, author: Seat, backers: List<Seat>, opponents: List<Seat> }
+
+pub fn Ending.double_dealers(self) -> List<DoubleDealer> {
+  var found = List<DoubleDealer>()
+  for poll in @polls {
+    for seat in seats {
+      backers = @partners_who_voted(:yes, seat, poll)
+      opponents = @partners_who_voted(:no, seat, poll)
+      if backers.is_empty() or opponents.is_empty() { continue }
+      found.push(DoubleDealer { seat, author: poll.author, backers, opponents })
+    }
+  }
+
+  found
+}
+
+// Only the deals that were signed by the time of the poll count.
+fn Ending.partners_who_voted(self, vote: Vote, seat: Seat, poll: Poll) -> List<Seat> {
+  theirs = @deals.filter(
+    deal => deal.offer.involves(seat) and deal.signed_in is some(round) and round <= poll.author
+  )
+  seats.filter(
+    other => other != seat
+      and poll.ballots[other] == vote
+      and theirs.any(deal => deal.offer.involves(other))
+  )
 }
