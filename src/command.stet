@@ -18,7 +18,13 @@ Mistake is Shown {
   fn text(self) -> Text { @advice }
 }
 
-pub type Command = help | help_deals | quit | join(name: Text, hideout: Text) | move(Move)
+pub type Command =
+  | help
+  | help_deals
+  | quit
+  | join(name: Text, hideout: Text)
+  | resume(token: Text)
+  | move(Move)
 
 // A command that only a member of a gang can give.
 pub type Move = say(Text) | tell(name: Text, message: Text) | look | list_deals | act(Action)
@@ -49,6 +55,7 @@ pub fn parse(line: [u8]) -> Command? fails Mistake {
     "help" => if lowered is "deals" | "offer" { :help_deals } else { :help }
     "quit" => :quit
     "join" => parse_join(words)
+    "resume" => if words is [token] { :resume(token) } else { fail usage("resume TOKEN") }
     "say" => :move(parse_say(rest))
     "tell" => :move(parse_tell(rest))
     "look" => :move(:look)

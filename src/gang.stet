@@ -10,8 +10,9 @@ import ./phrase { Speaker }
 import ./post { ClientId, Letter }
 import ./story { Narrator }
 
-// `client` is none if the player's connection ended during the game.
-data Member { name: Text, client: ClientId? }
+// `client` is none if the player's connection ended during the game. `token` is the secret that
+// lets them back in.
+pub data Member { name: Text, token: Text, client: ClientId? }
 
 // How long a round's bargaining may take, and how long its proposal and its vote may each take.
 pub data Pace { bargain_time: Duration, move_time: Duration }
@@ -32,29 +33,31 @@ pub fn Gang.is_full(self) -> Bool { @members.size == thief_count }
 
 pub fn Gang.clients(self) -> List<ClientId> { @members.filter_map(member => member.client) }
 
+pub fn Gang.tokens(self) -> List<Text> { @members.map(member => member.token) }
+
 pub fn Gang.is_finished(self) -> Bool { @clients().is_empty() or @game?.is_over() == true }
 
 // The fifth to join starts the game, and `seed` then decides the seats, the values and the losses.
-pub fn Gang.join(
-  edit self,
-  client: ClientId,
-  name: Str,
-  seed: u64,
-  now: MonotonicTime,
-) -> List<Letter> {
-  if @names().has(name) {
+pub fn Gang.join(edit self, member: Member, seed: u64, now: MonotonicTime) -> List<Letter> {
+  if @names().has(member.name) {
     fail Mistake { advice: "That name is taken in this hideout." }
   }
 
-  @members.push(Member { name, client })
-  var letters = @to_all("{name} slips into the {@hideout}. {@roll_call()}")
+  @members.push(member)
+  var letters = @to_all("{member.name} slips into the {@hideout}. {@roll_call()}")
   if not @is_full() { return letters }
 
   var rng = random.new(seed)
   rng.shuffle(edit @members)
   @game = Game.new(edit rng)
   @phase_began = now
-  for seat in seats { letters.append(@to(seat, @narrator(seat, now).opening())) }
+  for seat in seats {
+    letters.append(
+      @to(seat, "If you're cut off, connect again and type: resume {@members[seat].token}")
+    )
+    letters.append(@to(seat, @narrator(seat, now).opening()))
+  }
+
   letters
 }
 
@@ -68,6 +71,17 @@ pub fn Gang.leave(edit self, client: ClientId) -> List<Letter> {
 
   @members[seat].client = none
   @to_all("{name} has gone, but their deals stand.")
+}
+
+// The connection that's in this token's seat, if there is one.
+pub fn Gang.holder_of(self, token: Str) -> ClientId? { @members[@seat_for(token)].client }
+
+pub fn Gang.resume(edit self, client: ClientId, token: Str, now: MonotonicTime) -> List<Letter> {
+  seat = @seat_for(token)
+  @members[seat].client = client
+  narrator = @narrator(seat, now)
+  @to_all("{@members[seat].name} is back.")
+    + @to(seat, "{narrator.status()}\n{narrator.deal_list()}")
 }
 
 pub fn Gang.play(edit self, client: ClientId, move: Move, now: MonotonicTime) -> List<Letter> {
@@ -159,6 +173,10 @@ fn Gang.roll_call(self) -> Text {
 
 fn Gang.seat_of(self, client: ClientId) -> Seat {
   @members.find_where(member => member.client == client) else panic("the client is a member")
+}
+
+fn Gang.seat_for(self, token: Str) -> Seat {
+  @tokens().find(token) else panic("the token is a member's")
 }
 
 fn Gang.seat_named(self, name: Str) -> Seat {

@@ -76,7 +76,7 @@ test "of six who join at once, five make a gang and one starts the next" with sc
   with_server(() => {
     six = ["ann", "bob", "cat", "dan", "eve", "fay"]
     heard = simulate(only: [], () => tasks.map(six, name => send(name, "join {name}")))
-    expect heard.count(text => text.contains("(5 of 5).\nThe gang is complete")) == 5
+    expect heard.count(text => text.contains("\nThe gang is complete")) == 5
     expect heard.count(text => text.ends_with("(1 of 5).\n")) == 1
   })
 }
@@ -217,5 +217,45 @@ test "an offer that's signed and withdrawn at once ends one way, for both thieve
     heard = simulate(only: [], () => tasks.map(moves, ((name, line)) => send(name, line)))
     expect heard.count(text => text.contains("Error: There's no such offer")) == 1
     expect heard.all(text => text.contains("Signed")) != heard.all(text => text.contains("Dropped"))
+  })
+}
+
+// Starts a game, and returns the first player's token.
+fn start_game_for_token() -> Text {
+  for name in five { _ = send(name, "join {name}") }
+  between(receive("ann"), "type: resume ", "\n")
+}
+
+test "a player who was cut off gets their seat and their offers back" with scenarios {
+  with_server(() => {
+    token = start_game_for_token()
+    close("ann")
+    expect send("bob", "offer ann i pay 5").contains("ann has gone, but their deals stand.\n")
+    expect write_bytes("guess", "resume {"0".repeat(32)}\n", 1s).is_closed()
+    expect send("bob", "resume {token}") == "Error: You're already in a gang.\n"
+
+    expect send("again", "resume {token}").contains("bob offers: bob pays 5.")
+    expect send("again", "sign bob 1") == "Signed (bob 1): bob pays 5.\n"
+    expect receive("bob") == "ann is back.\nSigned (ann 1): bob pays 5.\n"
+  })
+}
+
+test "when several resume one seat at once, only one keeps it" with scenarios {
+  with_server(() => {
+    token = start_game_for_token()
+    heard = simulate(only: [], () => tasks.map_index(3, i => send("new-{i}", "resume {token}")))
+    expect heard.count(text => text.ends_with("resumed on another connection.\n")) == 2
+    expect receive("ann") == "Your seat was resumed on another connection.\n"
+    expect not receive("bob").contains("has gone")
+  })
+}
+
+test "a game that everyone has left is forgotten" with scenarios {
+  with_server(() => {
+    token = start_game_for_token()
+    for name in five { close(name) }
+    wait(1s)
+    expect send("again", "resume {token}")
+      .ends_with("That token is wrong, or its game has ended.\n")
   })
 }

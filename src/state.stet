@@ -1,9 +1,10 @@
 // The state that all connections share: the gangs, and who is in which. A change runs on a draft,
 // so if it fails or panics, the state stays as it was and nothing is sent.
+import codec
 import shared_state { SharedState, Table, Tx, Visitor }
 import tasks
 import ./command { Command, Mistake, Move }
-import ./gang { Gang, Pace }
+import ./gang { Gang, Member, Pace }
 import ./help
 import ./post { ClientId, Letter, Post }
 
@@ -17,6 +18,7 @@ pub type State {
   gangs: Table<GangId, Gang> = Table(),
   gang_of: Table<ClientId, GangId> = Table(),
   gathering: Table<Text, GangId> = Table(),  // the gang in each hideout that still has room
+  tokens: Table<Text, GangId> = Table(),     // for each seat in a game that has begun
   next_gang: GangId = 0,
 }
 
@@ -25,6 +27,7 @@ fn State.visit_tables(edit self, edit visitor: Visitor) {
   @gangs.visit(edit visitor)
   @gang_of.visit(edit visitor)
   @gathering.visit(edit visitor)
+  @tokens.visit(edit visitor)
 }
 
 pub fn new(pace: Pace) -> SharedState<State> {
@@ -54,12 +57,13 @@ pub fn State.run(edit self, edit tx: Tx, client: ClientId, command: Command) {
     :help_deals => @post.send(edit tx, client, help.deals)
     :quit => @post.hang_up(edit tx, client, "Goodbye.")
     :join(name, hideout) => @join(edit tx, client, name, hideout)
+    :resume(token) => @resume(edit tx, client, token)
     :move(move) => @play(edit tx, client, move)
   }
 }
 
 fn State.join(edit self, edit tx: Tx, client: ClientId, name: Str, hideout: Str) {
-  if @gang_of.has(client) { fail Mistake { advice: "You're already in a gang." } }
+  @check_is_free(client)
   now = Clock.monotonic()
   if not @gathering.has(hideout) {
     @gangs.put(@next_gang, Gang.new(hideout, @pace, now))
@@ -69,9 +73,31 @@ fn State.join(edit self, edit tx: Tx, client: ClientId, name: Str, hideout: Str)
 
   id = @gathering.at(hideout)
   @gang_of.put(client, id)
-  letters = @gangs.at_to_edit(id).join(client, name, seed: Random.bytes(8).load_le64(0), now: now)
+  member = Member { name, token: codec.hex(Random.bytes(16)), client }
+  letters = @gangs.at_to_edit(id).join(member, seed: Random.bytes(8).load_le64(0), now: now)
   @follow_up(edit tx, id, letters)
-  if @gangs.at(id).is_full() { @gathering.remove(hideout) }
+  if not @gangs.at(id).is_full() { return }
+  @gathering.remove(hideout)
+  for token in @gangs.at(id).tokens() { @tokens.put(token, id) }
+}
+
+// The seat's old connection may be dead without our knowing, so the new one takes over from it.
+fn State.resume(edit self, edit tx: Tx, client: ClientId, token: Str) {
+  @check_is_free(client)
+  id = @tokens.get(token)
+    else return @post.hang_up(edit tx, client, "Error: That token is wrong, or its game has ended.")
+  if @gangs.at(id).holder_of(token) is some(previous) {
+    @gang_of.remove(previous)
+    @post.hang_up(edit tx, previous, "Your seat was resumed on another connection.")
+  }
+
+  @gang_of.put(client, id)
+  letters = @gangs.at_to_edit(id).resume(client, token, Clock.monotonic())
+  @follow_up(edit tx, id, letters)
+}
+
+fn State.check_is_free(self, client: ClientId) {
+  if @is_in_gang(client) { fail Mistake { advice: "You're already in a gang." } }
 }
 
 fn State.play(edit self, edit tx: Tx, client: ClientId, move: Move) {
@@ -114,6 +140,7 @@ fn State.follow_up(edit self, edit tx: Tx, id: GangId, letters: [Letter]) {
     @post.send(edit tx, client, "To play again, type join NAME.")
   }
 
+  for token in changed.tokens() { @tokens.remove(token) }
   if @gathering.get(changed.hideout) == id { @gathering.remove(changed.hideout) }
   @gangs.remove(id)
 }
