@@ -1,0 +1,168 @@
+// These tests type whole games at random. Each client's id is its seat.
+import ./loot { Jewel }
+
+const seated: List<Text> = ["ann", "bob", "cat", "dan", "eve"]
+
+fn new_gang(edit rng: random.Rng) -> Gang {
+  Gang {
+    ..Gang.new("den", Pace { bargain_time: 3m, move_time: 1m }, Clock.monotonic()),
+    members: seats.map(seat => Member { name: seated[seat], token: "", client: seat }),
+    game: Game.new(edit rng),
+  }
+}
+
+// Returns what each seat hears. As in the server, a mistake goes only to whoever made it.
+fn Gang.type_line(edit self, seat: Seat, line: Str) -> List<Text> {
+  some(:move(move)) = command.parse(line) else panic("it's a move")
+  letters = @play(seat, move, Clock.monotonic()) catch e { @to(seat, "Error: {e}") }
+  seats.map(
+    each => letters.filter(letter => letter.client == each).map(letter => letter.text).join("\n")
+  )
+}
+
+fn Gang.tries(edit self, seat: Seat, line: Str) -> Bool {
+  not @type_line(seat, line)[seat].starts_with("Error")
+}
+
+// A plain model of one term, which shares nothing with the real ones.
+type Duty = pay(coins: Int) | vote(author: Seat, vote: Text)
+type Fact = always | gets(Seat, Jewel) | passes(Seat)
+type Term { bound: Seat, other: Seat, duty: Duty, fact: Fact, is_unless: Bool }
+
+fn random_term(edit rng: random.Rng, bound: Seat, other: Seat) -> Term {
+  is_payment = rng.chance(0.5)
+  duty: Duty = if is_payment {
+    :pay(rng.between(1, 20))
+  } else {
+    :vote(rng.below(bound + 1), if rng.chance(0.4) { "yes" } else { "no" })
+  }
+
+  fact: Fact = match rng.below(4) {
+    0 => :always
+    1 if is_payment => :passes(rng.below(5))
+    else => :gets(rng.below(3), Jewel.all[rng.below(3)])
+  }
+
+  Term { bound, other, duty, fact, is_unless: fact != :always and rng.chance(0.3) }
+}
+
+fn Term.words(self) -> Text {
+  duty = match @duty {
+    :pay(coins) => "{seated[@bound]} pays {coins}"
+    :vote(author, vote) => "{seated[@bound]} votes {vote} on {seated[author]}"
+  }
+
+  joint = if @is_unless { "unless" } else { "if" }
+  match @fact {
+    :always => duty
+    :gets(seat, jewel) => "{duty} {joint} {seated[seat]} gets {jewel.name}"
+    :passes(seat) => "{duty} {joint} {seated[seat]} passes"
+  }
+}
+
+fn Term.applies(self, passed: Seat?, owners: Map<Jewel, Seat>) -> Bool {
+  @is_unless != match @fact {
+    :always => true
+    :gets(seat, jewel) => owners.get(jewel) == seat
+    :passes(seat) => passed == seat
+  }
+}
+
+// Makes some offers, signs most of those that it can, and returns the terms that were signed.
+fn Gang.deal_at_random(edit self, edit rng: random.Rng, among: [Seat]) -> List<Term> {
+  var signed = List<Term>()
+  for _ in 0..rng.below(12) {
+    [maker, taker] = rng.sample(among, 2) else panic("there are two")
+    terms: List<Term> = [random_term(edit rng, maker, taker), random_term(edit rng, taker, maker)]
+    reply = @type_line(maker, "offer {seated[taker]} {terms[0].words()}, {terms[1].words()}")[maker]
+    number = (reply.strip_prefix("You offer ({seated[taker]} ") else continue).cut(')').0
+    if rng.chance(0.8) and @tries(taker, "sign {seated[maker]} {number}") { signed.append(terms) }
+  }
+
+  signed
+}
+
+test "in a whole game, exactly the signed terms are enforced" (seed: Int) {
+  var rng = random.new(seed), signed = List<Term>(), last_news = ""
+  var gang = new_gang(edit rng), passed: Seat? = none, final_owners = Map<Jewel, Seat>()
+  for author in seats {
+    signed.append(gang.deal_at_random(edit rng, seats))
+    for seat in seats { expect gang.tries(seat, "ready") }
+
+    lost = gang.narrator(0, Clock.monotonic()).view.lost
+    expect lost.size == author
+    var owners = Map<Jewel, Seat>()
+    for jewel in Jewel.all.filter(jewel => not lost.has(jewel)) { owners[jewel] = rng.below(3) }
+    shares = owners.map((jewel, seat) => "{seated[seat]} {jewel.name}")
+    expect gang.tries(author, "propose {shares.join(", ")}")
+
+    var in_favor = 0
+    for voter in seats[author..] {
+      allowed = ["yes", "no"].filter(vote => not signed.any(term => {
+        term.bound == voter
+          and term.duty is :vote(on, due)
+          and on == author
+          and due != vote
+          and term.applies(none, owners)
+      }))
+
+      for vote in ["yes", "no"] {
+        if not allowed.has(vote) { expect not gang.tries(voter, "vote {vote}") }
+      }
+
+      vote = (if rng.chance(0.35) { allowed.first() } else { allowed.last() })
+        else panic("bound both ways")
+      last_news = gang.type_line(voter, "vote {vote}")[voter]
+      expect not last_news.starts_with("Error")
+      if vote == "yes" { in_favor += 1 }
+    }
+
+    if in_favor > 5 - author - in_favor {
+      passed = author
+      final_owners = owners
+      break
+    }
+  }
+
+  expect gang.is_finished()
+  var paid = [0; 5], received = [0; 5]
+  for term in signed {
+    if term.duty is :pay(coins) and term.applies(passed, final_owners) {
+      paid[term.bound] += coins
+      received[term.other] += coins
+    }
+  }
+
+  for seat in seats {
+    expect paid[seat] <= 30
+    values = gang.narrator(seat, Clock.monotonic()).view.values
+    worth = final_owners.keys()
+      .sum(jewel => if final_owners.get(jewel) == seat { values.of(jewel) } else { 0 })
+    coins = 30 - paid[seat] + received[seat]
+    score = "{worth + coins}".pad_start(3)
+    expect last_news.contains("{seated[seat]} {score} = {worth} in jewels + {coins} in coins")
+  }
+}
+
+// Everything that eve hears as she pries.
+fn Gang.pry(edit self, seed: Int) -> List<Text> {
+  var rng = random.new(seed), heard = List<Text>()
+  for line in ["look", "deals", "sign ann 1", "sign bob 1", "drop cat 1", "drop cat 2"] {
+    heard.push(@type_line(4, line)[4])
+  }
+
+  for other in seats[..4].flat_map(seat => [seat; 4]) {
+    heard.push(@type_line(4, "offer {seated[other]} {random_term(edit rng, other, 4).words()}")[4])
+  }
+
+  heard
+}
+
+test "nothing that a thief types shows whether the others have made deals" (seed: Int) {
+  var rng = random.new(seed)
+  var quiet = new_gang(edit rng)
+  expect quiet.tries(0, "offer eve i pay 15, i vote yes on mine")
+  var busy = copy quiet
+  _ = busy.deal_at_random(edit rng, seats[..4])
+  expect busy.pry(seed) == quiet.pry(seed)
+}
