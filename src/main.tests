@@ -259,3 +259,15 @@ test "a game that everyone has left is forgotten" with scenarios {
       .ends_with("That token is wrong, or its game has ended.\n")
   })
 }
+
+test "a flood of lines is slowed down, and none is lost" with scenarios {
+  with_server(() => {
+    _ = send("a", "join ann")
+    _ = send("b", "join bob")
+    _ = write_bytes("a", "say spam\n".repeat(200), 100ms)
+    at_first = receive("b").count("ann says: spam\n")
+    expect 50 <= at_first <= 60
+    wait(20s)
+    expect at_first + receive("b").count("ann says: spam\n") == 200
+  })
+}

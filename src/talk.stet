@@ -1,5 +1,6 @@
 // Handles one connection: it sends what's in the outbox, and runs each line that arrives.
 import net
+import rate_limit { Bucket, BucketLimit }
 import shared_state
 import tasks
 import server/listener
@@ -9,6 +10,10 @@ import ./state { Shared }
 
 const max_line_size = 512
 const max_silence = 10m
+
+// This is far faster than anyone types. Without it, a flood of talk could fill the other players'
+// outboxes, and get them disconnected.
+const line_rate = BucketLimit { n: 10, per: 1s, burst: 50 }
 
 pub const options: listener.Options = listener.Options {
   read_timeout: max_silence,
@@ -28,10 +33,20 @@ fn disconnect(client: ClientId) {
 pub fn handle_connection(edit connection: listener.Connection) {
   visit = Visit { client: shared_state.change(Shared, (state, tx) => state.connect(edit tx)) }
   client = visit.client
+  var allowance = Bucket.full(line_rate, Clock.monotonic())
   loop {
     outbox = shared_state.change(Shared, (state, _) => state.post.collect(client))
     connection.send(outbox.text)
     if outbox.is_last { return }
+
+    if allowance.remaining(line_rate, Clock.monotonic()) == 0 {
+      connection.flush()
+      if tasks.sleep(allowance.time_until_refill(line_rate, Clock.monotonic())) is not :woke {
+        return
+      }
+
+      continue
+    }
 
     // A member of a gang may only be listening, or waiting for the rest to arrive.
     is_in_gang = shared_state.read(Shared, state => state.is_in_gang(client))
@@ -48,7 +63,9 @@ pub fn handle_connection(edit connection: listener.Connection) {
     }
 
     // People type these lines, so a mistake doesn't close the connection.
-    run_line(client, line else continue) catch e { complain(client, "{e}") }
+    typed = line else continue
+    _ = allowance.try_take(line_rate, Clock.monotonic())
+    run_line(client, typed) catch e { complain(client, "{e}") }
   }
 }
 
