@@ -1,0 +1,112 @@
+// Runs the built server on real sockets, for what a simulation can't show. It plays the largest
+// game that the limits allow, and then a hundred small ones at once.
+import exec
+import net
+import settings
+import tasks
+import unix
+
+// These are as long as names can be.
+const names: List<Text> = [
+  "annannannann", "bobbobbobbob", "catcatcatcat", "dandandandan", "eveeveeveeve",
+]
+
+const jewels = "diamond ruby emerald sapphire opal pearl topaz"
+
+type Player { name: Text, socket: net.Conn, unread: Text = "" }
+
+fn Player.send(self, line: Str) { @socket.add("{line}\n".bytes) }
+
+// Reads up to the next `marker`, and returns what came before it.
+fn Player.read_to(edit self, marker: Str) -> Text {
+  while not @unread.contains(marker) {
+    arrived = tasks.limit_waits(30s, () => @socket.next()) catch _ { none }
+    bytes = arrived else panic("{@name} never got \"{marker}\" after: {@unread.last_bytes(400)}")
+    @unread.add(bytes.utf8_lossy())
+    if @unread.contains("Error") { panic("{@name} was refused: {@unread.last_bytes(200)}") }
+  }
+
+  at = @unread.find_bytes(marker) else panic("it has arrived")
+  before: Text = @unread[..at]
+  @unread = @unread[at + marker.size..]
+  before
+}
+
+// Returns the players in the order of their seats.
+fn start_game(port: net.Port, hideout: Str) -> List<Player> {
+  var players = List<Player>(), order = ""
+  for name in names {
+    players.push(Player { name, socket: net.connect("127.0.0.1", port) })
+  }
+
+  for player in players { player.send("join {player.name} {hideout}") }
+  for edit player in players {
+    _ = player.read_to("in this order: ")
+    order = player.read_to("\n")
+  }
+
+  players.sort_by(player => order.find_bytes(player.name) else panic("everyone has a turn"))
+  players
+}
+
+// The first thief asks for everything, and everyone agrees. Returns the reckoning.
+fn finish_game(edit players: List<Player>) -> Text {
+  for player in players { player.send("ready") }
+  _ = players[0].read_to("Divide the loot")
+  players[0].send("propose me {jewels}")
+  for edit player in players {
+    _ = player.read_to("proposes:")
+    player.send("vote yes")
+  }
+
+  var reckoning = ""
+  for edit player in players {
+    _ = player.read_to("== The reckoning ==")
+    reckoning = player.read_to("To play again")
+  }
+
+  if not reckoning.contains("{players[0].name} wins.") { panic("the wrong thief won") }
+  reckoning
+}
+
+// Everyone makes all the deals that they may, each with terms that fill a line.
+fn play_largest_game(port: net.Port) {
+  var players = start_game(port, "vault")
+  terms = List.filled(7, "i vote yes on my if i {jewels}").join(",")
+  for maker in 0..5 {
+    taker = (maker + 1) % 5
+    for number in 1..=40 {
+      players[maker].send("offer {players[taker].name} {terms}")
+      _ = players[maker].read_to("You offer")
+      players[taker].send("sign {players[maker].name} {number}")
+      _ = players[taker].read_to("Signed ({players[maker].name} {number})")
+    }
+  }
+
+  players[0].send("deals")
+  if finish_game(edit players).count("Round 1, ") != 200 { panic("a deal wasn't revealed") }
+}
+
+fn play_small_game(port: net.Port, index: Int) {
+  hideout = "{Char(u8('a' + index / 26))}{Char(u8('a' + index % 26))}"
+  var players = start_game(port, hideout)
+  _ = finish_game(edit players)
+}
+
+fn main() {
+  program = Env.get("PROGRAM") else panic("PROGRAM isn't set")
+  port = settings.port("PORT") else panic("PORT isn't set")
+  command = exec.any_program(program, ["--listen", "127.0.0.1:{port}"])
+  :started(server) = exec.start(command, exec.Start { output: :pipe, error: :inherit })
+    else panic("the server didn't start")
+  if Exec.stream(server, :output)?.next() is none { panic("the server didn't start") }
+
+  play_largest_game(port)
+  _ = tasks.map_index(100, index => play_small_game(port, index))
+
+  // On Windows, :term is a kill.
+  stopped = exec.stop(server, :term, 10s)
+  if stopped is not :exited(0) and Process.system() is not :windows {
+    panic("the server didn't stop cleanly")
+  }
+}
