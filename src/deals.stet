@@ -79,6 +79,18 @@ pub spec fn Book.owed_by(self, seat: Seat, outcome: Outcome) -> Int {
 }
 
 pub fn Book.binds(self, seat: Seat, vote: Vote, author: Seat, proposal: Split) -> Bool {
+  // Both sides of a signed deal count.
+  claim every deal in @deals {
+    if deal.is_signed() and deal.offer.maker != deal.offer.taker {
+      (if seat == deal.offer.maker and deal.offer.given.calls_for(vote, author, proposal) {
+        result
+      })
+        and (if seat == deal.offer.taker and deal.offer.asked.calls_for(vote, author, proposal) {
+          result
+        })
+    }
+  }
+
   @deals.any(deal => deal.pledge_of(seat).calls_for(vote, author, proposal))
 }
 
