@@ -17,3 +17,16 @@
 7. Nobody can hold up the game by going quiet or leaving.
 
 ## Other rules
+- Ballots are secret until the end. Players see who has voted, and the totals, and may infer what they can from those.
+- A bound thief still has to type their vote, or wait for the clock, since a vote that was cast at once would give the deal away.
+- When a vote's time is up, a silent thief casts any vote that they promised. Otherwise the author votes yes, and anyone else no.
+- An author who proposes nothing in time is rejected without a vote, and open offers lapse then too.
+- An offer's taker is only checked against their other deals when they sign, and only they hear of a refusal. The offer stays open.
+- A term is refused if it's about a lost jewel or a failed proposal, or promises a vote that its thief will have lost by then.
+- A payment with no condition is made even if all of the loot is lost. So is one that says "unless".
+- Equal top scores share the win.
+- A name or a hideout is 1 to 12 letters, and a thief can't be named by a word that commands use. The default hideout is "den", and a hideout is free again once its game starts.
+- A thief who leaves keeps their seat and their deals, and the clock plays for them. A game that all five have left is forgotten, and a finished one can't be resumed.
+- Resuming a seat closes its other connection. A wrong token closes the connection that sent it.
+- A line has at most 512 bytes, and a deal at most 8 terms. A thief can make 40 deals, counting open offers.
+- A client is slowed to 10 lines a second after a burst of 50. It's dropped if it falls 512 KB behind, or is silent for 10 minutes while it's in no gang.

@@ -3,6 +3,9 @@ import ./payment { purse }
 
 pub const welcome = """
   FIVE THIEVES, SEVEN JEWELS
+  Take turns proposing how to divide the loot. Only you know what each jewel is worth to you.
+  A failed proposal costs its author their vote, and the gang a jewel. So buy votes, or sell
+  yours, in private deals. You start with {purse} coins, and the most in jewels plus coins wins.
   Type join NAME to play, or help to see the commands.
   """
 
