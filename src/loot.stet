@@ -1,5 +1,4 @@
 // The thieves, the jewels, and the ways that they can be divided.
-import arrays
 import random
 
 pub const thief_count = 5
@@ -31,7 +30,7 @@ pub fn draw_values(edit rng: random.Rng) -> [Values; thief_count] {
     _ = drawn.push_unique(Values { points })
   }
 
-  arrays.map(seats, seat => drawn[seat])
+  [drawn[0], drawn[1], drawn[2], drawn[3], drawn[4]]
 }
 
 // Who gets each jewel. A jewel has one owner or none, so it can't be shared or given twice.

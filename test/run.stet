@@ -28,7 +28,7 @@ fn Player.read_to(edit self, marker: Str) -> Text {
 
   at = @unread.find_bytes(marker) else panic("it has arrived")
   before: Text = @unread[..at]
-  @unread = @unread[at + marker.size..]
+  @unread = copy @unread[at + marker.size..]
   before
 }
 
