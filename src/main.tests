@@ -271,3 +271,49 @@ test "a flood of lines is slowed down, and none is lost" with scenarios {
     expect at_first + receive("b").count("ann says: spam\n") == 200
   })
 }
+
+// The values that a thief is shown in this text, in the order of `everything`.
+fn values_shown(text: Str) -> List<Text> {
+  priced = between(text, "as only you value it: ", ".")
+  everything.words().map(jewel => between(priced, "{jewel} ", ","))
+}
+
+// A thief's row in the reckoning's table of values.
+fn values_revealed(reckoning: Str, name: Str) -> List<Text> {
+  row = between(between(reckoning, "marks who got it", "\n\n"), "\n  {name} ", "\n")
+  row.words().map(cell => cell.trim_prefix("*"))
+}
+
+// Starts a game, and returns all that each of the five has been sent.
+fn openings() -> List<Text> {
+  replies = five.map(name => send(name, "join {name}"))
+  List.filled_by(5, at => replies[at] + receive(five[at]))
+}
+
+test "each thief is shown the values that are revealed as theirs, and has their own token"
+    with scenarios {
+  with_server(() => {
+    heard = openings()
+    author = between(heard[0], "in this order: ", ",")
+    for at, name in five {
+      values = values_shown(heard[at])
+      token = between(heard[at], "type: resume ", "\n")
+      expect heard.count(text => values_shown(text) == values) == 1
+      expect token.size == 32 and heard.count(text => text.contains(token)) == 1
+      expect values_shown(send(name, "look")) == values
+
+      close(name)
+      resumed = send(name, "resume {token}")
+      expect resumed.contains("\n{name} is back.\n")
+      expect values_shown(resumed) == values
+    }
+
+    all_send(five, "ready")
+    all_send([author], "propose me {everything}")
+    all_send(five, "vote yes")
+    reckoning = receive("ann")
+    for at, name in five {
+      expect values_revealed(reckoning, name) == values_shown(heard[at])
+    }
+  })
+}
