@@ -63,6 +63,12 @@ pub fn State.run(edit self, edit tx: Tx, client: ClientId, command: Command) {
 }
 
 fn State.join(edit self, edit tx: Tx, client: ClientId, name: Str, hideout: Str) {
+  // A game's seed and a seat's token are random, and the token doesn't give the seed away.
+  claim before Gang.join(_, joiner, seed, _) {
+    (any Random.bytes(size) returned drawn { size == 8 and drawn.le64(0) == seed })
+      and any Random.bytes(size) returned drawn { size == 16 and joiner.token == codec.hex(drawn) }
+  }
+
   @check_is_free(client)
   now = Clock.monotonic()
   if not @gathering.has(hideout) {

@@ -1,0 +1,18 @@
+// What the first to join is told as a new server's first game starts, without the tokens.
+fn first_opening() -> Text {
+  var state = State { pace: Pace { bargain_time: 3m, move_time: 1m } }, tx = Tx.for_test()
+  for name in ["ann", "bob", "cat", "dan", "eve"] {
+    client = state.connect(edit tx)
+    state.run(edit tx, client, :join(name, "den"))
+  }
+
+  state.post.collect(0).text.cut_text("The gang is complete").1 else panic("the game has begun")
+}
+
+// Nothing differs between these servers but their random numbers, not even the time.
+test "the same joins at the same time get other values, turns and stakes" {
+  openings = List.filled_by(40, _ => first_opening())
+  (marker, least) = each(("value it: ", 35), ("in this order: ", 20), ("vote, and the ", 5))
+  kinds = Set.of(openings.filter_map(text => text.cut_text(marker).1?.cut('\n').0))
+  expect kinds.size >= least
+}
