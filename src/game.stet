@@ -53,7 +53,10 @@ type Phase =
 const fresh_round: Phase = :bargaining([false; thief_count])
 
 // All of the jewels, in the order that rejections lose them.
-type LossOrder = List<Jewel> where it.size == jewel_count and Jewel.all.all(jewel => it.has(jewel))
+type LossOrder = List<Jewel>
+  where it.size == jewel_count
+    and Jewel.all.all(jewel => it.has(jewel))
+    and every at, jewel in it { not it[..at].has(jewel) }
 
 pub type Game {
   values: [Values; thief_count],
@@ -86,6 +89,8 @@ pub type Game {
   }
   // A lost jewel or vote never comes back.
   claim every method { @loss_order == old @loss_order and @author >= old @author }
+  // Nobody's values ever change.
+  claim every method { @values == old @values }
   // No move takes the game back to an earlier phase.
   claim every method { @phases_left() <= old @phases_left() }
 
@@ -126,6 +131,7 @@ fn Game.has_vote(self, seat: Seat) -> Bool { seat >= @author }
 
 pub fn Game.offer(edit self, offer: Offer) -> Event fails Refusal | Objection {
   claim if succeeds { is_between(offer.maker, offer.taker, result, old self, self) }
+  claim self == Game { ..old self, book: @book }
 
   @check_can_deal()
   :offered(@book.offer(offer, @loss_order[..@author]))
@@ -134,6 +140,7 @@ pub fn Game.offer(edit self, offer: Offer) -> Event fails Refusal | Objection {
 pub fn Game.sign(edit self, taker: Seat, maker: Seat, number: Int) -> Event
     fails Refusal | Objection {
   claim if succeeds { is_between(maker, taker, result, old self, self) }
+  claim self == Game { ..old self, book: @book }
 
   @check_can_deal()
   :signed(@book.sign(taker, maker, number, @author, @loss_order[..@author]))
@@ -142,6 +149,7 @@ pub fn Game.sign(edit self, taker: Seat, maker: Seat, number: Int) -> Event
 pub fn Game.drop(edit self, seat: Seat, other: Seat, number: Int) -> Event
     fails Refusal | Objection {
   claim if succeeds { is_between(seat, other, result, old self, self) }
+  claim self == Game { ..old self, book: @book }
 
   @check_can_deal()
   :dropped(seat, @book.drop(seat, other, number))
@@ -166,6 +174,18 @@ fn Game.check_can_deal(self) {
 
 // The author has to wait for everyone, or could rush a vote before anyone has made a deal.
 pub fn Game.ready(edit self, seat: Seat) -> List<Event> fails Refusal {
+  claim succeeds == (old @phase is :bargaining(was_ready) and not was_ready[seat])
+  claim @author == old @author
+  claim if succeeds and old @phase is :bargaining(was_ready) {
+    if every other: Seat { other == seat or was_ready[other] } {
+      @phase is :proposing
+    } else {
+      @phase is :bargaining(now_ready) and now_ready[..] == was_ready.with_item_at(seat, true)
+    }
+  } else {
+    self == old self
+  }
+
   :bargaining(before) = @phase else fail Refusal.not_bargaining
   if before[seat] { fail Refusal.already_ready }
   var is_ready = before
@@ -182,6 +202,11 @@ pub fn Game.ready(edit self, seat: Seat) -> List<Event> fails Refusal {
 pub fn Game.propose(edit self, seat: Seat, split: Split) -> List<Event> fails Refusal {
   claim succeeds
     == (seat == old @author and old @phase is :proposing and split.is_complete(@lost()))
+  claim if succeeds {
+    @author == old @author and @phase == :voting(split, [none; thief_count])
+  } else {
+    self == old self
+  }
 
   if seat != @author { fail Refusal.not_your_turn }
   match @phase {
@@ -198,6 +223,27 @@ pub fn Game.propose(edit self, seat: Seat, split: Split) -> List<Event> fails Re
 }
 
 pub fn Game.vote(edit self, seat: Seat, vote: Vote) -> List<Event> fails Refusal {
+  // Any thief who still has a vote may cast it once, either way, unless they promised otherwise.
+  claim succeeds
+    == (old @phase is :voting(split, cast)
+      and seat >= old @author
+      and cast[seat] is none
+      and every promised: Vote {
+        if (old @book).binds(seat, promised, old @author, split) { vote == promised }
+      })
+
+  // It's kept as it was cast, and the last one brings on the count.
+  claim if succeeds and old @phase is :voting(split, cast) {
+    all_cast = with_ballot(cast, seat, vote)
+    if every voter in old @author..thief_count { all_cast[voter] is not none } {
+      was_counted(split, all_cast, old self, self, result[1..])
+    } else {
+      @phase == :voting(split, all_cast) and @author == old @author and result == [:voted(seat)]
+    }
+  } else {
+    self == old self
+  }
+
   :voting(split, before) = @phase else fail Refusal.nothing_to_vote_on
   if not @has_vote(seat) { fail Refusal.no_vote }
   if before[seat] is not none { fail Refusal.already_voted }
@@ -210,10 +256,28 @@ pub fn Game.vote(edit self, seat: Seat, vote: Vote) -> List<Event> fails Refusal
   events
 }
 
+spec fn with_ballot(cast: Ballots, seat: Seat, vote: Vote) -> Ballots {
+  var ballots = cast
+  ballots[seat] = vote
+  ballots
+}
+
 // Ends the phase without those who haven't acted.
 pub fn Game.time_out(edit self) -> List<Event> {
   claim @is_over() or @phases_left() < old @phases_left()
-  claim if old @phase is :proposing { was_rejected(old self, self) }
+  claim if old @phase is :bargaining(_) { @phase is :proposing and @author == old @author }
+  claim if old @phase is :proposing { was_rejected(none, old self, self, result) }
+
+  // The votes that were cast stand, and a silent thief casts any vote that they promised.
+  claim if old @phase is :voting(split, cast) {
+    @polls.last() is some(poll)
+      and was_counted(split, poll.ballots, old self, self, result)
+      and keeps_promises(poll.ballots, old @book, old @author, split)
+      and every seat: Seat {
+        (poll.ballots[seat] is none) == (seat < old @author)
+          and (cast[seat] is none or poll.ballots[seat] == cast[seat])
+      }
+  }
 
   match @phase {
     :bargaining(_) => {
@@ -249,13 +313,7 @@ fn Game.promised_vote(self, seat: Seat) -> Vote? {
 fn Game.count_votes(edit self, split: Split, ballots: Ballots) -> List<Event> {
   proved require @phase == :voting(split, ballots)
   proved require every seat in @author..thief_count { ballots[seat] is not none }
-
-  // More than half of the votes that are left accept a proposal, and nothing else does.
-  claim if 2 * ballots.count(ballot => ballot == :yes) > thief_count - old @author {
-    @phase == :over(Outcome { author: old @author, split })
-  } else {
-    was_rejected(old self, self)
-  }
+  claim was_counted(split, ballots, old self, self, result)
 
   @polls.push(Poll { author: @author, ballots })
   tally = Tally {
@@ -268,15 +326,45 @@ fn Game.count_votes(edit self, split: Split, ballots: Ballots) -> List<Event> {
   [:accepted(@author, tally)]
 }
 
-// The author's vote and one more jewel are gone. With the last vote, all of the jewels go.
-spec fn was_rejected(before: Game, after: Game) -> Bool {
-  if before.author == thief_count - 1 { return after.phase == :over(Outcome {}) }
-  after.author == before.author + 1 and after.phase == fresh_round
+// More than half of the votes that are left accept a proposal, and nothing else does. The true
+// totals are announced, and the ballots are kept for the end.
+spec fn was_counted(
+  split: Split,
+  ballots: Ballots,
+  before: Game,
+  after: Game,
+  events: [Event],
+) -> Bool {
+  author = before.author
+  tally = Tally {
+    yes: ballots.count(ballot => ballot == :yes),
+    no: ballots.count(ballot => ballot == :no),
+  }
+
+  if after.polls != before.polls + [Poll { author, ballots }] { return false }
+  if 2 * tally.yes <= thief_count - author { return was_rejected(tally, before, after, events) }
+  after.phase == :over(Outcome { author, split }) and events == [:accepted(author, tally)]
 }
+
+// The author's vote is gone, and so is the jewel that the thieves were told was at stake. With the
+// last vote, all of the jewels go.
+spec fn was_rejected(tally: Tally?, before: Game, after: Game, events: [Event]) -> Bool {
+  rejection = Event.rejected(before.author, tally, before.at_stake())
+  if before.author == thief_count - 1 {
+    return after.phase == :over(Outcome {}) and events == [rejection]
+  }
+
+  after.author == before.author + 1
+    and after.lost() == before.lost() + [before.at_stake()]
+    and after.phase == fresh_round
+    and events == [rejection, :round_began]
+}
+
+spec fn Game.at_stake(self) -> Jewel { @loss_order[@author] }
 
 fn Game.reject(edit self, tally: Tally?) -> List<Event> {
   proved require not @is_over()
-  claim was_rejected(old self, self)
+  claim was_rejected(tally, old self, self, result)
 
   @book.drop_open_offers()
   rejection = Event.rejected(@author, tally, @loss_order[@author])
@@ -327,6 +415,10 @@ pub data View {
 pub fn Game.view(self, seat: Seat) -> View {
   claim result.values == @values[seat]
   claim every deal in result.deals { deal.offer.maker == seat or deal.offer.taker == seat }
+  claim result.author == @author and result.lost == @loss_order[..@author]
+
+  // The jewel that's announced is the one that a rejection loses, and the gang still has it.
+  claim result.at_stake == @at_stake() and not result.lost.has(result.at_stake)
 
   View {
     seat,

@@ -157,6 +157,27 @@ test "a game ends even if four leave and the fifth is silent" with scenarios {
   })
 }
 
+test "in each round, the jewel that's announced as at stake is the one that's lost" with scenarios {
+  with_server(() => {
+    order = start_game()
+    for author in order[..4] {
+      before = send("ann", "look")
+      at_stake = between(before, "If it fails, {author} loses their vote, and the ", " ")
+      expect between(before, "value it: ", ".").contains(at_stake)
+
+      wait(272s)
+      after = receive("ann")
+      expect after.contains("in time. {author} loses their vote, and the {at_stake} is lost.\n")
+      expect between(after, "value it: ", ".").split_text(", ").list()
+        == between(before, "value it: ", ".")
+          .split_text(", ")
+          .filter(priced => not priced.starts_with(at_stake))
+    }
+
+    expect send("ann", "look").contains("{order[4]} loses their vote, and all of the loot is lost.")
+  })
+}
+
 test "only a client that's in no gang is dropped for its silence" with scenarios {
   with_server(() => {
     _ = receive("idle")
