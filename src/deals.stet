@@ -22,7 +22,12 @@ pub type Objection =
 // One signer's side of a deal. The payments go to the other signer.
 pub data Pledge { payments: List<Payment> = [], promises: List<Promise> = [] }
 
-pub fn Pledge.cost(self, outcome: Outcome) -> Int { @payments.sum(each => each.cost(outcome)) }
+pub fn Pledge.cost(self, outcome: Outcome) -> Int {
+  claim never panics
+  claim result >= 0
+
+  @payments.sum(each => each.cost(outcome))
+}
 
 pub fn Pledge.calls_for(self, vote: Vote, author: Seat, proposal: Split) -> Bool {
   @promises.any(each => each.vote == vote and each.is_due(author, proposal))
@@ -59,6 +64,13 @@ pub fn Deal.takes_from(self, seat: Seat, outcome: Outcome) -> Int {
 
 // The coins that a thief is paid under this deal, which are those that the other signer pays.
 pub fn Deal.pays_to(self, seat: Seat, outcome: Outcome) -> Int {
+  claim if @is_signed() and @offer.maker != @offer.taker {
+    (if seat == @offer.maker { result == @offer.asked.cost(outcome) })
+      and (if seat == @offer.taker { result == @offer.given.cost(outcome) })
+  }
+
+  claim if not (@is_signed() and @offer.involves(seat)) { result == 0 }
+
   if seat == @offer.maker { return @takes_from(@offer.taker, outcome) }
   if seat == @offer.taker { @takes_from(@offer.maker, outcome) } else { 0 }
 }

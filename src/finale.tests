@@ -18,9 +18,9 @@ fn signed(round: Seat, maker: Seat, taker: Seat, terms: Str) -> Deal {
 }
 
 test "the reckoning reveals every thief's values, ballots and deals" {
-  ending = Ending {
+  ending = Ending.new(
     outcome: Outcome { author: 1, split: Split { owners: [0, 1, none, 3, 1, 3, 4] } },
-    values,
+    values: values,
     deals: [
       signed(0, 0, 2, "i pay 1, i pay 9 if mine passes, you vote yes on mine"),
       signed(0, 3, 2, "i pay 4 unless i get opal, you pay 2"),
@@ -30,7 +30,7 @@ test "the reckoning reveals every thief's values, ballots and deals" {
       Poll { author: 0, ballots: [:yes, :no, :yes, :no, :no] },
       Poll { author: 1, ballots: [none, :yes, :yes, :yes, :yes] },
     ],
-  }
+  )
 
   expect Finale { names, ending }.text() == """
 
@@ -70,7 +70,7 @@ test "the reckoning reveals every thief's values, ballots and deals" {
 }
 
 test "a game in which nobody did anything is a tie" {
-  ending = Ending { outcome: Outcome {}, values, deals: [], polls: [] }
+  ending = Ending.new(Outcome {}, values, deals: [], polls: [])
   text = Finale { names, ending }.text()
   expect text.contains(
     "Nothing came to a vote.\n\nNo deals were signed.\n\nNobody played both sides."

@@ -437,19 +437,18 @@ pub fn Game.view(self, seat: Seat) -> View {
 pub fn Game.ending(self) -> Ending? {
   claim (result is not none) == @is_over()
   claim if result is some(ending) {
-    @phase == :over(ending.outcome) and ending.deals == @book.signed()
-  }
-
-  // Nobody ends in debt.
-  claim if result is some(ending) {
-    every seat: Seat { ending.coins(seat) >= 0 }
+    @phase == :over(ending.outcome)
+      and ending.deals == @book.signed()
+      and ending.values == @values
+      and ending.polls == @polls
   }
 
   :over(outcome) = @phase else return none
-  ending = Ending { outcome, values: @values, deals: @book.signed(), polls: @polls }
-  prove every seat: Seat { ending.coins(seat) >= 0 } by {
+  prove every seat: Seat {
+    @book.signed().sum(deal => deal.takes_from(seat, outcome)) <= @book.owed_by(seat, outcome)
+  } by {
     deals.settling_is_covered(@book, seat, outcome)
   }
 
-  ending
+  Ending.new(outcome, @values, @book.signed(), @polls)
 }

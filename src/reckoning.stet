@@ -6,15 +6,50 @@ import ./payment { purse }
 // How everyone voted on one proposal.
 pub data Poll { author: Seat, ballots: Ballots }
 
-pub data Ending {
+pub type Ending {
+  pub readonly outcome: Outcome,
+  pub readonly values: [Values; thief_count],
+  pub readonly deals: List<Deal>,
+  pub readonly polls: List<Poll>,
+}
+  claim can_be_paid(@deals, @outcome)
+
+// Nobody has to pay more than they started with.
+pub spec fn can_be_paid(deals: [Deal], outcome: Outcome) -> Bool {
+  every seat: Seat { deals.sum(deal => deal.takes_from(seat, outcome)) <= purse }
+}
+
+pub fn Ending.new(
   outcome: Outcome,
   values: [Values; thief_count],
-  deals: List<Deal>,
-  polls: List<Poll>,
+  take deals: List<Deal>,
+  take polls: List<Poll>,
+) -> Ending {
+  proved require can_be_paid(deals, outcome)
+
+  Ending { outcome, values, deals, polls }
 }
 
 // A thief's coins, once every signed deal has been paid.
 pub fn Ending.coins(self, seat: Seat) -> Int {
+  claim never panics
+  claim result
+    == purse + @deals.sum(deal => deal.pays_to(seat, @outcome) - deal.takes_from(seat, @outcome))
+  claim 0 <= result <= thief_count * purse  // Nobody ends in debt.
+
+  // What one thief receives comes out of the five purses, so the sum can't overflow.
+  proof payments_balance(@deals, @outcome)
+  prove every other: Seat {
+    every deal in @deals {
+      deal.pays_to(other, @outcome) >= 0 and deal.takes_from(other, @outcome) >= 0
+    }
+  }
+
+  prove every other: Seat { @deals.sum(deal => deal.pays_to(other, @outcome)) >= 0 }
+  prove seats.sum(other => @deals.sum(deal => deal.takes_from(other, @outcome)))
+    <= thief_count * purse
+  prove @deals.sum(deal => deal.pays_to(seat, @outcome)) <= thief_count * purse by { cases seat }
+  prove 0 <= @deals.sum(deal => deal.takes_from(seat, @outcome)) <= purse
   received = @deals.sum(deal => deal.pays_to(seat, @outcome))
   purse + received - @deals.sum(deal => deal.takes_from(seat, @outcome))
 }
