@@ -24,12 +24,14 @@ pub data Pledge { payments: List<Payment> = [], promises: List<Promise> = [] }
 
 pub fn Pledge.cost(self, outcome: Outcome) -> Int {
   claim never panics
-  claim result >= 0
+  claim result == @payments.sum(each => each.cost(outcome)) and result >= 0
 
   @payments.sum(each => each.cost(outcome))
 }
 
 pub fn Pledge.calls_for(self, vote: Vote, author: Seat, proposal: Split) -> Bool {
+  claim result == any each in @promises { each.vote == vote and each.is_due(author, proposal) }
+
   @promises.any(each => each.vote == vote and each.is_due(author, proposal))
 }
 
@@ -103,6 +105,16 @@ pub fn Book.binds(self, seat: Seat, vote: Vote, author: Seat, proposal: Split) -
     }
   }
 
+  // Nobody is bound by a term that they neither offered nor signed.
+  claim if result {
+    any deal in @deals {
+      (seat == deal.offer.maker and deal.offer.given.calls_for(vote, author, proposal))
+        or (seat == deal.offer.taker
+          and deal.is_signed()
+          and deal.offer.asked.calls_for(vote, author, proposal))
+    }
+  }
+
   @deals.any(deal => deal.pledge_of(seat).calls_for(vote, author, proposal))
 }
 
@@ -167,6 +179,15 @@ pub fn Book.sign(
     result.offer.taker == taker and result.offer.maker == maker
   } else {
     self == old self
+  }
+
+  // Just the offer that was named is signed, with the terms that it had.
+  claim if succeeds {
+    result.number == number and any at, open in old @deals {
+      not open.is_signed()
+        and result == Deal { ..open, signed_in: round }
+        and @deals == (old @deals).with_item_at(at, result)
+    }
   }
 
   at = @find_open(taker, maker, number)

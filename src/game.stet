@@ -132,6 +132,7 @@ fn Game.has_vote(self, seat: Seat) -> Bool { seat >= @author }
 pub fn Game.offer(edit self, offer: Offer) -> Event fails Refusal | Objection {
   claim if succeeds { is_between(offer.maker, offer.taker, result, old self, self) }
   claim self == Game { ..old self, book: @book }
+  claim @book.signed() == (old @book).signed()
 
   @check_can_deal()
   :offered(@book.offer(offer, @loss_order[..@author]))
@@ -141,6 +142,12 @@ pub fn Game.sign(edit self, taker: Seat, maker: Seat, number: Int) -> Event
     fails Refusal | Objection {
   claim if succeeds { is_between(maker, taker, result, old self, self) }
   claim self == Game { ..old self, book: @book }
+  claim if succeeds {
+    result is :signed(deal)
+      and @book.deals.has(deal)
+      and deal.signed_in == @author
+      and (deal.offer.taker, deal.offer.maker, deal.number) == (taker, maker, number)
+  }
 
   @check_can_deal()
   :signed(@book.sign(taker, maker, number, @author, @loss_order[..@author]))
@@ -150,6 +157,7 @@ pub fn Game.drop(edit self, seat: Seat, other: Seat, number: Int) -> Event
     fails Refusal | Objection {
   claim if succeeds { is_between(seat, other, result, old self, self) }
   claim self == Game { ..old self, book: @book }
+  claim @book.signed() == (old @book).signed()
 
   @check_can_deal()
   :dropped(seat, @book.drop(seat, other, number))

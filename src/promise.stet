@@ -6,6 +6,12 @@ import ./loot { Jewel, Seat, Split, Vote }
 pub data Promise { author: Seat, vote: Vote, gifts: Split = Split {}, is_unless: Bool = false }
 
 pub fn Promise.is_due(self, author: Seat, proposal: Split) -> Bool {
+  spec is_met = every jewel: Jewel {
+    if @gifts.owner(jewel) is some(thief) { proposal.owner(jewel) == thief }
+  }
+
+  claim result == (author == @author and if @is_unless { not is_met } else { is_met })
+
   author == @author and includes(proposal, @gifts) != @is_unless
 }
 

@@ -50,6 +50,10 @@ pub fn Ending.coins(self, seat: Seat) -> Int {
     <= thief_count * purse
   prove @deals.sum(deal => deal.pays_to(seat, @outcome)) <= thief_count * purse by { cases seat }
   prove 0 <= @deals.sum(deal => deal.takes_from(seat, @outcome)) <= purse
+  prove every count in 0..=@deals.size {
+    0 <= @deals[..count].sum(deal => deal.pays_to(seat, @outcome)) <= thief_count * purse
+  }
+
   received = @deals.sum(deal => deal.pays_to(seat, @outcome))
   purse + received - @deals.sum(deal => deal.takes_from(seat, @outcome))
 }
