@@ -103,9 +103,12 @@ spec fn keeps_promises(ballots: Ballots, book: Book, author: Seat, split: Split)
 pub fn Game.new(edit rng: random.Rng) -> Game {
   var loss_order = copy Jewel.all[..]
   rng.shuffle(edit loss_order)
+  Game.start(loot.draw_values(edit rng), loss_order)
+}
 
+pub fn Game.start(values: [Values; thief_count], take loss_order: List<Jewel>) -> Game {
   // allow(slow-guard): it checks seven jewels, once in a game.
-  Game { values: loot.draw_values(edit rng), loss_order }
+  Game { values, loss_order }
 }
 
 pub fn Game.is_over(self) -> Bool { @phase is :over(_) }

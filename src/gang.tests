@@ -1,4 +1,5 @@
 // These tests type whole games at random. Each client's id is its seat.
+import tasks
 import ./loot { Jewel }
 
 const seated: List<Text> = ["ann", "bob", "cat", "dan", "eve"]
@@ -6,7 +7,7 @@ const seated: List<Text> = ["ann", "bob", "cat", "dan", "eve"]
 fn new_gang(edit rng: random.Rng) -> Gang {
   Gang {
     ..Gang.new("den", Pace { bargain_time: 3m, move_time: 1m }, Clock.monotonic()),
-    members: seats.map(seat => Member { name: seated[seat], token: "", client: seat }),
+    members: seats.map(seat => Member { name: seated[seat], token: "{seat}", client: seat }),
     game: Game.new(edit rng),
   }
 }
@@ -14,7 +15,10 @@ fn new_gang(edit rng: random.Rng) -> Gang {
 // Returns what each seat hears. As in the server, a mistake goes only to whoever made it.
 fn Gang.type_line(edit self, seat: Seat, line: Str) -> List<Text> {
   some(:move(move)) = command.parse(line) else panic("it's a move")
-  letters = @play(seat, move, Clock.monotonic()) catch e { @to(seat, "Error: {e}") }
+  by_seat(@play(seat, move, Clock.monotonic()) catch e { @to(seat, "Error: {e}") })
+}
+
+fn by_seat(letters: [Letter]) -> List<Text> {
   seats.map(
     each => letters.filter(letter => letter.client == each).map(letter => letter.text).join("\n")
   )
@@ -165,4 +169,128 @@ test "nothing that a thief types shows whether the others have made deals" (seed
   var busy = copy quiet
   _ = busy.deal_at_random(edit rng, seats[..4])
   expect busy.pry(seed) == quiet.pry(seed)
+}
+
+// Two games that one thief mustn't be able to tell apart. The other four have different values in
+// each, make different deals among themselves, and cast different ballots.
+type Twins { watcher: Seat, gangs: List<Gang> }
+
+fn Twins.new(edit rng: random.Rng, watcher: Seat) -> Twins {
+  own = loot.draw_values(edit rng)[watcher]
+  var gangs = List<Gang>()
+  for _ in 0..2 {
+    var values = loot.draw_values(edit rng)
+    values[watcher] = own
+    gangs.push(Gang { ..new_gang(edit rng), game: Game.start(values, Jewel.all[..]) })
+  }
+
+  Twins { watcher, gangs }
+}
+
+fn Twins.has_ended(self) -> Bool { @gangs.any(gang => gang.is_finished()) }
+
+// A vote's totals are public, and are all that may differ.
+fn without_totals(news: Str) -> Text {
+  var rest: Text = news
+  for yes in 0..=5 {
+    for no in 0..=5 {
+      rest = rest.replace("fails, {yes} for and {no} against.", "fails.")
+    }
+  }
+
+  rest
+}
+
+// Takes a step in each game. It returns what each seat hears.
+fn Twins.in_both(edit self, step: fn(edit Gang) -> List<Text>) {
+  first = step(edit @gangs[0])[@watcher]
+  second = step(edit @gangs[1])[@watcher]
+  if first != second and not @has_ended() { expect without_totals(first) == without_totals(second) }
+}
+
+// A line that nobody but its typist and `other` should know of.
+fn private_line(edit rng: random.Rng, typist: Seat, other: Seat) -> Text {
+  name = seated[other]
+  match rng.below(10) {
+    0..=1 => "offer {name} {random_term(edit rng, typist, other).words()}"
+    2..=3 => "offer {name} {random_term(edit rng, other, typist).words()}"
+    4..=5 => "sign {name} {rng.between(1, 3)}"
+    6 => "drop {name} {rng.between(1, 3)}"
+    7 => "tell {name} psst"
+    8 => "look"
+    else => "deals"
+  }
+}
+
+// The other four deal behind the watcher's back, and differently in each game.
+fn Twins.conspire(edit self, edit rng: random.Rng) {
+  watcher = @watcher
+  others = seats.filter(seat => seat != watcher)
+  for edit gang in @gangs {
+    _ = gang.deal_at_random(edit rng, others)
+    [typist, other] = rng.sample(others, 2) else panic("there are two")
+    expect gang.type_line(typist, private_line(edit rng, typist, other))[watcher] == ""
+  }
+}
+
+// Another thief approaches the watcher. Where their other deals forbid that, it has to look as if
+// they hadn't tried.
+fn Twins.approach(edit self, edit rng: random.Rng, typist: Seat) {
+  line = private_line(edit rng, typist, @watcher)
+  for gang in @gangs {
+    var trial = copy gang
+    heard = trial.type_line(typist, line)
+    if heard[typist].starts_with("Error") {
+      expect heard[@watcher] == ""
+      return
+    }
+  }
+
+  @in_both(gang => gang.type_line(typist, line))
+}
+
+// The thief is ready, proposes or votes, as the phase asks. It may not be their turn.
+fn Twins.move_on(edit self, edit rng: random.Rng, seat: Seat) {
+  view = @gangs[0].narrator(seat, Clock.monotonic()).view
+  if view.stage is :voting(_) and seat != @watcher {
+    return @in_both(gang => {
+      (wish, fallback) = if rng.chance(0.25) { ("yes", "no") } else { ("no", "yes") }
+      heard = gang.type_line(seat, "vote {wish}")
+      heard_next = gang.type_line(seat, "vote {fallback}")
+      seats.map(each => heard[each] + heard_next[each])
+    })
+  }
+
+  left = Jewel.all.filter(jewel => not view.lost.has(jewel))
+  line: Text = match view.stage {
+    :bargaining | :over => "ready"
+    :proposing => "propose {left.map(jewel => "{seated[rng.below(3)]} {jewel.name}").join(" ")}"
+    :voting(_) => if rng.chance(0.25) { "vote yes" } else { "vote no" }
+  }
+
+  @in_both(gang => gang.type_line(seat, line))
+}
+
+test "until the end, nothing that a thief is sent depends on others' values, deals or ballots" (
+  seed: Int,
+) {
+  var rng = random.new(seed)
+  watcher = seats[rng.below(5)]
+  var twins = Twins.new(edit rng, watcher)
+  while not twins.has_ended() {
+    _ = tasks.sleep(1s)  // A secret could show in the time that's left, too.
+    now = Clock.monotonic()
+    seat = seats[rng.below(5)]
+    match rng.below(20) {
+      0 => twins.in_both(gang => by_seat(gang.time_out(now)))
+      1..=2 => twins.in_both(gang => by_seat(gang.leave(seat) + gang.resume(seat, "{seat}", now)))
+      3..=4 => twins.conspire(edit rng)
+      5..=7 if seat != watcher => twins.approach(edit rng, seat)
+      5..=11 => {
+        line = private_line(edit rng, watcher, seat)
+        twins.in_both(gang => gang.type_line(watcher, line))
+      }
+      else => twins.move_on(edit rng, seat)
+    }
+  }
 }
