@@ -2,6 +2,8 @@
 //
 // An offer binds its maker for as long as it's open. So a thief is only ever refused because of
 // their own deals, and a refusal says nothing about anyone else's.
+part secrecy/book
+
 import ./loot { Jewel, Outcome, Seat, Split, Vote, thief_count }
 import ./payment { Payment, can_happen, purse }
 import ./promise { Promise }
@@ -242,10 +244,8 @@ fn Book.check_can_add(self, seat: Seat, added: Pledge, lost: [Jewel]) {
   }
 
   promises = @deals.flat_map(deal => deal.pledge_of(seat).promises) + added.promises
-  for each in added.promises {
-    if promises.any(other => promise.can_clash(each, other, lost)) {
-      fail Objection.could_vote_both_ways(seat, each.author)
-    }
+  if first_clash(added.promises, promises, lost) is some(clash) {
+    fail Objection.could_vote_both_ways(seat, clash.author)
   }
 
   payments = @deals.flat_map(deal => deal.pledge_of(seat).payments) + added.payments
@@ -257,6 +257,13 @@ fn Book.check_can_add(self, seat: Seat, added: Pledge, lost: [Jewel]) {
   }
 
   if most > purse { fail Objection.could_owe(seat, most) }
+}
+
+fn first_clash(added: [Promise], all: [Promise], lost: [Jewel]) -> Promise? {
+  claim (result is none)
+    == every each in added, other in all { not promise.can_clash(each, other, lost) }
+
+  added.first_where(each => all.any(other => promise.can_clash(each, other, lost)))
 }
 
 proof fn costs_by_deal(deals: [Deal], seat: Seat, outcome: Outcome) {
