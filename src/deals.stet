@@ -208,7 +208,10 @@ pub fn Book.drop(edit self, seat: Seat, other: Seat, number: Int) -> Deal fails 
   @deals.remove(@find_open(seat, other, number))
 }
 
+pub spec fn Book.without_open_offers(self) -> Book { Book { ..self, deals: @signed() } }
+
 pub fn Book.drop_open_offers(edit self) {
+  claim self == (old self).without_open_offers()
   claim every lost: List<Jewel> {
     if (old self).can_be_kept(lost) { @can_be_kept(lost) }
   }

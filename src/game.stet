@@ -1,5 +1,7 @@
 // The rules of one game. Its secrets are private to this module, and leave it only in a `View`,
 // or in the `Ending`.
+part secrecy/moves
+
 import random
 import ./deals { Book, Deal, Objection, Offer }
 import ./loot {
@@ -276,7 +278,11 @@ spec fn with_ballot(cast: Ballots, seat: Seat, vote: Vote) -> Ballots {
 // Ends the phase without those who haven't acted.
 pub fn Game.time_out(edit self) -> List<Event> {
   claim @is_over() or @phases_left() < old @phases_left()
-  claim if old @phase is :bargaining(_) { @phase is :proposing and @author == old @author }
+  claim if (old self).is_over() { self == old self and result == [] }
+  claim if old @phase is :bargaining(_) {
+    self == Game { ..old self, phase: :proposing } and result == [:bargaining_ended]
+  }
+
   claim if old @phase is :proposing { was_rejected(none, old self, self, result) }
 
   // The votes that were cast stand, and a silent thief casts any vote that they promised.
@@ -354,15 +360,20 @@ spec fn was_counted(
 
   if after.polls != before.polls + [Poll { author, ballots }] { return false }
   if 2 * tally.yes <= thief_count - author { return was_rejected(tally, before, after, events) }
-  after.phase == :over(Outcome { author, split }) and events == [:accepted(author, tally)]
+  after.phase == :over(Outcome { author, split })
+    and after.book == before.book
+    and events == [:accepted(author, tally)]
 }
 
 // The author's vote is gone, and so is the jewel that the thieves were told was at stake. With the
 // last vote, all of the jewels go.
 spec fn was_rejected(tally: Tally?, before: Game, after: Game, events: [Event]) -> Bool {
   rejection = Event.rejected(before.author, tally, before.at_stake())
+  if after.book != before.book.without_open_offers() { return false }
   if before.author == thief_count - 1 {
-    return after.phase == :over(Outcome {}) and events == [rejection]
+    return after.author == before.author
+      and after.phase == :over(Outcome {})
+      and events == [rejection]
   }
 
   after.author == before.author + 1

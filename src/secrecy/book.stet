@@ -112,9 +112,26 @@ pub proof fn dropping_tells_nothing(
   found_among_own(b.deals, watcher, seat, other, number, 0)
 }
 
+pub proof fn outsiders_see_nothing(
+  book: Book,
+  watcher: Seat,
+  seat: Seat,
+  other: Seat,
+  number: Int,
+  round: Seat,
+  lost: [Jewel],
+) {
+  require watcher != seat, watcher != other
+  claim if book.after_sign(seat, other, number, round, lost) returns x {
+    x.book.looks_like(book, watcher)
+  }
+
+  claim if book.after_drop(seat, other, number) returns x { x.book.looks_like(book, watcher) }
+}
+
 pub proof fn lapsing_tells_nothing(a: Book, b: Book, watcher: Seat) {
   require a.looks_like(b, watcher)
-  claim own(a.signed(), watcher) == own(b.signed(), watcher)
+  claim a.without_open_offers().looks_like(b.without_open_offers(), watcher)
 
   signed_among_own(a.deals, watcher)
   signed_among_own(b.deals, watcher)
