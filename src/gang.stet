@@ -1,5 +1,7 @@
 // The players who share a hideout, and then a game. A change returns the letters that tell them
 // about it.
+part secrecy/letters
+
 import random
 import ./command { Action, Mistake, Move }
 import ./deals { Objection }
@@ -44,21 +46,34 @@ pub fn Gang.join(edit self, member: Member, seed: u64, now: MonotonicTime) -> Li
   }
 
   @members.push(member)
-  var letters = @to_all("{member.name} slips into the {@hideout}. {@roll_call()}")
+  letters = @to_all("{member.name} slips into the {@hideout}. {@roll_call()}")
   if not @is_full() { return letters }
 
   var rng = random.new(seed)
   rng.shuffle(edit @members)
   @game = Game.new(edit rng)
   @phase_began = now
-  for seat in seats {
-    letters.append(
-      @to(seat, "If you're cut off, connect again and type: resume {@members[seat].token}")
-    )
-    letters.append(@to(seat, @narrator(seat, now).opening()))
-  }
+  letters + @briefing(now)
+}
 
-  letters
+fn Gang.briefing(self, now: MonotonicTime) -> List<Letter> {
+  seats.flat_map(seat => @briefing_for(seat, now))
+}
+
+fn Gang.briefing_for(self, seat: Seat, now: MonotonicTime) -> List<Letter> {
+  claim every letter in result { letter.client == @members[seat].client }
+
+  client = @members[seat].client else return []
+  greet(client, @members[seat].token, @narrator(seat, now))
+}
+
+fn greet(client: ClientId, token: Str, narrator: Narrator) -> List<Letter> {
+  claim every letter in result { letter.client == client }
+
+  [
+    Letter { client, text: "If you're cut off, connect again and type: resume {token}" },
+    Letter { client, text: narrator.opening() },
+  ]
 }
 
 pub fn Gang.leave(edit self, client: ClientId) -> List<Letter> {
@@ -148,18 +163,25 @@ fn Gang.deadline(self, playing: Game) -> MonotonicTime {
 }
 
 fn Gang.report(self, events: [Event], now: MonotonicTime) -> List<Letter> {
-  news = seats.flat_map(seat => {
-    narrator = @narrator(seat, now)
-    events
-      .filter(event => event.is_seen_by(seat))
-      .flat_map(event => @to(seat, narrator.tell(event)))
-  })
-
+  news = seats.flat_map(seat => @news_for(seat, events, now))
   ending = @game?.ending() else return news
   news + @to_all(Finale { names: @names(), ending }.text())
 }
 
+fn Gang.news_for(self, seat: Seat, events: [Event], now: MonotonicTime) -> List<Letter> {
+  claim every letter in result { letter.client == @members[seat].client }
+
+  client = @members[seat].client else return []
+  narrate(client, @narrator(seat, now), events.filter(event => event.is_seen_by(seat)))
+}
+
+fn narrate(client: ClientId, narrator: Narrator, events: [Event]) -> List<Letter> {
+  events.map(event => Letter { client, text: narrator.tell(event) })
+}
+
 fn Gang.narrator(self, seat: Seat, now: MonotonicTime) -> Narrator {
+  claim @game is some(playing) and result.view == playing.view(seat)
+
   playing = @game else panic("the game has begun")
   time_left = max(@deadline(playing) - now, 0s)  // A deadline is noticed up to a second late.
   Narrator { names: @names(), view: playing.view(seat), time_left }

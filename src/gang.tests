@@ -277,6 +277,7 @@ test "until the end, nothing that a thief is sent depends on others' values, dea
   var rng = random.new(seed)
   watcher = seats[rng.below(5)]
   var twins = Twins.new(edit rng, watcher)
+  twins.in_both(gang => by_seat(gang.briefing(Clock.monotonic())))
   while not twins.has_ended() {
     _ = tasks.sleep(1s)  // A secret could show in the time that's left, too.
     now = Clock.monotonic()
