@@ -49,6 +49,9 @@ pub fn Speaker.split(self, text: Str) -> Split fails Mistake {
 
 // Reads terms such as "i pay 5 if i get ruby, you vote yes on mine".
 pub fn Speaker.offer(self, text: Str) -> Offer fails Mistake {
+  // Nobody can make an offer in another's name.
+  claim if succeeds { result.maker == @seat and result.taker == @addressee }
+
   taker = @addressee else panic("an offer is addressed to someone")
   var offer = Offer { maker: @seat, taker, given: Pledge {}, asked: Pledge {} }
   separated = text.trim_suffix(".").replace(";", ",")

@@ -62,7 +62,7 @@ pub fn Game.after(self, actor: Seat, step: Step) -> Turn {
 }
 
 // The other party to a step that makes, signs or drops an offer.
-spec fn Step.partner(self) -> Seat? {
+pub spec fn Step.partner(self) -> Seat? {
   match self {
     :offer(partner, _, _) | :sign(partner, _) | :drop(partner, _) => partner
     :ready | :propose(_) | :vote(_) | :time_out => none
@@ -87,7 +87,7 @@ pub proof fn others_deal_unseen(game: Game, watcher: Seat, actor: Seat, step: St
 }
 
 // The watcher's own step goes the same way in both games. Another thief may be refused in just one.
-spec fn Turn.looks_like(self, other: Turn, actor: Seat, watcher: Seat) -> Bool {
+pub spec fn Turn.looks_like(self, other: Turn, actor: Seat, watcher: Seat) -> Bool {
   if actor == watcher or (@response is :events(_) and other.response is :events(_)) {
     @response == other.response and @game.looks_like(other.game, watcher)
   }
@@ -126,7 +126,7 @@ pub proof fn open_moves_tell_nothing(a: Game, b: Game, watcher: Seat, actor: Sea
 }
 
 // The totals of the latest count.
-spec fn Game.totals(self) -> (Int, Int) {
+pub spec fn Game.totals(self) -> (Int, Int) {
   poll = @polls.last() else return (0, 0)
   (poll.ballots.count(ballot => ballot == :yes), poll.ballots.count(ballot => ballot == :no))
 }
@@ -151,13 +151,62 @@ pub proof fn a_vote_tells_only_totals(
   deals.lapsing_tells_nothing(a.book, b.book, watcher)
 }
 
-pub proof fn a_timeout_tells_only_totals(a: Game, b: Game, watcher: Seat) {
+pub proof fn a_timeout_tells_only_totals(a: Game, b: Game, watcher: Seat, actor: Seat) {
   require a.looks_like(b, watcher)
-  claim if a.after(watcher, :time_out) returns x and b.after(watcher, :time_out) returns y {
+  claim if a.after(actor, :time_out) returns x and b.after(actor, :time_out) returns y {
     if a.phase is not :voting(_, _) or x.game.totals() == y.game.totals() {
       x.looks_like(y, watcher, watcher)
     }
   }
 
   deals.lapsing_tells_nothing(a.book, b.book, watcher)
+}
+
+// Either it's the same step, and one that the watcher may know of, or they're another's two votes.
+pub spec fn Step.looks_like(self, other: Step, actor: Seat, watcher: Seat) -> Bool {
+  if actor == watcher { return self == other }
+  if self is :vote(_) { return other is :vote(_) }
+  self == other and (@partner() is none or @partner() == watcher)
+}
+
+pub proof fn a_step_tells_only_totals(
+  a: Game,
+  b: Game,
+  watcher: Seat,
+  actor: Seat,
+  in_a: Step,
+  in_b: Step,
+) {
+  require a.looks_like(b, watcher), in_a.looks_like(in_b, actor, watcher)
+  claim if a.after(actor, in_a) returns x and b.after(actor, in_b) returns y {
+    if x.game.totals() == y.game.totals() { x.looks_like(y, actor, watcher) }
+  }
+
+  match in_a {
+    :offer(_, _, _) | :sign(_, _) | :drop(_, _) =>
+      own_dealing_tells_nothing(a, b, watcher, actor, in_a)
+    :ready | :propose(_) => open_moves_tell_nothing(a, b, watcher, actor, in_a)
+    :vote(vote) => if in_b is :vote(other) {
+      a_vote_tells_only_totals(a, b, watcher, actor, vote, other)
+    }
+    :time_out => a_timeout_tells_only_totals(a, b, watcher, actor)
+  }
+}
+
+pub proof fn refusals_agree(a: Game, b: Game, watcher: Seat, step: Step) {
+  require a.looks_like(b, watcher)
+  claim if a.after(watcher, step) returns x
+      and b.after(watcher, step) returns y
+      and x.response is not :events(_) {
+    x.response == y.response
+  }
+
+  refusals_leave_no_trace(a, watcher, step)
+  match step {
+    :offer(_, _, _) | :sign(_, _) | :drop(_, _) =>
+      own_dealing_tells_nothing(a, b, watcher, watcher, step)
+    :ready | :propose(_) => open_moves_tell_nothing(a, b, watcher, watcher, step)
+    :vote(vote) => a_vote_tells_only_totals(a, b, watcher, watcher, vote, vote)
+    :time_out => {}
+  }
 }
