@@ -1,6 +1,6 @@
 // The players who share a hideout, and then a game. A change returns the letters that tell them
 // about it.
-part secrecy/letters
+part deadlines, secrecy/letters
 
 import random
 import ./command { Action, Mistake, Move }

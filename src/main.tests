@@ -261,6 +261,34 @@ test "a player who was cut off gets their seat and their offers back" with scena
   })
 }
 
+test "talking, dealing, leaving and resuming don't buy time" with scenarios {
+  with_server(() => {
+    token = start_game_for_token()
+    wait(170s)
+    all_send(["ann"], "say wait\ntell bob wait\nlook\noffer bob i pay 1\noffer bob i pay 2")
+    all_send(["bob"], "sign ann 1\ndrop ann 2")
+    close("ann")
+    all_send(["ann"], "resume {token}")
+    expect not receive("cat").contains("Time is up")
+    wait(11s)
+    expect receive("cat").starts_with("Time is up.\nThe bargaining is over.")
+  })
+}
+
+test "the flags set each phase's time, and waiting for a gang uses none of it" with scenarios {
+  settings = ["--listen", "127.0.0.1:8090", "--bargain-time", "20s", "--move-time", "5s"]
+  scenarios.run(main, settings: settings, () => {
+    all_send(["ann"], "join ann")
+    wait(1m)
+    for name in five[1..4] { _ = send(name, "join {name}") }
+    expect send("eve", "join eve").ends_with("[0:20 left]\n")
+    wait(22s)
+    expect receive("eve").ends_with("[0:05 left]\n")
+    wait(6s)
+    expect receive("eve").ends_with("[0:20 left]\n")
+  })
+}
+
 test "when several resume one seat at once, only one keeps it" with scenarios {
   with_server(() => {
     token = start_game_for_token()
