@@ -148,6 +148,68 @@ test "in a whole game, exactly the signed terms are enforced" (seed: Int) {
   }
 }
 
+// Every way that the three jewels of random terms could still go. No such term names seat 3, so it
+// stands for anyone else, and for nobody.
+fn possible_owners(lost: [Jewel]) -> List<Map<Jewel, Seat>> {
+  var ways: List<Map<Jewel, Seat>> = [Map<Jewel, Seat>()]
+  for jewel in Jewel.all[..3].filter(jewel => not lost.has(jewel)) {
+    ways = ways.flat_map(way => seats[..4].map(seat => {
+      var owners = copy way
+      owners[jewel] = seat
+      owners
+    }))
+  }
+
+  ways
+}
+
+// Whether one thief could keep all of these terms, however the game goes on.
+fn can_keep(terms: [Term], lost: [Jewel]) -> Bool {
+  passers: [Seat?; 6] = [0, 1, 2, 3, 4, none]
+  possible_owners(lost).all(owners => passers[lost.size..].all(passed => {
+    due = terms.filter(term => term.applies(passed, owners)).map(term => term.duty)
+    is_torn =
+      passed is some(author) and due.has(:vote(author, "yes")) and due.has(:vote(author, "no"))
+    not is_torn and due.sum(duty => if duty is :pay(coins) { coins } else { 0 }) <= 30
+  }))
+}
+
+fn Term.is_stale(self, lost: [Jewel]) -> Bool {
+  (@fact is :gets(_, jewel) and lost.has(jewel))
+    or (@fact is :passes(author) and author < lost.size)
+    or (@duty is :vote(on, _) and not (lost.size <= on <= @bound))
+}
+
+test "in every round, a deal is refused just when a term is stale or might not be kept" (
+  seed: Int,
+) {
+  var rng = random.new(seed), held = List<Term>()
+  var gang = new_gang(edit rng)
+  for _ in 0..10 {  // Each round times out twice: in its bargaining, and then in its proposing.
+    lost = gang.narrator(0, Clock.monotonic()).view.lost
+    for _ in 0..3 {
+      [maker, taker] = rng.sample(seats[2..], 2) else panic("there are two")
+      (given, asked) = (random_term(edit rng, maker, taker), random_term(edit rng, taker, maker))
+      reply = gang.type_line(maker, "offer {seated[taker]} {given.words()}, {asked.words()}")[maker]
+      rest = reply.strip_prefix("You offer ({seated[taker]} ")
+      expect (rest is not none)
+        == (not given.is_stale(lost)
+          and not asked.is_stale(lost)
+          and can_keep(held.filter(term => term.bound == maker) + [given], lost))
+
+      label = "{seated[maker]} {(rest else continue).cut(')').0}"
+      is_fair = can_keep(held.filter(term => term.bound == taker) + [asked], lost)
+      expect gang.tries(taker, "sign {label}") == is_fair
+      expect gang.tries(taker, "drop {label}") != is_fair
+      if is_fair { held.append([given, asked]) }
+    }
+
+    _ = gang.time_out(Clock.monotonic())
+  }
+
+  expect gang.is_finished()
+}
+
 // Everything that eve hears as she pries.
 fn Gang.pry(edit self, seed: Int) -> List<Text> {
   var rng = random.new(seed), heard = List<Text>()
