@@ -88,9 +88,22 @@ pub fn Ending.winners(self) -> List<Seat> {
 pub data DoubleDealer { seat: Seat, author: Seat, backers: List<Seat>, opponents: List<Seat> }
 
 pub fn Ending.double_dealers(self) -> List<DoubleDealer> {
+  // Everyone who played both sides is named, and nobody else is.
+  claim every poll in @polls, seat in seats {
+    if @played_both_sides(seat, poll) {
+      any each in result { each.seat == seat and each.author == poll.author }
+    }
+  }
+
+  claim every each in result { @is_guilty(each) }
+
   var found = List<DoubleDealer>()
   for poll in @polls {
+    invariant every each in found { @is_guilty(each) }
+
     for seat in seats {
+      invariant every each in found { @is_guilty(each) }
+
       backers = @partners_who_voted(:yes, seat, poll)
       opponents = @partners_who_voted(:no, seat, poll)
       if backers.is_empty() or opponents.is_empty() { continue }
@@ -101,8 +114,32 @@ pub fn Ending.double_dealers(self) -> List<DoubleDealer> {
   found
 }
 
+spec fn Ending.is_guilty(self, accused: DoubleDealer) -> Bool {
+  any poll in @polls {
+    poll.author == accused.author and @played_both_sides(accused.seat, poll)
+  }
+}
+
+spec fn Ending.played_both_sides(self, seat: Seat, poll: Poll) -> Bool {
+  (any other in seats { poll.ballots[other] == :yes and @had_deal(seat, other, poll) })
+    and any other in seats { poll.ballots[other] == :no and @had_deal(seat, other, poll) }
+}
+
+spec fn Ending.had_deal(self, seat: Seat, other: Seat, poll: Poll) -> Bool {
+  seat != other and any deal in @deals {
+    deal.offer.involves(seat)
+      and deal.offer.involves(other)
+      and deal.signed_in is some(round)
+      and round <= poll.author
+  }
+}
+
 // Only the deals that were signed by the time of the poll count.
 fn Ending.partners_who_voted(self, vote: Vote, seat: Seat, poll: Poll) -> List<Seat> {
+  claim every other: Seat {
+    result.has(other) == (poll.ballots[other] == vote and @had_deal(seat, other, poll))
+  }
+
   theirs = @deals.filter(
     deal => deal.offer.involves(seat) and deal.signed_in is some(round) and round <= poll.author
   )

@@ -56,3 +56,10 @@ test "a partner who had lost their vote was on neither side" {
   second_poll = Poll { author: 1, ballots: [none, :yes, :yes, :yes, :no] }
   expect ending([signed(2, 0), signed(2, 1)], [second_poll]).double_dealers() == []
 }
+
+test "a deal from an earlier round counts toward a later vote" {
+  deals: List<Deal> = [signed(2, 3), Deal { ..signed(2, 4), signed_in: 1 }]
+  second_poll = Poll { author: 1, ballots: [none, :yes, :yes, :yes, :no] }
+  expect ending(deals, [first_poll, second_poll]).double_dealers()
+    == [DoubleDealer { seat: 2, author: 1, backers: [3], opponents: [4] }]
+}
