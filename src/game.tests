@@ -143,3 +143,11 @@ test "an offer is seen only by its two thieves" {
   expect seats.filter(seat => event.is_seen_by(seat)) == [0, 3]
   expect seats.filter(seat => not game.view(seat).deals.is_empty()) == [0, 3]
 }
+
+test "any jewel can be at stake in any round" {
+  var rng = random.new(1)
+  orders = List.filled_by(200, _ => Game.new(edit rng).loss_order)
+  for round in seats {
+    for jewel in Jewel.all { expect orders.any(order => order[round] == jewel) }
+  }
+}

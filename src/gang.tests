@@ -357,3 +357,18 @@ test "until the end, nothing that a thief is sent depends on others' values, dea
     }
   }
 }
+
+// All that five thieves are sent as they join a game with this seed.
+fn letters_on_joining(seed: u64) -> List<Letter> {
+  now = Clock.monotonic()
+  var gang = Gang.new("den", Pace { bargain_time: 3m, move_time: 1m }, now)
+  seats.flat_map(
+    seat => gang.join(Member { name: seated[seat], token: "", client: seat }, seed, now)
+  )
+}
+
+// With few seeds, a thief could find the one that gives their own values, and so learn the rest.
+test "every bit of the seed counts" {
+  plain = letters_on_joining(0)
+  for bit in 0..64 { expect letters_on_joining(u64(1) << bit) != plain }
+}
