@@ -309,6 +309,41 @@ test "a game that everyone has left is forgotten" with scenarios {
   })
 }
 
+test "a hideout that was left empty can be used again" with scenarios {
+  with_server(() => {
+    _ = send("a", "join ann\nquit")
+    expect send("b", "join bob").ends_with("Here: bob (1 of 5).\n")
+  })
+}
+
+test "a game that ends doesn't scatter those who are gathering in its hideout" with scenarios {
+  with_server(() => {
+    _ = start_game()
+    _ = send("fay", "join fay")
+    for name in five { close(name) }
+    wait(1s)
+    expect send("gus", "join gus").ends_with("Here: fay, gus (2 of 5).\n")
+  })
+}
+
+test "two games with the same names have their own values, news and clocks" with scenarios {
+  with_server(() => {
+    values = openings().map(text => values_shown(text))
+    wait(1m)
+    for name in five { _ = send("other-{name}", "join {name}") }
+    expect five.any(name => not values.has(values_shown(send("other-{name}", "look"))))
+    all_send(["other-ann"], "say hello\ntell bob psst\noffer bob i pay 5\nready")
+    expect receive("bob") == ""
+
+    wait(2m)
+    expect receive("bob").starts_with("Time is up.")
+    expect not receive("other-bob").contains("Time is up.")
+    wait(1m)
+    expect receive("other-bob").starts_with("Time is up.")
+    expect receive("bob") == ""
+  })
+}
+
 test "a flood of lines is slowed down, and none is lost" with scenarios {
   with_server(() => {
     _ = send("a", "join ann")
