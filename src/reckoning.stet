@@ -102,8 +102,6 @@ pub fn Ending.double_dealers(self) -> List<DoubleDealer> {
     invariant every each in found { @is_guilty(each) }
 
     for seat in seats {
-      invariant every each in found { @is_guilty(each) }
-
       backers = @partners_who_voted(:yes, seat, poll)
       opponents = @partners_who_voted(:no, seat, poll)
       if backers.is_empty() or opponents.is_empty() { continue }

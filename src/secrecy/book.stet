@@ -183,15 +183,12 @@ proof fn found_among_own(
       and own(deals.with_item_at(at, signed), party) == theirs.with_item_at(own_at, signed)
   }
 
+  // Cut the list at the offer. No match comes before it, so none does among the party's own.
   if position(deals, seat, other, number) is some(at) {
     (earlier, later) = (deals[..at], deals[at + 1..])
     signed = Deal { ..deals[at], signed_in: round }
-    prove deals == earlier + [deals[at]] + later
     prove theirs == own(earlier, party) + [deals[at]] + own(later, party)
     prove position(theirs, seat, other, number) == own(earlier, party).size
-    prove deals.without(at) == earlier + later
     prove deals.with_item_at(at, signed) == earlier + [signed] + later
-    prove own(deals.with_item_at(at, signed), party)
-      == own(earlier, party) + [signed] + own(later, party)
   }
 }

@@ -1,5 +1,9 @@
 // Carries the proofs in moves.stet through to the text that a connection is sent. Nothing runs this
 // code.
+//
+// Take two gangs that look alike to one thief, the watcher. Each public lemma shows, for one kind
+// of change, that the watcher is sent the same in both, and that they still look alike afterward.
+// So it holds for a whole game. Add a lemma for each new way that a gang can send letters.
 part of gang
 
 // The two gangs differ only in what their games hide from the watcher.
@@ -115,6 +119,7 @@ proof fn narrators_agree(a: Gang, b: Gang, watcher: Seat, now: MonotonicTime) {
   if a.game is some(one) and b.game is some(another) { game.views_agree(one, another, watcher) }
 }
 
+// A claim can't make a call that edits, so each `after_` function makes one on a copy.
 pub type Reply = sent(List<Letter>) | refused(Mistake)
 pub data Exchange { gang: Gang, reply: Reply }
 
@@ -133,6 +138,7 @@ pub fn Gang.after_resume(self, newcomer: ClientId, token: Str, now: MonotonicTim
   Exchange { gang, reply: :sent(letters) }
 }
 
+// A refusal goes only to the typist, so another thief's may differ.
 spec fn Exchange.looks_like(
   self,
   other: Exchange,
@@ -147,6 +153,7 @@ spec fn Exchange.looks_like(
   }
 }
 
+// This covers say, tell, look and deals, whoever types them.
 pub proof fn looking_tells_nothing(
   a: Gang,
   b: Gang,
@@ -238,6 +245,7 @@ spec fn Gang.has_kept_pace_with(self, other: Gang) -> Bool {
     and one.totals() == another.totals()
 }
 
+// The two actions are the same, unless they're another thief's yes and no.
 pub proof fn acting_tells_only_totals(
   a: Gang,
   b: Gang,
@@ -281,6 +289,7 @@ pub proof fn acting_tells_only_totals(
   }
 }
 
+// If the watcher is refused in one gang, they're refused in the other, in the same words.
 pub proof fn a_refusal_tells_nothing(
   a: Gang,
   b: Gang,

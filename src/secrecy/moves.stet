@@ -201,7 +201,6 @@ pub proof fn refusals_agree(a: Game, b: Game, watcher: Seat, step: Step) {
     x.response == y.response
   }
 
-  refusals_leave_no_trace(a, watcher, step)
   match step {
     :offer(_, _, _) | :sign(_, _) | :drop(_, _) =>
       own_dealing_tells_nothing(a, b, watcher, watcher, step)
