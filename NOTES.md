@@ -25,7 +25,7 @@
 - A term is refused if it's about a lost jewel or a failed proposal, or promises a vote that its thief will have lost by then.
 - A payment with no condition is made even if all of the loot is lost. So is one that says "unless".
 - Equal top scores share the win.
-- A name or a hideout is 1 to 12 letters, and a thief can't be named by a word that commands use. The default hideout is "den", and a hideout is free again once its game starts.
+- A name or a hideout is 1 to 12 letters, and a thief can't be named by a word that a command could mistake, such as "me", "if" or "ruby". The default hideout is "den", and a hideout is free again once its game starts.
 - A thief who leaves keeps their seat and their deals, and the clock plays for them. A game that all five have left is forgotten, and a finished one can't be resumed.
 - Resuming a seat closes its other connection. A wrong token closes the connection that sent it.
 - A line has at most 512 bytes, and a deal at most 8 terms. A thief can make 40 deals, counting open offers.

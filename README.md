@@ -30,20 +30,32 @@ Here it's ann's turn:
 A payment can depend on who gets one jewel, or on whose proposal passes. A promised vote can depend on who that proposal gives any number of jewels to. The same coins can back payments that can't both fall due, such as 30 if bob gets the ruby and 30 if cat does. Your open offers bind you like signed deals, until they're dropped or a proposal is made.
 
 ## What's proved
+The proofs are about calls that return. Only adding up a thief's coins is also proved never to panic. A panic in a move undoes that move, and sends nothing.
+
+**The rules.** These proofs stop at the game's own data, before it's put into words.
 - A proposal gives each jewel that's left to exactly one thief, and a lost jewel never comes back.
-- When votes are counted, only a majority accepts. A rejection costs the author's vote and one jewel, or all of them after the last turn.
-- No thief's deals can call for both yes and no on one proposal, and no ballot breaks a signed promise.
-- No thief's deals can cost more than 30 coins, however the game ends. Nobody ends in debt, and the five end with 150 coins between them.
-- A signed deal is never changed or removed.
-- A thief's view of the game has their own values, and only their own deals. Making, signing or dropping an offer doesn't change anyone else's view, and its event is marked for those two alone. The ending can't be had until the game is over.
-- Each timeout moves the game on, and it has at most 15 phases.
+- A thief who still has a vote can cast it once, either way, unless they promised otherwise. It's counted as cast, and only a majority accepts.
+- A rejection costs the author's vote and the jewel that was at stake, or all of the jewels after the last turn.
+- No thief's deals can call for both yes and no on one proposal, and no ballot breaks a signed promise, even one that the clock casts. Nobody's vote is bound by a term that they neither offered nor signed.
+- No thief's deals can cost more than 30 coins, however the game ends. Each signed payment that falls due goes to the other signer. Nobody ends in debt, and the five end with 150 coins between them.
+- Only an offer's taker can sign it, and they get the terms that it had. A signed deal is never changed or removed.
+- The ending can't be had until the game is over. It has the values that the thieves played with and every signed deal, and it names just those who played both sides.
+- Nothing that a thief types restarts the clock without ending the phase, and nor does leaving or resuming. Each timeout moves the game on, and it has at most 15 phases.
+
+**The secrets.** Until the game ends, the text that's addressed to a thief doesn't depend on the others' values, on how they voted, or on deals between them, except through each vote's totals. That covers the opening, every move in the game and its refusal, the time that's left, timeouts, leaving and resuming. The totals can give things away: 0 for and 5 against shows every ballot, and a yes cast by the clock may show a promise.
+
+That proof ends at the letters that a gang returns, and takes it that a connection has just one seat. It says nothing of how long a reply takes. It's also proved that the seed handed to each gang, and each token, come from separate random draws.
+
+## What's checked at run time
+- That the order in which jewels are lost has each of the seven once, as each game starts.
 
 ## What's only tested
-- That fair deals are accepted, and that a term's condition means what its words say. Random games are checked against a plain model.
-- That a refusal says nothing about other thieves' deals.
-- The scores, and who was playing both sides.
-- Reading commands, wording the news and sending it to the right connection.
-- The clock, the hideouts, resuming a seat, and players who act at the same time.
+- That letters and refusals reach the right connection, that a connection has one seat, and that whispers and tokens stay private.
+- That the seed gives each game different values, turns and stakes, and that no two thieves have the same values.
+- That fair deals are accepted. Random games are checked against a plain model.
+- What a thief's jewels are worth, the scores and the winners.
+- Reading commands, and that the words of the news and the reveal match the game.
+- That the server notices each deadline, and the hideouts, resuming a seat, and players who act at the same time.
 
 ## The code
 All of it is in src/.
@@ -54,3 +66,4 @@ All of it is in src/.
 | command, phrase | Reading what players type |
 | story, wording, finale, help | What players are told |
 | gang, state, post, talk, main | Seats, deadlines, outboxes and connections |
+| deadlines, secrecy/ | Proofs about the clock and the secrets, which nothing runs |
