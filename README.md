@@ -51,6 +51,7 @@ That proof ends at the letters that a gang returns, and takes it that a connecti
 
 ## What's only tested
 - That letters and refusals reach the right connection, that a connection has one seat, and that whispers and tokens stay private.
+- That nothing but the roll call, a token and the opening is sent as a game starts.
 - That the seed gives each game different values, turns and stakes, and that no two thieves have the same values.
 - That fair deals are accepted. Random games are checked against a plain model.
 - What a thief's jewels are worth, the scores and the winners.

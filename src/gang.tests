@@ -372,3 +372,17 @@ test "every bit of the seed counts" {
   plain = letters_on_joining(0)
   for bit in 0..64 { expect letters_on_joining(u64(1) << bit) != plain }
 }
+
+test "a game starts with just the roll call and the briefing, which is proved to keep secrets" (
+  seed: u64,
+) {
+  now = Clock.monotonic()
+  var gang = Gang.new("den", Pace { bargain_time: 3m, move_time: 1m }, now)
+  var letters = List<Letter>()
+  for seat in seats {
+    letters = gang.join(Member { name: seated[seat], token: "{seat}", client: seat }, seed, now)
+  }
+
+  text = "eve slips into the den. Here: ann, bob, cat, dan, eve (5 of 5)."
+  expect letters == seats.map(client => Letter { client, text }) + gang.briefing(now)
+}
