@@ -356,6 +356,20 @@ test "a flood of lines is slowed down, and none is lost" with scenarios {
   })
 }
 
+test "a thief who keeps reconnecting can't flood a slow reader out of the game" with scenarios {
+  with_server(() => {
+    token = start_game_for_token()
+    burst = "say {"x".repeat(500)}\n".repeat(49)
+    _ = tasks.map_index(30, at => {
+      wait(50ms * at)
+      write_bytes("ann-{at}", "resume {token}\n{burst}", 1ms)
+    })
+
+    expect not receive("bob").contains("You fell too far behind.")
+    expect send("bob", "ready").contains("bob is ready.\n")
+  })
+}
+
 // The values that a thief is shown in this text, in the order of `everything`.
 fn values_shown(text: Str) -> List<Text> {
   priced = between(text, "as only you value it: ", ".")
