@@ -1,5 +1,6 @@
 // These tests run the real main on a simulated network and clock, so a wait takes no time and a
 // race can be repeated.
+import random
 import tasks
 import server/scenarios { checkpoint, close, send_sigterm, wait, write_bytes }
 
@@ -367,6 +368,45 @@ test "a thief who keeps reconnecting can't flood a slow reader out of the game" 
 
     expect not receive("bob").contains("You fell too far behind.")
     expect send("bob", "ready").contains("bob is ready.\n")
+  })
+}
+
+test "however a thief comes and goes, the others hear from them at no more than the line rate" (
+  seed: Int,
+  has_begun: Bool,
+  is_talkative: Bool,
+) with scenarios {
+  with_server(() => {
+    arrival: Text = if has_begun { "resume {start_game_for_token()}" } else { "join ann" }
+    _ = send("bob", if has_begun { "look" } else { "join bob" })
+
+    var rng = random.new(seed)
+    visits = List.filled_by(if is_talkative { 8 } else { 90 }, _ => {
+      talk = if rng.chance(0.5) { "say hi\n" } else { "tell bob hi\n" }
+      "{arrival}\n{talk.repeat(if is_talkative { rng.between(10, 45) } else { 0 })}quit\n"
+    })
+
+    since = checkpoint()
+    _ = tasks.map_index(visits.size, at => {
+      wait(5ms * at)
+      write_bytes("ann-{at}", visits[at], 1ms)
+    })
+
+    heard = write_bytes("bob", "", 1ms).bytes().utf8_lossy()
+    lines = heard.count(": hi\n") + heard.count("ann is back.") + heard.count("ann slips into")
+    expect 50 <= lines <= 50 + (checkpoint().at - since.at) / 100
+  })
+}
+
+test "every kind of line counts toward the line rate" with scenarios {
+  line = each("", "help", "look", "nonsense", "say \u{1b}", "x".repeat(513))
+  with_server(() => {
+    _ = send("b", "join bob")
+    _ = write_bytes("a", "{line}\n".repeat(80) + "join ann\n", 1ms)
+    wait(2s)
+    expect receive("b") == ""
+    wait(2s)
+    expect receive("b").starts_with("ann slips into the den.")
   })
 }
 
