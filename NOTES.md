@@ -29,4 +29,4 @@
 - A thief who leaves keeps their seat and their deals, and the clock plays for them. A game that all five have left is forgotten, and a finished one can't be resumed.
 - Resuming a seat closes its other connection. A wrong token closes the connection that sent it.
 - A line has at most 512 bytes, and a deal at most 8 terms. A thief can make 40 deals, counting open offers.
-- A client is slowed to 10 lines a second after a burst of 50. It's dropped if it falls 512 KB behind, or is silent for 10 minutes while it's in no gang.
+- A client is slowed to 10 lines a second after a burst of 50, and so is each seat in a gang, however many connections take it in turn. A client is dropped if it falls 512 KB behind, or is silent for 10 minutes while it's in no gang.

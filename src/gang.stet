@@ -193,11 +193,14 @@ fn Gang.roll_call(self) -> Text {
   "Here: {@names().join(", ")} ({@members.size} of {thief_count})."
 }
 
-fn Gang.seat_of(self, client: ClientId) -> Seat {
+// Where the next to join will sit, until the game begins.
+pub fn Gang.free_seat(self) -> Seat { @members.size }
+
+pub fn Gang.seat_of(self, client: ClientId) -> Seat {
   @members.find_where(member => member.client == client) else panic("the client is a member")
 }
 
-fn Gang.seat_for(self, token: Str) -> Seat {
+pub fn Gang.seat_for(self, token: Str) -> Seat {
   @tokens().find(token) else panic("the token is a member's")
 }
 

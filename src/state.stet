@@ -1,14 +1,21 @@
 // The state that all connections share: the gangs, and who is in which. A change runs on a draft,
 // so if it fails or panics, the state stays as it was and nothing is sent.
 import codec
+import rate_limit { Bucket, BucketLimit, Decision }
 import shared_state { SharedState, Table, Tx, Visitor }
 import tasks
 import ./command { Command, Mistake, Move }
 import ./gang { Gang, Member, Pace }
 import ./help
+import ./loot { Seat, thief_count }
 import ./post { ClientId, Letter, Post }
 
 pub shared port Shared = SharedState<State>
+
+// This is far faster than anyone types. Without it, a flood of talk could fill the other players'
+// outboxes, and get them disconnected. It applies to each seat as well as to each connection, since
+// a new connection costs nothing.
+pub const line_rate: BucketLimit = BucketLimit { n: 10, per: 1s, burst: 50 }
 
 type GangId = Int
 
@@ -16,6 +23,7 @@ pub type State {
   pace: Pace,
   pub post: Post = Post.new(),
   gangs: Table<GangId, Gang> = Table(),
+  allowances: Table<GangId, [Bucket; thief_count]> = Table(),  // by seat
   gang_of: Table<ClientId, GangId> = Table(),
   gathering: Table<Text, GangId> = Table(),  // the gang in each hideout that still has room
   tokens: Table<Text, GangId> = Table(),     // for each seat in a game that has begun
@@ -25,6 +33,7 @@ pub type State {
 fn State.visit_tables(edit self, edit visitor: Visitor) {
   @post.visit_tables(edit visitor)
   @gangs.visit(edit visitor)
+  @allowances.visit(edit visitor)
   @gang_of.visit(edit visitor)
   @gathering.visit(edit visitor)
   @tokens.visit(edit visitor)
@@ -51,7 +60,28 @@ pub fn State.disconnect(edit self, edit tx: Tx, client: ClientId) {
 
 pub fn State.is_in_gang(self, client: ClientId) -> Bool { @gang_of.has(client) }
 
-pub fn State.run(edit self, edit tx: Tx, client: ClientId, command: Command) {
+// Runs the command, or else does nothing and says how long it has to wait for the line rate.
+pub fn State.try_run(edit self, edit tx: Tx, client: ClientId, command: Command) -> Decision {
+  if @seat_to_charge(client, command) is some((id, seat)) {
+    decision = @allowances.at_to_edit(id)[seat].try_take(line_rate, Clock.monotonic())
+    if decision is :wait(_) { return decision }
+  }
+
+  @run(edit tx, client, command)
+  :allowed
+}
+
+// The seat that this command comes from or would take, if it's one that a gang may hear of.
+fn State.seat_to_charge(self, client: ClientId, command: Command) -> (GangId, Seat)? {
+  match command {
+    :join(_, hideout) => @gathering.get(hideout).map(id => (id, @gangs.at(id).free_seat()))
+    :resume(token) => @tokens.get(token).map(id => (id, @gangs.at(id).seat_for(token)))
+    :move(_) => @gang_of.get(client).map(id => (id, @gangs.at(id).seat_of(client)))
+    :help | :help_deals | :quit => none
+  }
+}
+
+fn State.run(edit self, edit tx: Tx, client: ClientId, command: Command) {
   match command {
     :help => @post.send(edit tx, client, help.commands)
     :help_deals => @post.send(edit tx, client, help.deals)
@@ -73,6 +103,7 @@ fn State.join(edit self, edit tx: Tx, client: ClientId, name: Str, hideout: Str)
   now = Clock.monotonic()
   if not @gathering.has(hideout) {
     @gangs.put(@next_gang, Gang.new(hideout, @pace, now))
+    @allowances.put(@next_gang, [Bucket.full(line_rate, now); thief_count])
     @gathering.put(hideout, @next_gang)
     @next_gang += 1
   }
@@ -148,5 +179,6 @@ fn State.follow_up(edit self, edit tx: Tx, id: GangId, letters: [Letter]) {
 
   for token in changed.tokens() { @tokens.remove(token) }
   if @gathering.get(changed.hideout) == id { @gathering.remove(changed.hideout) }
+  @allowances.remove(id)
   @gangs.remove(id)
 }

@@ -1,19 +1,15 @@
 // Handles one connection: it sends what's in the outbox, and runs each line that arrives.
 import net
-import rate_limit { Bucket, BucketLimit }
+import rate_limit { Bucket }
 import shared_state
 import tasks
 import server/listener
-import ./command
+import ./command { Mistake }
 import ./post { ClientId }
-import ./state { Shared }
+import ./state { Shared, line_rate }
 
 const max_line_size = 512
 const max_silence = 10m
-
-// This is far faster than anyone types. Without it, a flood of talk could fill the other players'
-// outboxes, and get them disconnected.
-const line_rate = BucketLimit { n: 10, per: 1s, burst: 50 }
 
 pub const options: listener.Options = listener.Options {
   read_timeout: max_silence,
@@ -58,6 +54,7 @@ pub fn handle_connection(edit connection: listener.Connection) {
       () => shared_state.read(Shared, state => state.post.has_mail(client)),
     ) catch :too_long {
       connection.skip_line()
+      _ = allowance.try_take(line_rate, Clock.monotonic())
       complain(client, "A line can have at most {max_line_size} bytes.")
       continue
     }
@@ -65,13 +62,18 @@ pub fn handle_connection(edit connection: listener.Connection) {
     // People type these lines, so a mistake doesn't close the connection.
     typed = line else continue
     _ = allowance.try_take(line_rate, Clock.monotonic())
-    run_line(client, typed) catch e { complain(client, "{e}") }
+    run_line(edit connection, client, typed) catch Mistake(e) { complain(client, "{e}") }
   }
 }
 
-fn run_line(client: ClientId, line: [u8]) {
+fn run_line(edit connection: listener.Connection, client: ClientId, line: [u8]) {
   parsed = command.parse(line) else return
-  shared_state.change(Shared, (state, tx) => state.run(edit tx, client, parsed))
+  loop {
+    decision = shared_state.change(Shared, (state, tx) => state.try_run(edit tx, client, parsed))
+    :wait(delay) = decision else return
+    connection.flush()
+    if tasks.sleep(delay) is not :woke { return }
+  }
 }
 
 fn complain(client: ClientId, reason: Str) {
