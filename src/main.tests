@@ -189,6 +189,15 @@ test "only a client that's in no gang is dropped for its silence" with scenarios
   })
 }
 
+test "a thief who watched the game in silence can play again" with scenarios {
+  with_server(() => {
+    _ = start_game()
+    for _ in 0..5 { wait(272s) }
+    expect receive("ann").ends_with("To play again, type join NAME.\n")
+    expect send("ann", "join ann") == "ann slips into the den. Here: ann (1 of 5).\n"
+  })
+}
+
 test "two thieves sign a deal that nobody else hears of, and it's enforced and settled"
     with scenarios {
   with_server(() => {
