@@ -198,6 +198,25 @@ test "a thief who watched the game in silence can play again" with scenarios {
   })
 }
 
+test "silence counts from a client's last line or the end of its game, whichever is later"
+    with scenarios {
+  spoke_at = each(0, 5, 14, 22, 25, 31)  // in minutes, of a game that runs out in its 23rd
+  with_server(() => {
+    _ = start_game()
+    for minute in 0..max(spoke_at, 23) + 9 {
+      if minute == spoke_at {
+        expect not send("ann", "help").contains("silent for too long")
+      }
+
+      wait(1m)
+    }
+
+    expect not receive("ann").contains("silent for too long")
+    wait(61s)
+    expect receive("ann") == "You've been silent for too long. Goodbye.\n"
+  })
+}
+
 test "two thieves sign a deal that nobody else hears of, and it's enforced and settled"
     with scenarios {
   with_server(() => {
