@@ -30,6 +30,7 @@ pub fn handle_connection(edit connection: listener.Connection) {
   visit = Visit { client: shared_state.change(Shared, (state, tx) => state.connect(edit tx)) }
   client = visit.client
   var allowance = Bucket.full(line_rate, Clock.monotonic())
+  var heard_at = Clock.monotonic(), in_gang_until = heard_at, is_in_gang = false
   loop {
     outbox = shared_state.change(Shared, (state, _) => state.post.collect(client))
     connection.send(outbox.text)
@@ -44,9 +45,12 @@ pub fn handle_connection(edit connection: listener.Connection) {
       continue
     }
 
-    // A member of a gang may only be listening, or waiting for the rest to arrive.
+    // A member of a gang may only be listening, or waiting for the rest to arrive, so that time
+    // isn't silence. The listener counts from the last input, so it's added to the timeout.
+    if is_in_gang { in_gang_until = Clock.monotonic() }
     is_in_gang = shared_state.read(Shared, state => state.is_in_gang(client))
-    connection.idle_timeout = if is_in_gang { forever } else { max_silence }
+    excused = max(in_gang_until - heard_at, 0s)
+    connection.idle_timeout = if is_in_gang { forever } else { max_silence + excused }
     connection.mark_idle()
     line = connection.read_line_or(
       max_line_size,
@@ -54,14 +58,16 @@ pub fn handle_connection(edit connection: listener.Connection) {
       () => shared_state.read(Shared, state => state.post.has_mail(client)),
     ) catch :too_long {
       connection.skip_line()
-      _ = allowance.try_take(line_rate, Clock.monotonic())
+      heard_at = Clock.monotonic()
+      _ = allowance.try_take(line_rate, heard_at)
       complain(client, "A line can have at most {max_line_size} bytes.")
       continue
     }
 
     // People type these lines, so a mistake doesn't close the connection.
     typed = line else continue
-    _ = allowance.try_take(line_rate, Clock.monotonic())
+    heard_at = Clock.monotonic()
+    _ = allowance.try_take(line_rate, heard_at)
     run_line(edit connection, client, typed) catch Mistake(e) { complain(client, "{e}") }
   }
 }
