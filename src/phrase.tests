@@ -14,6 +14,11 @@ test "a jewel needs one owner, who is in the gang" {
   expect cat().split(text) fails Mistake { .. }
 }
 
+test "an attempt to share a jewel is refused, in a proposal and in a deal" {
+  expect cat().split("me opal, ann and bob ruby") fails Mistake { .. }
+  expect cat_to_dan("i vote yes on ann's if you and i get ruby and opal") fails Mistake { .. }
+}
+
 fn cat_to_dan(text: Str) -> Offer { Speaker { ..cat(), addressee: 3 }.offer(text) }
 
 test "each term goes to the side of the thief that it binds" {
