@@ -1,3 +1,4 @@
+import random
 import ./wording
 
 const names: List<Text> = ["ann", "bob", "cat", "dan", "eve"]
@@ -17,6 +18,28 @@ test "a jewel needs one owner, who is in the gang" {
 test "an attempt to share a jewel is refused, in a proposal and in a deal" {
   expect cat().split("me opal, ann and bob ruby") fails Mistake { .. }
   expect cat_to_dan("i vote yes on ann's if you and i get ruby and opal") fails Mistake { .. }
+}
+
+test "a list is read just when each thief that it names is given a jewel" (seed: Int) {
+  var rng = random.new(seed), left = copy Jewel.all[..]
+  rng.shuffle(edit left)
+  var text = "", meant = Split {}, is_clear = true
+  for _ in 0..rng.between(1, 5) {
+    seat: Seat = rng.below(5)
+    share = left.split_off(max(left.size - rng.below(4), 0))
+    text.add(if seat == 2 and rng.chance(0.5) { "me" } else { names[seat] })
+    text.add(if rng.chance(0.5) { " gets " } else { " " })
+    text.add(share.map(jewel => jewel.name).join(if rng.chance(0.5) { " and " } else { " " }))
+    text.add([", ", " and ", " "][rng.below(3)])
+    for jewel in share { meant.owners[Int(jewel)] = seat }
+    if share.is_empty() { is_clear = false }
+  }
+
+  if is_clear {
+    expect cat().split(text) == meant
+  } else {
+    expect cat().split(text) fails Mistake { .. }
+  }
 }
 
 fn cat_to_dan(text: Str) -> Offer { Speaker { ..cat(), addressee: 3 }.offer(text) }
