@@ -24,6 +24,7 @@
 - An offer's taker is only checked against their other deals when they sign, and only they hear of a refusal. The offer stays open.
 - A term is refused if it's about a lost jewel or a failed proposal, or promises a vote that its thief will have lost by then.
 - A payment with no condition is made even if all of the loot is lost. So is one that says "unless".
+- A proposal, or a vote's condition, is refused if it names a thief with no jewel after the name, as in "ann and bob ruby". A thief who gets nothing is left out.
 - Equal top scores share the win.
 - A name or a hideout is 1 to 12 letters, and a thief can't be named by a word that a command could mistake, such as "me", "if" or "ruby". The default hideout is "den", and a hideout is free again once its game starts.
 - A thief who leaves keeps their seat and their deals, and the clock plays for them. A game that all five have left is forgotten, and a finished one can't be resumed.

@@ -22,12 +22,14 @@ pub fn Speaker.known_thief(self, word: Str) -> Seat {
 
 // Reads a list such as "me ruby opal, bob pearl", in which each jewel goes to the last thief named.
 pub fn Speaker.split(self, text: Str) -> Split fails Mistake {
-  var split = Split {}, owner: Seat? = none
+  var split = Split {}, owner: Seat? = none, is_empty_handed = false
   spaced = text.replace(",", " ")
   for word in spaced.words() {
     if word is "get" | "gets" | "and" { continue }
     if @thief(word) is some(seat) {
+      if is_empty_handed { fail no_jewel_named() }
       owner = seat
+      is_empty_handed = true
       continue
     }
 
@@ -42,9 +44,15 @@ pub fn Speaker.split(self, text: Str) -> Split fails Mistake {
     }
 
     split.owners[Int(jewel)] = owner
+    is_empty_handed = false
   }
 
+  if is_empty_handed { fail no_jewel_named() }
   split
+}
+
+fn no_jewel_named() -> Mistake {
+  Mistake { advice: "Follow each name with that thief's jewels. A jewel can't be shared." }
 }
 
 // Reads terms such as "i pay 5 if i get ruby, you vote yes on mine".
