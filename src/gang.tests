@@ -210,6 +210,20 @@ test "in every round, a deal is refused just when a term is stale or might not b
   expect gang.is_finished()
 }
 
+test "a thief can hedge with terms that no ending makes due together" {
+  terms = each(
+    "i pay 20 if i get diamond, i pay 20 unless ann's passes",
+    "i pay 20 if i get diamond, i pay 20 if bob's passes",
+    "i vote yes on bob's if i get diamond, i vote no on bob's",
+  )
+
+  // The diamond is at stake, so nobody gets it unless ann's proposal passes.
+  var rng = random.new(1)
+  values = loot.draw_values(edit rng)
+  var gang = Gang { ..new_gang(edit rng), game: Game.start(values, Jewel.all[..]) }
+  expect gang.type_line(2, "offer dan {terms}")[2].starts_with("You offer")
+}
+
 // Everything that eve hears as she pries.
 fn Gang.pry(edit self, seed: Int) -> List<Text> {
   var rng = random.new(seed), heard = List<Text>()
