@@ -164,9 +164,14 @@ fn possible_owners(lost: [Jewel]) -> List<Map<Jewel, Seat>> {
 }
 
 // Whether one thief could keep all of these terms, however the game goes on.
-fn can_keep(terms: [Term], lost: [Jewel]) -> Bool {
+fn can_keep(terms: [Term], lost: [Jewel], at_stake: Jewel) -> Bool {
   passers: [Seat?; 6] = [0, 1, 2, 3, 4, none]
   possible_owners(lost).all(owners => passers[lost.size..].all(passed => {
+    // Only a proposal that passes gives out jewels, and only this round's has the one at stake.
+    given = owners.keys().filter(jewel => owners.get(jewel) != 3)
+    if passed is none and not given.is_empty() { return true }
+    if passed != lost.size and given.has(at_stake) { return true }
+
     due = terms.filter(term => term.applies(passed, owners)).map(term => term.duty)
     is_torn =
       passed is some(author) and due.has(:vote(author, "yes")) and due.has(:vote(author, "no"))
@@ -186,7 +191,7 @@ test "in every round, a deal is refused just when a term is stale or might not b
   var rng = random.new(seed), held = List<Term>()
   var gang = new_gang(edit rng)
   for _ in 0..10 {  // Each round times out twice: in its bargaining, and then in its proposing.
-    lost = gang.narrator(0, Clock.monotonic()).view.lost
+    game.View { lost, at_stake, .. } = gang.narrator(0, Clock.monotonic()).view
     for _ in 0..3 {
       [maker, taker] = rng.sample(seats[2..], 2) else panic("there are two")
       (given, asked) = (random_term(edit rng, maker, taker), random_term(edit rng, taker, maker))
@@ -195,10 +200,10 @@ test "in every round, a deal is refused just when a term is stale or might not b
       expect (rest is not none)
         == (not given.is_stale(lost)
           and not asked.is_stale(lost)
-          and can_keep(held.filter(term => term.bound == maker) + [given], lost))
+          and can_keep(held.filter(term => term.bound == maker) + [given], lost, at_stake))
 
       label = "{seated[maker]} {(rest else continue).cut(')').0}"
-      is_fair = can_keep(held.filter(term => term.bound == taker) + [asked], lost)
+      is_fair = can_keep(held.filter(term => term.bound == taker) + [asked], lost, at_stake)
       expect gang.tries(taker, "sign {label}") == is_fair
       expect gang.tries(taker, "drop {label}") != is_fair
       if is_fair { held.append([given, asked]) }
