@@ -3,7 +3,8 @@
 ## Open questions about the spec
 - **What is "a vote" that a rejected author loses?** Here each thief has one, so the author can't vote again. They can still deal, and be given jewels. A proposal needs more than half of the votes that are left, so a tie rejects it.
 - **What does a thief "have"?** Here it's the coins that they start with. Coins that other deals might bring in don't count.
-- **May a deal that can't really go wrong be refused?** Here, rarely, yes. Who gets each jewel, and whose proposal passes, are weighed as separate questions. So "if ann gets opal" and "if bob passes" count as able to happen together, even when the opal would be lost before bob's turn.
+- **May a deal that can't really go wrong be refused?** Here, rarely, yes. The check knows which jewels are lost and which is at stake, but doesn't count those that later rounds will lose: each is taken as lost or kept, whichever is worse. So terms that need four jewels and the last proposal count as able to fall due together, though it has only three.
+- **May a thief promise a vote on a condition that can't be met?** Here, sometimes. A vote on a later proposal may depend on the jewel that's at stake now, which will be gone by then. Everyone has been told the stake, so the buyer has to notice.
 - **Who are a deal's "signers"?** Here there are two: the thief who offers it, and the one it's offered to, who sees it before signing.
 - **What is "playing both sides"?** Here it's having signed deals, by the time of a vote, with both a thief who voted for the proposal and one who voted against it.
 

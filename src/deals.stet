@@ -4,7 +4,7 @@
 // their own deals, and a refusal says nothing about anyone else's.
 part secrecy/book
 
-import ./loot { Jewel, Outcome, Seat, Split, Vote, thief_count }
+import ./loot { Jewel, Outcome, Outlook, Seat, Split, Vote, thief_count }
 import ./payment { Payment, can_happen, purse }
 import ./promise { Promise }
 
@@ -127,12 +127,12 @@ pub proof fn settling_is_covered(book: Book, seat: Seat, outcome: Outcome) {
 }
 
 // However the game goes on from here, everyone can keep all of their deals.
-pub spec fn Book.can_be_kept(self, lost: [Jewel]) -> Bool {
+pub spec fn Book.can_be_kept(self, outlook: Outlook) -> Bool {
   (every seat: Seat, outcome: Outcome {
-    if can_happen(outcome, lost) { @owed_by(seat, outcome) <= purse }
+    if can_happen(outcome, outlook) { @owed_by(seat, outcome) <= purse }
   })
     and every seat: Seat, author: Seat, proposal: Split {
-      if proposal.leaves_out(lost) {
+      if proposal.leaves_out(outlook.gone_if(author)) {
         not (@binds(seat, :yes, author, proposal) and @binds(seat, :no, author, proposal))
       }
     }
@@ -144,8 +144,8 @@ pub fn Book.seen_by(self, seat: Seat) -> List<Deal> {
   @deals.filter(deal => deal.offer.involves(seat))
 }
 
-pub fn Book.offer(edit self, offer: Offer, lost: [Jewel]) -> Deal fails Objection {
-  claim if (old self).can_be_kept(lost) { @can_be_kept(lost) }
+pub fn Book.offer(edit self, offer: Offer, outlook: Outlook) -> Deal fails Objection {
+  claim if (old self).can_be_kept(outlook) { @can_be_kept(outlook) }
   claim if succeeds {
     @deals == old @deals + [result] and result.offer == offer and not result.is_signed()
   } else {
@@ -155,12 +155,12 @@ pub fn Book.offer(edit self, offer: Offer, lost: [Jewel]) -> Deal fails Objectio
   Offer { maker, taker, .. } = offer
   if maker == taker { fail Objection.with_yourself }
   if @deals.count(deal => deal.offer.maker == maker) >= max_deals { fail Objection.too_many_deals }
-  check_is_current(offer.given, maker, lost)
-  check_is_current(offer.asked, taker, lost)
+  check_is_current(offer.given, maker, outlook.lost)
+  check_is_current(offer.asked, taker, outlook.lost)
 
   // The taker's other deals are secret, so their side is weighed alone until they sign.
-  Book {}.check_can_add(taker, offer.asked, lost)
-  @check_can_add(maker, offer.given, lost)
+  Book {}.check_can_add(taker, offer.asked, outlook)
+  @check_can_add(maker, offer.given, outlook)
 
   @offers_made[maker][taker] += 1
   deal = Deal { offer, number: @offers_made[maker][taker] + @offers_made[taker][maker] }
@@ -174,9 +174,9 @@ pub fn Book.sign(
   maker: Seat,
   number: Int,
   round: Seat,
-  lost: [Jewel],
+  outlook: Outlook,
 ) -> Deal fails Objection {
-  claim if (old self).can_be_kept(lost) { @can_be_kept(lost) }
+  claim if (old self).can_be_kept(outlook) { @can_be_kept(outlook) }
   claim if succeeds {
     result.offer.taker == taker and result.offer.maker == maker
   } else {
@@ -194,15 +194,15 @@ pub fn Book.sign(
 
   at = @find_open(taker, maker, number)
   if @deals[at].offer.taker != taker { fail Objection.no_such_offer }
-  @check_can_add(taker, @deals[at].offer.asked, lost)
+  @check_can_add(taker, @deals[at].offer.asked, outlook)
   @deals[at].signed_in = round
   @deals[at]
 }
 
 // Withdraws or declines an open offer.
 pub fn Book.drop(edit self, seat: Seat, other: Seat, number: Int) -> Deal fails Objection {
-  claim every lost: List<Jewel> {
-    if (old self).can_be_kept(lost) { @can_be_kept(lost) }
+  claim every outlook: Outlook {
+    if (old self).can_be_kept(outlook) { @can_be_kept(outlook) }
   }
 
   @deals.remove(@find_open(seat, other, number))
@@ -212,8 +212,8 @@ pub spec fn Book.without_open_offers(self) -> Book { Book { ..self, deals: @sign
 
 pub fn Book.drop_open_offers(edit self) {
   claim self == (old self).without_open_offers()
-  claim every lost: List<Jewel> {
-    if (old self).can_be_kept(lost) { @can_be_kept(lost) }
+  claim every outlook: Outlook {
+    if (old self).can_be_kept(outlook) { @can_be_kept(outlook) }
   }
 
   @deals.retain(deal => deal.is_signed())
@@ -230,16 +230,16 @@ fn Book.find_open(self, seat: Seat, other: Seat, number: Int) -> Size {
 }
 
 // Fails unless the thief could keep this pledge along with all of their others.
-fn Book.check_can_add(self, seat: Seat, added: Pledge, lost: [Jewel]) {
+fn Book.check_can_add(self, seat: Seat, added: Pledge, outlook: Outlook) {
   claim every outcome: Outcome {
-    if succeeds and can_happen(outcome, lost) {
+    if succeeds and can_happen(outcome, outlook) {
       @owed_by(seat, outcome) + added.cost(outcome) <= purse
     }
   }
 
   claim every author: Seat, proposal: Split, vote: Vote, other: Vote {
     if succeeds
-        and proposal.leaves_out(lost)
+        and proposal.leaves_out(outlook.gone_if(author))
         and added.calls_for(vote, author, proposal)
         and other != vote {
       not added.calls_for(other, author, proposal) and not @binds(seat, other, author, proposal)
@@ -247,12 +247,12 @@ fn Book.check_can_add(self, seat: Seat, added: Pledge, lost: [Jewel]) {
   }
 
   promises = @deals.flat_map(deal => deal.pledge_of(seat).promises) + added.promises
-  if first_clash(added.promises, promises, lost) is some(clash) {
+  if first_clash(added.promises, promises, outlook) is some(clash) {
     fail Objection.could_vote_both_ways(seat, clash.author)
   }
 
   payments = @deals.flat_map(deal => deal.pledge_of(seat).payments) + added.payments
-  most = payment.worst_case(payments, lost)
+  most = payment.worst_case(payments, outlook)
   prove every outcome: Outcome {
     payments.sum(each => each.cost(outcome)) == @owed_by(seat, outcome) + added.cost(outcome)
   } by {
@@ -262,11 +262,14 @@ fn Book.check_can_add(self, seat: Seat, added: Pledge, lost: [Jewel]) {
   if most > purse { fail Objection.could_owe(seat, most) }
 }
 
-fn first_clash(added: [Promise], all: [Promise], lost: [Jewel]) -> Promise? {
-  claim (result is none)
-    == every each in added, other in all { not promise.can_clash(each, other, lost) }
+fn first_clash(added: [Promise], all: [Promise], outlook: Outlook) -> Promise? {
+  claim (result is none) == every each in added, other in all {
+    not promise.can_clash(each, other, outlook.gone_if(each.author))
+  }
 
-  added.first_where(each => all.any(other => promise.can_clash(each, other, lost)))
+  added.first_where(
+    each => all.any(other => promise.can_clash(each, other, outlook.gone_if(each.author)))
+  )
 }
 
 proof fn costs_by_deal(deals: [Deal], seat: Seat, outcome: Outcome) {

@@ -9,12 +9,16 @@ fn pays_if_ruby_goes_to(coins: Coins, seat: Seat) -> Pledge {
 
 fn votes(vote: Vote, author: Seat) -> Pledge { Pledge { promises: [Promise { author, vote }] } }
 
+fn having_lost(lost: [Jewel]) -> Outlook { Outlook { lost, at_stake: :topaz } }
+
+const first_round: Outlook = having_lost([])
+
 fn Book.give(edit self, maker: Seat, taker: Seat, given: Pledge, lost: [Jewel] = []) -> Int {
-  @offer(Offer { maker, taker, given, asked: Pledge {} }, lost).number
+  @offer(Offer { maker, taker, given, asked: Pledge {} }, having_lost(lost)).number
 }
 
 fn Book.ask(edit self, maker: Seat, taker: Seat, asked: Pledge) -> Int {
-  @offer(Offer { maker, taker, given: Pledge {}, asked }, []).number
+  @offer(Offer { maker, taker, given: Pledge {}, asked }, first_round).number
 }
 
 test "an open offer holds its maker's coins until it's dropped" {
@@ -38,7 +42,7 @@ test "the same coins can back two payments that can't both fall due" {
 test "coins that a thief is promised can't be spent" {
   var book = Book.new()
   _ = book.give(0, 1, pays(20))
-  _ = book.sign(1, 0, 1, 0, [])
+  _ = book.sign(1, 0, 1, 0, first_round)
   _ = book.give(1, 2, pays(30))
   expect book.give(1, 2, pays(1)) fails :could_owe(1, 31)
 }
@@ -46,14 +50,14 @@ test "coins that a thief is promised can't be spent" {
 test "a vote that's already sold is refused to its seller, and not to the second buyer" {
   var book = Book.new()
   _ = book.ask(0, 3, votes(:yes, 0))
-  _ = book.sign(3, 0, 1, 0, [])
+  _ = book.sign(3, 0, 1, 0, first_round)
   _ = book.ask(1, 3, votes(:no, 0))
-  expect book.sign(3, 1, 1, 0, []) fails :could_vote_both_ways(3, 0)
+  expect book.sign(3, 1, 1, 0, first_round) fails :could_vote_both_ways(3, 0)
   expect book.give(3, 2, votes(:no, 0)) fails :could_vote_both_ways(3, 0)
 
   // Selling the same vote twice is allowed.
   _ = book.ask(2, 3, votes(:yes, 0))
-  _ = book.sign(3, 2, 1, 0, [])
+  _ = book.sign(3, 2, 1, 0, first_round)
 }
 
 test "an offer that nobody could keep is refused at once" {
@@ -77,11 +81,11 @@ test "a term can't be about what's already settled" {
 test "only the taker can sign, and nobody can drop a signed deal" {
   var book = Book.new()
   _ = book.give(0, 1, pays(5))
-  expect book.sign(0, 1, 1, 0, []) fails :no_such_offer
-  expect book.sign(2, 0, 1, 0, []) fails :no_such_offer
+  expect book.sign(0, 1, 1, 0, first_round) fails :no_such_offer
+  expect book.sign(2, 0, 1, 0, first_round) fails :no_such_offer
   expect book.drop(2, 0, 1) fails :no_such_offer
-  _ = book.sign(1, 0, 1, 0, [])
-  expect book.sign(1, 0, 1, 0, []) fails :no_such_offer
+  _ = book.sign(1, 0, 1, 0, first_round)
+  expect book.sign(1, 0, 1, 0, first_round) fails :no_such_offer
   expect book.drop(0, 1, 1) fails :no_such_offer
 }
 

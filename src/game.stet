@@ -5,7 +5,7 @@ part secrecy/moves
 import random
 import ./deals { Book, Deal, Objection, Offer }
 import ./loot {
-  Ballots, Jewel, Outcome, Seat, Split, Values, Vote, jewel_count, seats, thief_count,
+  Ballots, Jewel, Outcome, Outlook, Seat, Split, Values, Vote, jewel_count, seats, thief_count,
 }
 import ./reckoning { Ending, Poll }
 
@@ -69,7 +69,7 @@ pub type Game {
   polls: List<Poll> = [],
 }
   // Nobody can be made to vote both ways, or to pay more than they have.
-  claim @book.can_be_kept(@loss_order[..@author])
+  claim @book.can_be_kept(Outlook { lost: @loss_order[..@author], at_stake: @loss_order[@author] })
   // No ballot breaks a promise, and an offer that wasn't signed in time binds nobody.
   claim if @phase is :voting(split, ballots) {
     keeps_promises(ballots, @book, @author, split) and @book.deals.all(deal => deal.is_signed())
@@ -131,6 +131,8 @@ pub fn Game.phases_left(self) -> Size {
 
 fn Game.lost(self) -> [Jewel] { @loss_order[..@author] }
 
+fn Game.outlook(self) -> Outlook { Outlook { lost: @lost(), at_stake: @loss_order[@author] } }
+
 // Those before the author have had their own proposals rejected.
 fn Game.has_vote(self, seat: Seat) -> Bool { seat >= @author }
 
@@ -140,7 +142,7 @@ pub fn Game.offer(edit self, offer: Offer) -> Event fails Refusal | Objection {
   claim @book.signed() == (old @book).signed()
 
   @check_can_deal()
-  :offered(@book.offer(offer, @loss_order[..@author]))
+  :offered(@book.offer(offer, @outlook()))
 }
 
 pub fn Game.sign(edit self, taker: Seat, maker: Seat, number: Int) -> Event
@@ -155,7 +157,7 @@ pub fn Game.sign(edit self, taker: Seat, maker: Seat, number: Int) -> Event
   }
 
   @check_can_deal()
-  :signed(@book.sign(taker, maker, number, @author, @loss_order[..@author]))
+  :signed(@book.sign(taker, maker, number, @author, @outlook()))
 }
 
 pub fn Game.drop(edit self, seat: Seat, other: Seat, number: Int) -> Event

@@ -56,6 +56,16 @@ pub spec fn Split.leaves_out(self, lost: [Jewel]) -> Bool {
 // How a game ends: whose proposal passed, if any did, and who got what.
 pub data Outcome { author: Seat? = none, split: Split = Split {} }
 
+// What every thief knows of how the game can end. Each lost jewel stands for one rejected proposal.
+// Later stakes are left out, since a refusal that depended on them would give them away.
+pub data Outlook { lost: List<Jewel>, at_stake: Jewel }
+
+// The jewels that nobody can get if this thief's proposal passes, or if none does.
+pub fn Outlook.gone_if(self, passed: Seat?) -> List<Jewel> {
+  author = passed else return Jewel.all[..]
+  if author > @lost.size { @lost + [@at_stake] } else { @lost }
+}
+
 test "the thieves value the jewels differently, and the whole loot the same" (seed: Int) {
   var rng = random.new(seed)
   drawn = draw_values(edit rng)

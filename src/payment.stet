@@ -1,5 +1,5 @@
 // Promised payments, and the most that they could come to.
-import ./loot { Jewel, Outcome, Seat, seats }
+import ./loot { Jewel, Outcome, Outlook, Seat, seats }
 
 // What each thief starts with. A coin is worth one point.
 pub const purse = 30
@@ -69,33 +69,55 @@ pub fn is_still_open(question: Question, answer: Seat, lost: [Jewel]) -> Bool {
   }
 }
 
-pub spec fn can_happen(outcome: Outcome, lost: [Jewel]) -> Bool {
-  outcome.split.leaves_out(lost) and (if outcome.author is some(author) { author >= lost.size })
+pub spec fn can_happen(outcome: Outcome, outlook: Outlook) -> Bool {
+  outcome.split.leaves_out(outlook.gone_if(outcome.author))
+    and (if outcome.author is some(author) { author >= outlook.lost.size })
 }
 
 // The most that these payments could come to. A question has only one answer, so payments that
 // need different answers to it don't add up.
-pub fn worst_case(payments: [Payment], lost: [Jewel]) -> Int {
+pub fn worst_case(payments: [Payment], outlook: Outlook) -> Int {
   claim every outcome: Outcome {
-    if can_happen(outcome, lost) { payments.sum(payment => payment.cost(outcome)) <= result }
-  } by {
-    costs_by_question(payments, outcome)
+    if can_happen(outcome, outlook) { payments.sum(payment => payment.cost(outcome)) <= result }
   }
 
-  questions.sum(question => worst_answer(payments, question, lost))
+  var worst = worst_split(payments, none, outlook.gone_if(none))
+  for author in seats {
+    if is_still_open(:author, author, outlook.lost) {
+      worst = max(worst, worst_split(payments, author, outlook.gone_if(author)))
+    }
+  }
+
+  worst
 }
 
-fn worst_answer(payments: [Payment], question: Question, lost: [Jewel]) -> Int {
-  claim result >= cost_of_answer(payments, question, none)
-  claim every seat: Seat {
-    if is_still_open(question, seat, lost) { result >= cost_of_answer(payments, question, seat) }
+fn worst_split(payments: [Payment], passed: Seat?, gone: [Jewel]) -> Int {
+  claim every outcome: Outcome {
+    if outcome.author == passed and outcome.split.leaves_out(gone) {
+      payments.sum(payment => payment.cost(outcome)) <= result
+    }
+  } by {
+    costs_by_question(payments, outcome)
+    prove every jewel: Jewel {
+      cost_of_answer(payments, :owner(jewel), outcome.split.owner(jewel))
+        <= worst_owner(payments, jewel, gone)
+    }
   }
 
-  var worst = cost_of_answer(payments, question, none)
+  cost_of_answer(payments, :author, passed)
+    + Jewel.all.sum(jewel => worst_owner(payments, jewel, gone))
+}
+
+fn worst_owner(payments: [Payment], jewel: Jewel, gone: [Jewel]) -> Int {
+  claim result >= cost_of_answer(payments, :owner(jewel), none)
+  claim every seat: Seat {
+    if not gone.has(jewel) { result >= cost_of_answer(payments, :owner(jewel), seat) }
+  }
+
+  var worst = cost_of_answer(payments, :owner(jewel), none)
+  if gone.has(jewel) { return worst }
   for seat in seats {
-    if is_still_open(question, seat, lost) {
-      worst = max(worst, cost_of_answer(payments, question, seat))
-    }
+    worst = max(worst, cost_of_answer(payments, :owner(jewel), seat))
   }
 
   worst

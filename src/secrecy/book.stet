@@ -27,9 +27,9 @@ pub proof fn same_duties(a: Book, b: Book, watcher: Seat) {
 pub type Reply = done(Deal) | refused(Objection)
 pub data Attempt { book: Book, reply: Reply }
 
-pub fn Book.after_offer(self, offer: Offer, lost: [Jewel]) -> Attempt {
+pub fn Book.after_offer(self, offer: Offer, outlook: Outlook) -> Attempt {
   var book = copy self
-  deal = book.offer(offer, lost) catch why { return Attempt { book, reply: :refused(why) } }
+  deal = book.offer(offer, outlook) catch why { return Attempt { book, reply: :refused(why) } }
   Attempt { book, reply: :done(deal) }
 }
 
@@ -39,10 +39,10 @@ pub fn Book.after_sign(
   maker: Seat,
   number: Int,
   round: Seat,
-  lost: [Jewel],
+  outlook: Outlook,
 ) -> Attempt {
   var book = copy self
-  deal = book.sign(taker, maker, number, round, lost) catch why {
+  deal = book.sign(taker, maker, number, round, outlook) catch why {
     return Attempt { book, reply: :refused(why) }
   }
 
@@ -62,9 +62,15 @@ spec fn Attempt.looks_like(self, other: Attempt, actor: Seat, watcher: Seat) -> 
   }
 }
 
-pub proof fn offering_tells_nothing(a: Book, b: Book, watcher: Seat, offer: Offer, lost: [Jewel]) {
+pub proof fn offering_tells_nothing(
+  a: Book,
+  b: Book,
+  watcher: Seat,
+  offer: Offer,
+  outlook: Outlook,
+) {
   require a.looks_like(b, watcher), watcher == offer.maker or watcher == offer.taker
-  claim if a.after_offer(offer, lost) returns x and b.after_offer(offer, lost) returns y {
+  claim if a.after_offer(offer, outlook) returns x and b.after_offer(offer, outlook) returns y {
     x.looks_like(y, offer.maker, watcher)
   }
 
@@ -80,11 +86,11 @@ pub proof fn signing_tells_nothing(
   maker: Seat,
   number: Int,
   round: Seat,
-  lost: [Jewel],
+  outlook: Outlook,
 ) {
   require a.looks_like(b, watcher), watcher == maker or watcher == taker
-  claim if a.after_sign(taker, maker, number, round, lost) returns x
-      and b.after_sign(taker, maker, number, round, lost) returns y {
+  claim if a.after_sign(taker, maker, number, round, outlook) returns x
+      and b.after_sign(taker, maker, number, round, outlook) returns y {
     x.looks_like(y, taker, watcher)
   }
 
@@ -119,10 +125,10 @@ pub proof fn outsiders_see_nothing(
   other: Seat,
   number: Int,
   round: Seat,
-  lost: [Jewel],
+  outlook: Outlook,
 ) {
   require watcher != seat, watcher != other
-  claim if book.after_sign(seat, other, number, round, lost) returns x {
+  claim if book.after_sign(seat, other, number, round, outlook) returns x {
     x.book.looks_like(book, watcher)
   }
 

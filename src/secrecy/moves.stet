@@ -82,7 +82,15 @@ pub proof fn others_deal_unseen(game: Game, watcher: Seat, actor: Seat, step: St
   }
 
   if step is :sign(other, number) | :drop(other, number) {
-    deals.outsiders_see_nothing(game.book, watcher, actor, other, number, game.author, game.lost())
+    deals.outsiders_see_nothing(
+      game.book,
+      watcher,
+      actor,
+      other,
+      number,
+      game.author,
+      game.outlook(),
+    )
   }
 }
 
@@ -106,10 +114,18 @@ pub proof fn own_dealing_tells_nothing(a: Game, b: Game, watcher: Seat, actor: S
       b.book,
       watcher,
       Offer { maker: actor, taker, given, asked },
-      a.lost(),
+      a.outlook(),
     )
-    :sign(maker, number) =>
-      deals.signing_tells_nothing(a.book, b.book, watcher, actor, maker, number, a.author, a.lost())
+    :sign(maker, number) => deals.signing_tells_nothing(
+      a.book,
+      b.book,
+      watcher,
+      actor,
+      maker,
+      number,
+      a.author,
+      a.outlook(),
+    )
     :drop(other, number) =>
       deals.dropping_tells_nothing(a.book, b.book, watcher, actor, other, number)
     else => {}
