@@ -83,6 +83,16 @@ pub type Book {
   pub readonly deals: List<Deal> = [],
   offers_made: [[Int; thief_count]; thief_count] = [[0; thief_count]; thief_count],
 }
+  // With the claim on `offer`, this means that a pair never uses a number again.
+  claim every method {
+    every one: Seat, other: Seat {
+      @last_number(one, other) >= (old self).last_number(one, other)
+    }
+  }
+
+spec fn Book.last_number(self, one: Seat, other: Seat) -> Int {
+  @offers_made[one][other] + @offers_made[other][one]
+}
 
 pub fn Book.new() -> Book {
   claim result.deals.is_empty()
@@ -152,6 +162,12 @@ pub fn Book.offer(edit self, offer: Offer, outlook: Outlook) -> Deal fails Objec
     self == old self
   }
 
+  // Its number is new, or it could be swapped for an offer that's about to be signed.
+  claim if succeeds {
+    (old self).last_number(offer.maker, offer.taker) < result.number
+      and result.number <= @last_number(offer.maker, offer.taker)
+  }
+
   Offer { maker, taker, .. } = offer
   if maker == taker { fail Objection.with_yourself }
   if @deals.count(deal => deal.offer.maker == maker) >= max_deals { fail Objection.too_many_deals }
@@ -203,6 +219,21 @@ pub fn Book.sign(
 pub fn Book.drop(edit self, seat: Seat, other: Seat, number: Int) -> Deal fails Objection {
   claim every outlook: Outlook {
     if (old self).can_be_kept(outlook) { @can_be_kept(outlook) }
+  }
+
+  // The offer that was named is gone, so it can't be signed, and no other is.
+  claim if succeeds {
+    result.offer.involves(seat)
+      and result.offer.involves(other)
+      and result.number == number
+      and not result.is_signed()
+      and any at, open in old @deals { open == result and @deals == (old @deals).without(at) }
+  } else {
+    self == old self
+  }
+
+  claim every outsider: Seat {
+    if outsider != seat and outsider != other { @seen_by(outsider) == (old self).seen_by(outsider) }
   }
 
   @deals.remove(@find_open(seat, other, number))
