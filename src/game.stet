@@ -91,6 +91,10 @@ pub type Game {
   }
   // A lost jewel or vote never comes back.
   claim every method { @loss_order == old @loss_order and @author >= old @author }
+  // Ballots that were counted are kept for the end.
+  claim every method {
+    @polls.size >= old @polls.size and @polls[..old @polls.size] == old @polls
+  }
   // Nobody's values ever change.
   claim every method { @values == old @values }
   // No move takes the game back to an earlier phase.
@@ -296,6 +300,17 @@ pub fn Game.time_out(edit self) -> List<Event> {
         (poll.ballots[seat] is none) == (seat < old @author)
           and (cast[seat] is none or poll.ballots[seat] == cast[seat])
       }
+  }
+
+  // Where nothing was promised, the clock votes yes for the author, and for nobody else.
+  claim if old @phase is :voting(split, cast) and @polls.last() is some(poll) {
+    every seat in old @author..thief_count {
+      if cast[seat] is none
+          and not (old @book).binds(seat, :yes, old @author, split)
+          and not (old @book).binds(seat, :no, old @author, split) {
+        (poll.ballots[seat] == :yes) == (seat == old @author)
+      }
+    }
   }
 
   match @phase {
