@@ -141,6 +141,10 @@ fn Game.outlook(self) -> Outlook { Outlook { lost: @lost(), at_stake: @loss_orde
 fn Game.has_vote(self, seat: Seat) -> Bool { seat >= @author }
 
 pub fn Game.offer(edit self, offer: Offer) -> Event fails Refusal | Objection {
+  claim if succeeds {
+    result is :offered(deal) and deal.offer == offer and @book.deals == old @book.deals + [deal]
+  }
+
   claim if succeeds { is_between(offer.maker, offer.taker, result, old self, self) }
   claim self == Game { ..old self, book: @book }
   claim @book.signed() == (old @book).signed()
@@ -194,7 +198,7 @@ fn Game.check_can_deal(self) {
 // The author has to wait for everyone, or could rush a vote before anyone has made a deal.
 pub fn Game.ready(edit self, seat: Seat) -> List<Event> fails Refusal {
   claim succeeds == (old @phase is :bargaining(was_ready) and not was_ready[seat])
-  claim @author == old @author
+  claim @author == old @author and @book == old @book
   claim if succeeds and old @phase is :bargaining(was_ready) {
     if every other: Seat { other == seat or was_ready[other] } {
       @phase is :proposing
@@ -222,7 +226,9 @@ pub fn Game.propose(edit self, seat: Seat, split: Split) -> List<Event> fails Re
   claim succeeds
     == (seat == old @author and old @phase is :proposing and split.is_complete(@lost()))
   claim if succeeds {
-    @author == old @author and @phase == :voting(split, [none; thief_count])
+    @author == old @author
+      and @phase == :voting(split, [none; thief_count])
+      and @book == (old @book).without_open_offers()
   } else {
     self == old self
   }
@@ -257,7 +263,10 @@ pub fn Game.vote(edit self, seat: Seat, vote: Vote) -> List<Event> fails Refusal
     if every voter in old @author..thief_count { all_cast[voter] is not none } {
       was_counted(split, all_cast, old self, self, result[1..])
     } else {
-      @phase == :voting(split, all_cast) and @author == old @author and result == [:voted(seat)]
+      @phase == :voting(split, all_cast)
+        and @author == old @author
+        and @book == old @book
+        and result == [:voted(seat)]
     }
   } else {
     self == old self
