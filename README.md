@@ -34,11 +34,11 @@ The proofs are about calls that return. Only adding up a thief's coins is also p
 
 **The rules.** These proofs stop at the game's own data, before it's put into words.
 - A proposal gives each jewel that's left to exactly one thief, and a lost jewel never comes back.
-- A thief who still has a vote can cast it once, either way, unless they promised otherwise. It's counted as cast, and only a majority accepts.
+- A thief who still has a vote can cast it once, either way, unless they promised otherwise. It's counted as cast and kept for the end, and only a majority accepts. Where a silent thief promised nothing, the clock votes yes only for the author.
 - A rejection costs the author's vote and the jewel that was at stake, or all of the jewels after the last turn.
 - No thief's deals can call for both yes and no on one proposal, and no ballot breaks a signed promise, even one that the clock casts. Nobody's vote is bound by a term that they neither offered nor signed.
 - No thief's deals can cost more than 30 coins, however the game ends. Each signed payment that falls due goes to the other signer. Nobody ends in debt, and the five end with 150 coins between them.
-- Only an offer's taker can sign it, and they get the terms that it had. A signed deal is never changed or removed.
+- Only an offer's taker can sign it, and they get the terms that it had. A dropped offer is gone, and two thieves never use a deal's number again. A signed deal is never changed or removed.
 - The ending can't be had until the game is over. It has the values that the thieves played with and every signed deal, and it names just those who played both sides.
 - Nothing that a thief types restarts the clock without ending the phase, and nor does leaving or resuming. Each timeout moves the game on, and it has at most 15 phases.
 
@@ -53,10 +53,11 @@ That proof ends at the letters that a gang returns, and takes it that a connecti
 - That letters and refusals reach the right connection, that a connection has one seat, and that whispers and tokens stay private.
 - That nothing but the roll call, a token and the opening is sent as a game starts.
 - That the seed gives each game different values, turns and stakes, and that no two thieves have the same values.
-- That fair deals are accepted. Random games are checked against a plain model.
-- What a thief's jewels are worth, the scores and the winners.
+- That fair deals are accepted. Random games are checked against a plain model, with terms on up to three jewels. NOTES.md says which fair deals are still refused.
+- What a thief's jewels are worth, the scores and the winners, and which partners are named for a thief who played both sides.
 - Reading commands, and that the words of the news and the reveal match the game.
 - That the server notices each deadline, and the hideouts, resuming a seat, and players who act at the same time.
+- The limits on floods and on silence.
 
 ## The code
 All of it is in src/.
