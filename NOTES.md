@@ -6,7 +6,9 @@
 - **May a deal that can't really go wrong be refused?** Here, rarely, yes. The check knows which jewels are lost and which is at stake, but doesn't count those that later rounds will lose: each is taken as lost or kept, whichever is worse. So terms that need four jewels and the last proposal count as able to fall due together, though it has only three.
 - **May a thief promise a vote on a condition that can't be met?** Here, sometimes. A vote on a later proposal may depend on the jewel that's at stake now, which will be gone by then. Everyone has been told the stake, so the buyer has to notice.
 - **Who are a deal's "signers"?** Here there are two: the thief who offers it, and the one it's offered to, who sees it before signing.
-- **What is "playing both sides"?** Here it's having signed deals, by the time of a vote, with both a thief who voted for the proposal and one who voted against it.
+- **What is "playing both sides"?** Here it's having signed deals, by the time of a vote, with both a thief who voted for the proposal and one who voted against it. The terms don't matter, so a thief who is paid by one partner if it passes, and by another if it fails, isn't named when both partners vote alike.
+- **Should a vote's totals be shown?** Here they are, though they can give a deal away: if nobody votes and the count is 2 for, someone promised a yes. The alternative is to say only whether it passed.
+- **Should a thief who is cut off be able to catch up?** Here they miss what's said or whispered meanwhile, and the reckoning too if the game ends.
 
 ## Rules that must always hold
 1. Each jewel goes whole to one thief, or is lost for good.
