@@ -1,14 +1,8 @@
 # Notes
 
 ## Open questions about the spec
-- **What is "a vote" that a rejected author loses?** Here each thief has one, so the author can't vote again. They can still deal, and be given jewels. A proposal needs more than half of the votes that are left, so a tie rejects it.
-- **What does a thief "have"?** Here it's the coins that they start with. Coins that other deals might bring in don't count.
-- **May a deal that can't really go wrong be refused?** Here, rarely, yes. The check knows which jewels are lost and which is at stake, but doesn't count those that later rounds will lose: each is taken as lost or kept, whichever is worse. So terms that need four jewels and the last proposal count as able to fall due together, though it has only three.
 - **May a thief promise a vote on a condition that can't be met?** Here, sometimes. A vote on a later proposal may depend on the jewel that's at stake now, which will be gone by then. Everyone has been told the stake, so the buyer has to notice.
-- **Who are a deal's "signers"?** Here there are two: the thief who offers it, and the one it's offered to, who sees it before signing.
 - **What is "playing both sides"?** Here it's having signed deals, by the time of a vote, with both a thief who voted for the proposal and one who voted against it. The terms don't matter, so a thief who is paid by one partner if it passes, and by another if it fails, isn't named when both partners vote alike.
-- **Should a vote's totals be shown?** Here they are, though they can give a deal away: if nobody votes and the count is 2 for, someone promised a yes. The alternative is to say only whether it passed.
-- **Should a thief who is cut off be able to catch up?** Here they miss what's said or whispered meanwhile, and the reckoning too if the game ends.
 
 ## Rules that must always hold
 1. Each jewel goes whole to one thief, or is lost for good.
@@ -20,7 +14,11 @@
 7. Nobody can hold up the game by going quiet or leaving.
 
 ## Other rules
-- Ballots are secret until the end. Players see who has voted, and the totals, and may infer what they can from those.
+- Each thief has one vote, so a rejected author can't vote again. They can still deal, and be given jewels. A proposal needs more than half of the votes that are left, so a tie rejects it.
+- What a thief "has" is the coins that they start with. Coins that other deals might bring in don't count.
+- A deal has two signers: the thief who offers it, and the one it's offered to, who sees it before signing.
+- The check on coins and clashing votes may be cautious about later losses. It knows which jewels are lost and which is at stake, and takes each of the others as lost or kept, whichever is worse. So payments that need four jewels and the last proposal count as able to fall due together, though it has only three.
+- Ballots are secret until the end. Players see who has voted, and the totals, even where those give a deal away.
 - A bound thief still has to type their vote, or wait for the clock, since a vote that was cast at once would give the deal away.
 - When a vote's time is up, a silent thief casts any vote that they promised. Otherwise the author votes yes, and anyone else no.
 - An author who proposes nothing in time is rejected without a vote, and open offers lapse then too.
@@ -31,6 +29,7 @@
 - Equal top scores share the win.
 - A name or a hideout is 1 to 12 letters, and a thief can't be named by a word that a command could mistake, such as "me", "if" or "ruby". The default hideout is "den", and a hideout is free again once its game starts.
 - A thief who leaves keeps their seat and their deals, and the clock plays for them. A game that all five have left is forgotten, and a finished one can't be resumed.
+- A thief who is cut off misses the talk, and the reckoning too if the game ends meanwhile.
 - Resuming a seat closes its other connection. A wrong token closes the connection that sent it.
 - A line has at most 512 bytes, and a deal at most 8 terms. A thief can make 40 deals, counting open offers.
 - A client is slowed to 10 lines a second after a burst of 50, and so is each seat in a gang, however many connections take it in turn. A client is dropped if it falls 512 KB behind, or is silent for 10 minutes while it's in no gang.
