@@ -1,4 +1,4 @@
-// These tests type whole games at random. Each client's id is its seat.
+// These tests type whole games, many of them at random. Each client's id is its seat.
 import tasks
 import ./loot { Jewel }
 
@@ -227,6 +227,32 @@ test "a thief can hedge with terms that no ending makes due together" {
   values = loot.draw_values(edit rng)
   var gang = Gang { ..new_gang(edit rng), game: Game.start(values, Jewel.all[..]) }
   expect gang.type_line(2, "offer dan {terms}")[2].starts_with("You offer")
+}
+
+// A new game, in which the pearl is at stake, and then the emerald.
+fn with_pearl_at_stake() -> Gang {
+  var rng = random.new(1)
+  values = loot.draw_values(edit rng)
+  losses: List<Jewel> = [:pearl, :emerald, :sapphire, :diamond, :ruby, :opal, :topaz]
+  Gang { ..new_gang(edit rng), game: Game.start(values, losses) }
+}
+
+test "a vote on a later proposal can't depend on the jewel at stake" {
+  var gang = with_pearl_at_stake()
+  joint = each("if", "unless")
+  expect gang.type_line(2, "offer bob you pay 10, i vote yes on yours {joint} i get pearl")
+    == ["", "", "Error: The pearl will be lost before bob's proposal.", "", ""]
+
+  line = "offer bob i vote yes on ann's if i get pearl, you pay 5 if i get pearl"
+  expect gang.type_line(2, line)[2].starts_with("You offer (bob 1)")
+}
+
+test "a vote can't depend on more jewels than its proposal will have" {
+  var gang = with_pearl_at_stake()
+  line = "offer bob i vote yes on mine {each("if", "unless")} you get ruby opal topaz"
+  expect gang.type_line(4, "{line} diamond")
+    == ["", "", "", "", "Error: eve's proposal will have only 3 jewels."]
+  expect gang.type_line(4, line)[4].starts_with("You offer (bob 1)")
 }
 
 // Everything that eve hears as she pries.
