@@ -41,6 +41,11 @@ pub data Offer { maker: Seat, taker: Seat, given: Pledge, asked: Pledge }
 
 pub fn Offer.involves(self, seat: Seat) -> Bool { seat == @maker or seat == @taker }
 
+pub spec fn Offer.has_no_empty_vote(self, outlook: Outlook) -> Bool {
+  (every each in @given.promises { each.can_be_met(outlook) })
+    and every each in @asked.promises { each.can_be_met(outlook) }
+}
+
 // Each pair of thieves numbers its own deals, since a gap in a shared count would give others away.
 // `signed_in` is the round, counting from 0, and is none while the offer is open.
 pub data Deal { offer: Offer, number: Int, signed_in: Seat? = none }
@@ -161,6 +166,8 @@ pub fn Book.offer(edit self, offer: Offer, outlook: Outlook) -> Deal fails Objec
   } else {
     self == old self
   }
+
+  claim if succeeds { offer.has_no_empty_vote(outlook) }
 
   // Its number is new, or it could be swapped for an offer that's about to be signed.
   claim if succeeds {

@@ -70,6 +70,13 @@ pub type Game {
 }
   // Nobody can be made to vote both ways, or to pay more than they have.
   claim @book.can_be_kept(Outlook { lost: @loss_order[..@author], at_stake: @loss_order[@author] })
+  // No open offer has a vote whose condition is known to be impossible, whenever it was made.
+  claim every deal in @book.deals {
+    deal.is_signed() or deal.offer.has_no_empty_vote(Outlook {
+      lost: @loss_order[..@author],
+      at_stake: @loss_order[@author],
+    })
+  }
   // No ballot breaks a promise, and an offer that wasn't signed in time binds nobody.
   claim if @phase is :voting(split, ballots) {
     keeps_promises(ballots, @book, @author, split) and @book.deals.all(deal => deal.is_signed())

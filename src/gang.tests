@@ -179,10 +179,11 @@ fn can_keep(terms: [Term], lost: [Jewel], at_stake: Jewel) -> Bool {
   }))
 }
 
-fn Term.is_stale(self, lost: [Jewel]) -> Bool {
+fn Term.is_stale(self, lost: [Jewel], at_stake: Jewel) -> Bool {
   (@fact is :gets(_, jewel) and lost.has(jewel))
     or (@fact is :passes(author) and author < lost.size)
     or (@duty is :vote(on, _) and not (lost.size <= on <= @bound))
+    or (@duty is :vote(on, _) and on > lost.size and @fact is :gets(_, jewel) and jewel == at_stake)
 }
 
 test "in every round, a deal is refused just when a term is stale or might not be kept" (
@@ -198,8 +199,8 @@ test "in every round, a deal is refused just when a term is stale or might not b
       reply = gang.type_line(maker, "offer {seated[taker]} {given.words()}, {asked.words()}")[maker]
       rest = reply.strip_prefix("You offer ({seated[taker]} ")
       expect (rest is not none)
-        == (not given.is_stale(lost)
-          and not asked.is_stale(lost)
+        == (not given.is_stale(lost, at_stake)
+          and not asked.is_stale(lost, at_stake)
           and can_keep(held.filter(term => term.bound == maker) + [given], lost, at_stake))
 
       label = "{seated[maker]} {(rest else continue).cut(')').0}"
@@ -253,6 +254,36 @@ test "a vote can't depend on more jewels than its proposal will have" {
   expect gang.type_line(4, "{line} diamond")
     == ["", "", "", "", "Error: eve's proposal will have only 3 jewels."]
   expect gang.type_line(4, line)[4].starts_with("You offer (bob 1)")
+}
+
+test "in every round, a vote is offered just when its proposal might have the jewels that it names" (
+  seed: Int,
+) {
+  var rng = random.new(seed)
+  var gang = new_gang(edit rng)
+  while not gang.is_finished() {
+    game.View { lost, at_stake, .. } = gang.narrator(0, Clock.monotonic()).view
+    for author in seats[lost.size..] {
+      named =
+        rng.sample(Jewel.all.filter(jewel => not lost.has(jewel)), rng.between(1, 7 - lost.size))
+      size = [7, 6, 5, 4, 3][author]
+      expected: Text = if author != lost.size and named.has(at_stake) {
+        "Error: The {at_stake.name} will be lost before {seated[author]}'s proposal."
+      } else if named.size > size {
+        "Error: {seated[author]}'s proposal will have only {size} jewels."
+      } else {
+        "You offer"
+      }
+
+      gifts = named.map(jewel => "{seated[rng.below(5)]} {jewel.name}").join(" ")
+      joint = if rng.chance(0.5) { "if" } else { "unless" }
+      [maker, taker] = rng.sample(seats[3..], 2) else panic("there are two")
+      line = "offer {seated[taker]} eve votes yes on {seated[author]} {joint} {gifts}"
+      expect gang.type_line(maker, line)[maker].cut_text(" (").0 == expected
+    }
+
+    _ = gang.time_out(Clock.monotonic())
+  }
 }
 
 // Everything that eve hears as she pries.

@@ -1,5 +1,5 @@
 // Promised votes, and whether two of them could pull a thief both ways.
-import ./loot { Jewel, Seat, Split, Vote }
+import ./loot { Jewel, Outlook, Seat, Split, Vote }
 
 // A vote on the proposal by `author`. It's due if that proposal gives each jewel that's in `gifts`
 // to the thief named there, so it's always due if `gifts` is empty. `is_unless` turns that around.
@@ -21,6 +21,16 @@ fn includes(whole: Split, some_of: Split) -> Bool {
   }
 
   Jewel.all.all(jewel => some_of.owner(jewel) is none or some_of.owner(jewel) == whole.owner(jewel))
+}
+
+// For all that the thieves know, its proposal will have every jewel that the condition names.
+pub spec fn Promise.can_be_met(self, outlook: Outlook) -> Bool {
+  Jewel.all.count(jewel => @gifts.owner(jewel) is not none) <= [7, 6, 5, 4, 3][@author]
+    and every jewel: Jewel {
+      if @gifts.owner(jewel) is not none {
+        not outlook.lost.has(jewel) and (jewel != outlook.at_stake or @author == outlook.lost.size)
+      }
+    }
 }
 
 // Whether some proposal could make one of these call for yes, and the other for no.
