@@ -1,7 +1,6 @@
 # Notes
 
 ## Open questions about the spec
-- **May a thief promise a vote on a condition that can't be met?** Here, sometimes. A vote on a later proposal may depend on the jewel that's at stake now, which will be gone by then. Everyone has been told the stake, so the buyer has to notice.
 - **What is "playing both sides"?** Here it's having signed deals, by the time of a vote, with both a thief who voted for the proposal and one who voted against it. The terms don't matter, so a thief who is paid by one partner if it passes, and by another if it fails, isn't named when both partners vote alike.
 
 ## Rules that must always hold
@@ -12,6 +11,7 @@
 5. Until the end, nobody else sees my values, or a deal that isn't theirs.
 6. A rejected proposal costs its author their vote and the gang one jewel, and only a majority accepts one.
 7. Nobody can hold up the game by going quiet or leaving.
+8. Nobody is offered a vote whose condition names a jewel that everyone knows will be lost by then.
 
 ## Other rules
 - Each thief has one vote, so a rejected author can't vote again. They can still deal, and be given jewels. A proposal needs more than half of the votes that are left, so a tie rejects it.
@@ -24,6 +24,7 @@
 - An author who proposes nothing in time is rejected without a vote, and open offers lapse then too.
 - An offer's taker is only checked against their other deals when they sign, and only they hear of a refusal. The offer stays open.
 - A term is refused if it's about a lost jewel or a failed proposal, or promises a vote that its thief will have lost by then.
+- A vote on a later proposal is refused if its condition, "if" or "unless", names the jewel now at stake, or else more jewels than that proposal will have. The five proposals have 7, 6, 5, 4 and 3. A signed deal stands if a jewel that it names comes to be at stake later.
 - A payment with no condition is made even if all of the loot is lost. So is one that says "unless".
 - A proposal, or a vote's condition, is refused if it names a thief with no jewel after the name, as in "ann and bob ruby". A thief who gets nothing is left out.
 - Equal top scores share the win.

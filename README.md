@@ -37,6 +37,7 @@ The proofs are about calls that return. Only adding up a thief's coins is also p
 - A thief who still has a vote can cast it once, either way, unless they promised otherwise. It's counted as cast and kept for the end, and only a majority accepts. Where a silent thief promised nothing, the clock votes yes only for the author.
 - A rejection costs the author's vote and the jewel that was at stake, or all of the jewels after the last turn.
 - No thief's deals can call for both yes and no on one proposal, and no ballot breaks a signed promise, even one that the clock casts. Nobody's vote is bound by a term that they neither offered nor signed.
+- No open offer has a vote whose condition names a lost jewel, the jewel at stake if the vote is on a later proposal, or more jewels than that proposal will have.
 - No thief's deals can cost more than 30 coins, however the game ends. Each signed payment that falls due goes to the other signer. Nobody ends in debt, and the five end with 150 coins between them.
 - Only an offer's taker can sign it, and they get the terms that it had. A dropped offer is gone, and two thieves never use a deal's number again. A signed deal is never changed or removed.
 - The ending can't be had until the game is over. It has the values that the thieves played with and every signed deal, and it names just those who played both sides.

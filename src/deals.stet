@@ -4,7 +4,7 @@
 // their own deals, and a refusal says nothing about anyone else's.
 part secrecy/book
 
-import ./loot { Jewel, Outcome, Outlook, Seat, Split, Vote, thief_count }
+import ./loot { Jewel, Outcome, Outlook, Seat, Split, Vote, jewel_count, thief_count }
 import ./payment { Payment, can_happen, purse }
 import ./promise { Promise }
 
@@ -16,6 +16,8 @@ pub type Objection =
   | too_many_deals
   | no_such_offer
   | jewel_is_lost(Jewel)
+  | jewel_will_be_lost(jewel: Jewel, author: Seat)
+  | too_many_jewels(author: Seat, most: Int)
   | already_rejected(author: Seat)
   | will_have_no_vote(voter: Seat, author: Seat)
   | could_vote_both_ways(voter: Seat, author: Seat)
@@ -180,6 +182,8 @@ pub fn Book.offer(edit self, offer: Offer, outlook: Outlook) -> Deal fails Objec
   if @deals.count(deal => deal.offer.maker == maker) >= max_deals { fail Objection.too_many_deals }
   check_is_current(offer.given, maker, outlook.lost)
   check_is_current(offer.asked, taker, outlook.lost)
+  check_can_be_met(offer.given.promises, outlook)
+  check_can_be_met(offer.asked.promises, outlook)
 
   // The taker's other deals are secret, so their side is weighed alone until they sign.
   Book {}.check_can_add(taker, offer.asked, outlook)
@@ -320,6 +324,10 @@ proof fn costs_by_deal(deals: [Deal], seat: Seat, outcome: Outcome) {
 // Fails if a term is about something that's already settled, so that nobody is sold an empty
 // promise.
 fn check_is_current(pledge: Pledge, seat: Seat, lost: [Jewel]) {
+  claim every each in pledge.promises {
+    if succeeds { each.author >= lost.size and each.gifts.leaves_out(lost) }
+  }
+
   for each in pledge.payments {
     condition = each.condition else continue
     if payment.is_still_open(condition.question, condition.answer, lost) { continue }
@@ -334,6 +342,26 @@ fn check_is_current(pledge: Pledge, seat: Seat, lost: [Jewel]) {
     if seat < each.author { fail Objection.will_have_no_vote(seat, each.author) }
     if lost.first_where(jewel => each.gifts.owner(jewel) is not none) is some(jewel) {
       fail Objection.jewel_is_lost(jewel)
+    }
+  }
+}
+
+// Fails if a vote depends on jewels that the rejections before its proposal are sure to lose.
+fn check_can_be_met(promises: [Promise], outlook: Outlook) {
+  claim every each in promises {
+    if succeeds and each.author >= outlook.lost.size and each.gifts.leaves_out(outlook.lost) {
+      each.can_be_met(outlook)
+    }
+  }
+
+  for each in promises {
+    if each.author > outlook.lost.size and each.gifts.owner(outlook.at_stake) is not none {
+      fail Objection.jewel_will_be_lost(outlook.at_stake, each.author)
+    }
+
+    most = jewel_count - each.author
+    if each.gifts.owners.count(owner => owner is not none) > most {
+      fail Objection.too_many_jewels(each.author, most)
     }
   }
 }

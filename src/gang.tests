@@ -220,7 +220,6 @@ test "a thief can hedge with terms that no ending makes due together" {
   terms = each(
     "i pay 20 if i get diamond, i pay 20 unless ann's passes",
     "i pay 20 if i get diamond, i pay 20 if bob's passes",
-    "i vote yes on bob's if i get diamond, i vote no on bob's",
   )
 
   // The diamond is at stake, so nobody gets it unless ann's proposal passes.
@@ -236,6 +235,15 @@ fn with_pearl_at_stake() -> Gang {
   values = loot.draw_values(edit rng)
   losses: List<Jewel> = [:pearl, :emerald, :sapphire, :diamond, :ruby, :opal, :topaz]
   Gang { ..new_gang(edit rng), game: Game.start(values, losses) }
+}
+
+test "a vote that was sold on a jewel can be sold again once that jewel is at stake before it" {
+  var gang = with_pearl_at_stake()
+  expect gang.tries(3, "offer cat i vote yes on yours if i get emerald")
+  expect gang.tries(2, "sign dan 1")
+  expect not gang.tries(3, "offer eve i vote no on cat's")
+  for _ in 0..2 { _ = gang.time_out(Clock.monotonic()) }
+  expect gang.tries(3, "offer eve i vote no on cat's")
 }
 
 test "a vote on a later proposal can't depend on the jewel at stake" {

@@ -163,6 +163,9 @@ pub fn Narrator.object(self, objection: Objection) -> Text {
     :too_many_deals => "You can make at most {max_deals} deals, counting your open offers."
     :no_such_offer => "There's no such offer open to you. Type deals to list them."
     :jewel_is_lost(jewel) => "The {jewel.name} is already lost."
+    :jewel_will_be_lost(jewel, author) =>
+      "The {jewel.name} will be lost before {@names[author]}'s proposal."
+    :too_many_jewels(author, most) => "{@names[author]}'s proposal will have only {most} jewels."
     :already_rejected(author) => "{@names[author]}'s proposal has already failed."
     :will_have_no_vote(voter, author) =>
       "{@names[voter]} proposes before {@names[author]}, so has no vote on that proposal."
