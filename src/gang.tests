@@ -294,6 +294,84 @@ test "in every round, a vote is offered just when its proposal might have the je
   }
 }
 
+fn Gang.strike_deal(edit self, maker: Str, taker: Str, terms: Str) {
+  seat = @seat_named(maker)
+  reply = @type_line(seat, "offer {taker} {terms}")[seat]
+  number = (reply.strip_prefix("You offer ({taker} ") else panic("{reply}")).cut(')').0
+  expect @tries(@seat_named(taker), "sign {maker} {number}")
+}
+
+// The author asks for everything. `votes` has a word for each thief who can vote. Returns the news
+// that follows the last.
+fn Gang.hold_vote(edit self, votes: Str) -> Text {
+  game.View { author, lost, .. } = @narrator(0, Clock.monotonic()).view
+  for seat in seats { expect @tries(seat, "ready") }
+  left = Jewel.all.filter(jewel => not lost.has(jewel))
+  expect @tries(author, "propose me {left.map(jewel => jewel.name).join(" ")}")
+
+  var news = ""
+  for at, vote in votes.words().list() { news = @type_line(author + at, "vote {vote}")[0] }
+  news
+}
+
+// The lines of a reckoning that say who played both sides.
+fn accusations(reckoning: Str) -> Text {
+  if reckoning.contains("\nNobody played both sides.\n") { return "nobody" }
+  section = reckoning.cut_text("Playing both sides:\n  ").1 else panic("the game is over")
+  section.cut_text("\n\n").0
+}
+
+test "a thief who is paid on both results is named, though the partners vote alike" {
+  var gang = with_pearl_at_stake()
+  gang.strike_deal("cat", "ann", "ann pays 8 if ann's passes")
+  gang.strike_deal("cat", "bob", "bob pays 8 unless ann's passes")
+  for partner in ["ann", "eve"] { gang.strike_deal("dan", partner, "dan pays 1") }
+  expect accusations(gang.hold_vote("yes yes yes yes no"))
+    == "cat, on ann's proposal, had deals with ann (for) and with bob (against)."
+}
+
+test "an author who only paid for support isn't named, though a partner votes no" {
+  var gang = with_pearl_at_stake()
+  for partner in ["bob", "cat", "dan"] {
+    gang.strike_deal("ann", partner, "ann pays 5 if ann's passes")
+  }
+
+  gang.strike_deal("bob", "eve", "bob pays 3 if ann's passes, eve pays 3 unless ann's passes")
+  expect accusations(gang.hold_vote("yes yes yes no no")) == "nobody"
+}
+
+test "a promised vote takes a side whatever its condition, and both sides take two partners" {
+  var gang = with_pearl_at_stake()
+  named = "cat, on ann's proposal, had deals with ann (for) and with"
+  (opponents, expected) = each(
+    ("bob", "{named} bob (against)."),
+    ("ann", "nobody"),
+    ("bob ann", "{named} ann and bob (against)."),
+  )
+
+  gang.strike_deal("cat", "ann", "cat votes yes on ann's if cat gets ruby")
+  for partner in opponents.words() {
+    gang.strike_deal("cat", partner, "cat votes no on ann's unless cat gets ruby")
+  }
+
+  for seat in seats { expect gang.tries(seat, "ready") }
+  expect gang.tries(0, "propose me diamond emerald sapphire opal pearl topaz, {each(seated)} ruby")
+  for seat in [seats[1], seats[3]] { expect gang.tries(seat, "vote yes") }
+  expect accusations(by_seat(gang.time_out(Clock.monotonic()))[0]) == expected
+}
+
+test "a payment if a later proposal passes is against this one, if it was signed in time" {
+  var gang = with_pearl_at_stake()
+  is_early = each(true, false)
+  gang.strike_deal("dan", "ann", "ann pays 5 if ann's passes")
+  if is_early { gang.strike_deal("dan", "bob", "bob pays 5 if bob's passes") }
+  _ = gang.hold_vote("no no no no no")
+  if not is_early { gang.strike_deal("dan", "bob", "bob pays 5 if bob's passes") }
+
+  named = "dan, on ann's proposal, had deals with ann (for) and with bob (against)."
+  expect accusations(gang.hold_vote("yes yes yes yes")) == if is_early { named } else { "nobody" }
+}
+
 // Everything that eve hears as she pries.
 fn Gang.pry(edit self, seed: Int) -> List<Text> {
   var rng = random.new(seed), heard = List<Text>()
