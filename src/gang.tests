@@ -72,7 +72,8 @@ fn Term.applies(self, passed: Seat?, owners: Map<Jewel, Seat>) -> Bool {
   }
 }
 
-// Makes some offers, signs most of those that it can, and returns the terms that were signed.
+// Makes some offers, signs most of those that it can, and returns the terms that were signed,
+// which are two to a deal.
 fn Gang.deal_at_random(edit self, edit rng: random.Rng, among: [Seat]) -> List<Term> {
   var signed = List<Term>()
   for _ in 0..rng.below(12) {
@@ -86,11 +87,49 @@ fn Gang.deal_at_random(edit self, edit rng: random.Rng, among: [Seat]) -> List<T
   signed
 }
 
-test "in a whole game, exactly the signed terms are enforced" (seed: Int) {
-  var rng = random.new(seed), signed = List<Term>(), last_news = ""
+fn Term.is_for(self, author: Seat) -> Bool {
+  @duty == :vote(author, "yes") or (@fact == :passes(author) and not @is_unless)
+}
+
+fn Term.is_against(self, author: Seat) -> Bool {
+  @duty == :vote(author, "no")
+    or (@fact == :passes(author) and @is_unless)
+    or (@fact is :passes(later) and later > author and not @is_unless)
+}
+
+// What the reckoning should say of a proposal that came to a vote with these terms signed.
+fn expected_accusations(signed: [Term], author: Seat) -> List<Text> {
+  var backers = Set<(Seat, Seat)>(), opponents = Set<(Seat, Seat)>()
+  for deal in signed.chunks(2) {
+    is_for = deal.any(term => term.is_for(author))
+    if is_for == deal.any(term => term.is_against(author)) { continue }
+    edit pairs = if is_for { backers } else { opponents }
+    pairs.extend(deal.map(term => (term.bound, term.other)))
+  }
+
+  seats.filter_map(seat => {
+    ayes = seats.filter(other => backers.has((seat, other)))
+    noes = seats.filter(other => opponents.has((seat, other)))
+    if ayes.is_empty() or noes.is_empty() or Set.of(ayes + noes).size == 1 { return none }
+    sides = "with {listed(ayes)} (for) and with {listed(noes)} (against)"
+    "{seated[seat]}, on {seated[author]}'s proposal, had deals {sides}."
+  })
+}
+
+fn listed(thieves: [Seat]) -> Text {
+  names = thieves.map(seat => seated[seat]).join(", ")
+  (others, last) = names.cut_last(',')
+  "{others} and{last else return names}"
+}
+
+test "in a whole game, exactly the signed terms are enforced, and show who played both sides" (
+  seed: Int,
+) {
+  var rng = random.new(seed), signed = List<Term>(), accused = List<Text>(), last_news = ""
   var gang = new_gang(edit rng), passed: Seat? = none, final_owners = Map<Jewel, Seat>()
   for author in seats {
     signed.append(gang.deal_at_random(edit rng, seats))
+    accused.append(expected_accusations(signed, author))
     for seat in seats { expect gang.tries(seat, "ready") }
 
     lost = gang.narrator(0, Clock.monotonic()).view.lost
@@ -129,6 +168,7 @@ test "in a whole game, exactly the signed terms are enforced" (seed: Int) {
   }
 
   expect gang.is_finished()
+  expect accusations(last_news) == if accused.is_empty() { "nobody" } else { accused.join("\n  ") }
   var paid = [0; 5], received = [0; 5]
   for term in signed {
     if term.duty is :pay(coins) and term.applies(passed, final_owners) {

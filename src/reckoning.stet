@@ -1,7 +1,7 @@
 // What's settled and revealed when a game is over.
-import ./deals { Deal }
+import ./deals { Deal, Offer, Pledge }
 import ./loot { Ballots, Outcome, Seat, Values, Vote, seats, thief_count }
-import ./payment { purse }
+import ./payment { Condition, purse }
 
 // How everyone voted on one proposal.
 pub data Poll { author: Seat, ballots: Ballots }
@@ -88,9 +88,9 @@ pub fn Ending.winners(self) -> List<Seat> {
 pub data DoubleDealer { seat: Seat, author: Seat, backers: List<Seat>, opponents: List<Seat> }
 
 pub fn Ending.double_dealers(self) -> List<DoubleDealer> {
-  // Everyone who played both sides is named, and nobody else is.
+  // Everyone who played both sides is named, with just the right partners, and nobody else is.
   claim every poll in @polls, seat in seats {
-    if @played_both_sides(seat, poll) {
+    if @played_both_sides(seat, poll.author) {
       any each in result { each.seat == seat and each.author == poll.author }
     }
   }
@@ -113,31 +113,48 @@ pub fn Ending.double_dealers(self) -> List<DoubleDealer> {
 }
 
 spec fn Ending.is_guilty(self, accused: DoubleDealer) -> Bool {
-  any poll in @polls {
-    poll.author == accused.author and @played_both_sides(accused.seat, poll)
+  DoubleDealer { seat, author, backers, opponents } = accused
+  (any poll in @polls { poll.author == author })
+    and @played_both_sides(seat, author)
+    and backers == seats.filter(other => @had_deal(:yes, seat, other, author))
+    and opponents == seats.filter(other => @had_deal(:no, seat, other, author))
+}
+
+spec fn Ending.played_both_sides(self, seat: Seat, author: Seat) -> Bool {
+  any backer in seats, opponent in seats {
+    backer != opponent
+      and @had_deal(:yes, seat, backer, author)
+      and @had_deal(:no, seat, opponent, author)
   }
 }
 
-spec fn Ending.played_both_sides(self, seat: Seat, poll: Poll) -> Bool {
-  (any other in seats { poll.ballots[other] == :yes and @had_deal(seat, other, poll) })
-    and any other in seats { poll.ballots[other] == :no and @had_deal(seat, other, poll) }
-}
-
-spec fn Ending.had_deal(self, seat: Seat, other: Seat, poll: Poll) -> Bool {
+spec fn Ending.had_deal(self, side: Vote, seat: Seat, other: Seat, author: Seat) -> Bool {
   seat != other and any deal in @deals {
     deal.offer.involves(seat)
       and deal.offer.involves(other)
       and deal.signed_in is some(round)
-      and round <= poll.author
+      and round <= author
+      and has_term(deal.offer, :yes, author) == (side == :yes)
+      and has_term(deal.offer, :no, author) == (side == :no)
   }
+}
+
+spec fn has_term(offer: Offer, side: Vote, author: Seat) -> Bool {
+  pledges_to(offer.given, side, author) or pledges_to(offer.asked, side, author)
+}
+
+spec fn pledges_to(pledge: Pledge, side: Vote, author: Seat) -> Bool {
+  (any each in pledge.promises { each.author == author and each.vote == side })
+    or any each in pledge.payments {
+      each.condition is some(Condition { question: :author, answer, is_unless }) and match side {
+        :yes => answer == author and not is_unless
+        :no => if is_unless { answer == author } else { answer > author }
+      }
+    }
 }
 
 // Only the deals that were signed by the time of the poll count.
 fn Ending.partners_who_voted(self, vote: Vote, seat: Seat, poll: Poll) -> List<Seat> {
-  claim every other: Seat {
-    result.has(other) == (poll.ballots[other] == vote and @had_deal(seat, other, poll))
-  }
-
   theirs = @deals.filter(
     deal => deal.offer.involves(seat) and deal.signed_in is some(round) and round <= poll.author
   )
