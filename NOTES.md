@@ -1,7 +1,7 @@
 # Notes
 
 ## Open questions about the spec
-- **What is "playing both sides"?** Here it's having signed deals, by the time of a vote, with both a thief who voted for the proposal and one who voted against it. The terms don't matter, so a thief who is paid by one partner if it passes, and by another if it fails, isn't named when both partners vote alike.
+None.
 
 ## Rules that must always hold
 1. Each jewel goes whole to one thief, or is lost for good.
@@ -12,6 +12,7 @@
 6. A rejected proposal costs its author their vote and the gang one jewel, and only a majority accepts one.
 7. Nobody can hold up the game by going quiet or leaving.
 8. Nobody is offered a vote whose condition names a jewel that everyone knows will be lost by then.
+9. The reckoning names just those who played both sides, by the rule in README.md, each with just the right partners.
 
 ## Other rules
 - Each thief has one vote, so a rejected author can't vote again. They can still deal, and be given jewels. A proposal needs more than half of the votes that are left, so a tie rejects it.

@@ -29,6 +29,16 @@ Here it's ann's turn:
 
 A payment can depend on who gets one jewel, or on whose proposal passes. A promised vote can depend on who that proposal gives any number of jewels to. The same coins can back payments that can't both fall due, such as 30 if bob gets the ruby and 30 if cat does. Your open offers bind you like signed deals, until they're dropped or a proposal is made.
 
+### Playing both sides
+This goes by the terms of the deals, and not by the ballots. For each proposal that came to a vote, take the deals signed by then:
+- A term is *for* the proposal if it promises a yes on it, whatever the condition, or pays if it passes.
+- A term is *against* it if it promises a no on it, whatever the condition, or pays unless it passes, or pays if a later proposal passes.
+- Payments on jewels take no side, and nor does any other term. It doesn't matter which signer a term binds.
+- A deal takes a side when it has a term on that side and none on the other.
+- A thief played both sides if they had a deal for the proposal with one partner, and a deal against it with a different partner.
+
+The reckoning lists, in turn order, all of that thief's partners in deals for, and then all in deals against, so a partner may be in both lists.
+
 ## What's proved
 The proofs are about calls that return. Only adding up a thief's coins is also proved never to panic. A panic in a move undoes that move, and sends nothing.
 
@@ -40,7 +50,7 @@ The proofs are about calls that return. Only adding up a thief's coins is also p
 - No open offer has a vote whose condition names a lost jewel, the jewel at stake if the vote is on a later proposal, or more jewels than that proposal will have.
 - No thief's deals can cost more than 30 coins, however the game ends. Each signed payment that falls due goes to the other signer. Nobody ends in debt, and the five end with 150 coins between them.
 - Only an offer's taker can sign it, and they get the terms that it had. A dropped offer is gone, and two thieves never use a deal's number again. A signed deal is never changed or removed.
-- The ending can't be had until the game is over. It has the values that the thieves played with and every signed deal, and it names just those who played both sides.
+- The ending can't be had until the game is over. It has the values that the thieves played with and every signed deal, and it names just those who played both sides, each with just the right partners, in turn order.
 - Nothing that a thief types restarts the clock without ending the phase, and nor does leaving or resuming. Each timeout moves the game on, and it has at most 15 phases.
 
 **The secrets.** Until the game ends, the text that's addressed to a thief doesn't depend on the others' values, on how they voted, or on deals between them, except through each vote's totals. That covers the opening, every move in the game and its refusal, the time that's left, timeouts, leaving and resuming. The totals can give things away: 0 for and 5 against shows every ballot, and a yes cast by the clock may show a promise.
@@ -55,7 +65,7 @@ That proof ends at the letters that a gang returns, and takes it that a connecti
 - That nothing but the roll call, a token and the opening is sent as a game starts.
 - That the seed gives each game different values, turns and stakes, and that no two thieves have the same values.
 - That fair deals are accepted. Random games are checked against a plain model, with terms on up to three jewels. NOTES.md says which fair deals are still refused.
-- What a thief's jewels are worth, the scores and the winners, and which partners are named for a thief who played both sides.
+- What a thief's jewels are worth, the scores and the winners, and that a thief who played both sides is named only once for each proposal.
 - Reading commands, and that the words of the news and the reveal match the game.
 - That the server notices each deadline, and the hideouts, resuming a seat, and players who act at the same time.
 - The limits on floods and on silence.

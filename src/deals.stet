@@ -39,9 +39,21 @@ pub fn Pledge.calls_for(self, vote: Vote, author: Seat, proposal: Split) -> Bool
   @promises.any(each => each.vote == vote and each.is_due(author, proposal))
 }
 
+fn Pledge.has_term_on(self, side: Vote, author: Seat) -> Bool {
+  @promises.any(each => each.author == author and each.vote == side)
+    or @payments.any(each => each.side(author) == side)
+}
+
 pub data Offer { maker: Seat, taker: Seat, given: Pledge, asked: Pledge }
 
 pub fn Offer.involves(self, seat: Seat) -> Bool { seat == @maker or seat == @taker }
+
+// Whether this is for the author's proposal or against it. With terms on both sides, it's neither.
+pub fn Offer.side(self, author: Seat) -> Vote? {
+  is_for = @given.has_term_on(:yes, author) or @asked.has_term_on(:yes, author)
+  is_against = @given.has_term_on(:no, author) or @asked.has_term_on(:no, author)
+  if is_for == is_against { none } else if is_for { :yes } else { :no }
+}
 
 pub spec fn Offer.has_no_empty_vote(self, outlook: Outlook) -> Bool {
   (every each in @given.promises { each.can_be_met(outlook) })

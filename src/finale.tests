@@ -23,7 +23,7 @@ test "the reckoning reveals every thief's values, ballots and deals" {
     values: values,
     deals: [
       signed(0, 0, 2, "i pay 1, i pay 9 if mine passes, you vote yes on mine"),
-      signed(0, 3, 2, "i pay 4 unless i get opal, you pay 2"),
+      signed(0, 3, 2, "i pay 4 unless i get opal, you pay 2, i vote no on ann's"),
       signed(1, 1, 3, "you vote yes on mine if you get sapphire and pearl"),
     ],
     polls: [
@@ -51,7 +51,7 @@ test "the reckoning reveals every thief's values, ballots and deals" {
     The deals:
       Round 1, ann and carol: ann pays 1; ann pays 9 if ann's proposal passes; carol votes yes on ann's proposal.
         ann pays up: 1 coin.
-      Round 1, dan and carol: dan pays 4 unless dan gets opal; carol pays 2.
+      Round 1, dan and carol: dan pays 4 unless dan gets opal; dan votes no on ann's proposal; carol pays 2.
         dan pays up: 4 coins.
         carol pays up: 2 coins.
       Round 2, bob and dan: dan votes yes on bob's proposal if dan gets sapphire and dan gets pearl.

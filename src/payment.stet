@@ -1,5 +1,5 @@
 // Promised payments, and the most that they could come to.
-import ./loot { Jewel, Outcome, Outlook, Seat, seats }
+import ./loot { Jewel, Outcome, Outlook, Seat, Vote, seats }
 
 // What each thief starts with. A coin is worth one point.
 pub const purse = 30
@@ -59,6 +59,22 @@ pub fn Payment.cost(self, outcome: Outcome) -> Int {
   }
 
   if @is_due_given(answer_to(@question(), outcome)) { @coins } else { 0 }
+}
+
+// Whether this payment is for the author's proposal, against it, or neither.
+pub fn Payment.side(self, author: Seat) -> Vote? {
+  // Nobody is said to oppose a proposal for coins that its passing would bring, or to back one for
+  // coins that its failing would.
+  claim every outcome: Outcome {
+    if result is some(side) and @cost(outcome) > 0 { (outcome.author == author) == (side == :yes) }
+  }
+
+  some(Condition { question: :author, answer, is_unless }) = @condition else return none
+  if answer == author {
+    return if is_unless { :no } else { :yes }
+  }
+
+  if answer > author and not is_unless { :no } else { none }
 }
 
 // Each lost jewel stands for one rejected proposal, and neither can come back.

@@ -84,7 +84,8 @@ pub fn Ending.winners(self) -> List<Seat> {
   seats.filter(seat => seats.all(other => @score(other) <= @score(seat)))
 }
 
-// A thief who had deals with both a backer and an opponent of one proposal.
+// A thief who had a deal for a proposal with one partner, and a deal against it with another.
+// `backers` and `opponents` are all of their partners in such deals, however those voted.
 pub data DoubleDealer { seat: Seat, author: Seat, backers: List<Seat>, opponents: List<Seat> }
 
 pub fn Ending.double_dealers(self) -> List<DoubleDealer> {
@@ -102,9 +103,9 @@ pub fn Ending.double_dealers(self) -> List<DoubleDealer> {
     invariant every each in found { @is_guilty(each) }
 
     for seat in seats {
-      backers = @partners_who_voted(:yes, seat, poll)
-      opponents = @partners_who_voted(:no, seat, poll)
-      if backers.is_empty() or opponents.is_empty() { continue }
+      backers = @partners(:yes, seat, poll.author)
+      opponents = @partners(:no, seat, poll.author)
+      if not backers.any(backer => opponents.any(opponent => opponent != backer)) { continue }
       found.push(DoubleDealer { seat, author: poll.author, backers, opponents })
     }
   }
@@ -153,14 +154,23 @@ spec fn pledges_to(pledge: Pledge, side: Vote, author: Seat) -> Bool {
     }
 }
 
-// Only the deals that were signed by the time of the poll count.
-fn Ending.partners_who_voted(self, vote: Vote, seat: Seat, poll: Poll) -> List<Seat> {
-  theirs = @deals.filter(
-    deal => deal.offer.involves(seat) and deal.signed_in is some(round) and round <= poll.author
-  )
+// A thief's partners in deals that took this side, and were signed by the time of the vote.
+fn Ending.partners(self, side: Vote, seat: Seat, author: Seat) -> List<Seat> {
+  claim result == seats.filter(other => @had_deal(side, seat, other, author))
+
+  prove every deal in @deals {
+    (deal.offer.side(author) == side)
+      == (has_term(deal.offer, :yes, author) == (side == :yes)
+        and has_term(deal.offer, :no, author) == (side == :no))
+  }
+
   seats.filter(
-    other => other != seat
-      and poll.ballots[other] == vote
-      and theirs.any(deal => deal.offer.involves(other))
+    other => other != seat and @deals.any(deal => {
+      deal.offer.involves(seat)
+        and deal.offer.involves(other)
+        and deal.signed_in is some(round)
+        and round <= author
+        and deal.offer.side(author) == side
+    })
   )
 }
