@@ -290,6 +290,20 @@ test "a player who was cut off gets their seat and their offers back" with scena
   })
 }
 
+test "a whisper to a thief who has gone is refused, until they're back" with scenarios {
+  has_quit = each(false, true)
+  with_server(() => {
+    token = between(openings()[2], "type: resume ", "\n")
+    if has_quit { _ = send("cat", "quit") } else { close("cat") }
+    expect receive("ann") == "cat has gone, but their deals stand.\n"
+    expect send("ann", "tell cat hello") == "Error: cat has gone, and can't hear you.\n"
+
+    _ = send("again", "resume {token}")
+    expect send("ann", "tell cat hello") == "cat is back.\nYou whisper to cat: hello\n"
+    expect receive("again") == "ann whispers: hello\n"
+  })
+}
+
 test "talking, dealing, leaving and resuming don't buy time" with scenarios {
   with_server(() => {
     token = start_game_for_token()
