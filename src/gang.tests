@@ -412,6 +412,28 @@ test "a payment if a later proposal passes is against this one, if it was signed
   expect accusations(gang.hold_vote("yes yes yes yes")) == if is_early { named } else { "nobody" }
 }
 
+test "whoever comes and goes, a whisper is reported as sent just when its listener is sent it" (
+  movers: List<Seat>,
+) {
+  var gang = with_pearl_at_stake(), is_here = [true; 5]
+  for mover in movers {
+    _ = if is_here[mover] {
+      gang.leave(mover)
+    } else {
+      gang.resume(mover, "{mover}", Clock.monotonic())
+    }
+
+    is_here[mover] = not is_here[mover]
+    for speaker in seats.filter(seat => is_here[seat]) {
+      for listener in seats {
+        heard = gang.type_line(speaker, "tell {seated[listener]} psst")
+        expect heard[speaker].contains("You whisper to") == is_here[listener]
+        expect heard[listener].contains("{seated[speaker]} whispers: psst") == is_here[listener]
+      }
+    }
+  }
+}
+
 // Everything that eve hears as she pries.
 fn Gang.pry(edit self, seed: Int) -> List<Text> {
   var rng = random.new(seed), heard = List<Text>()

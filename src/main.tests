@@ -304,6 +304,17 @@ test "a whisper to a thief who has gone is refused, until they're back" with sce
   })
 }
 
+test "a whisper that crosses its listener's quit is either heard or refused" with scenarios {
+  with_server(() => {
+    _ = start_game()
+    moves = [("ann", "tell cat hello"), ("cat", "quit")]
+    heard = simulate(only: [], () => tasks.map(moves, ((name, line)) => send(name, line)))
+    was_heard = heard[1].contains("ann whispers: hello\n")
+    expect heard[0].contains("You whisper to cat") == was_heard
+    expect heard[0].contains("can't hear you") != was_heard
+  })
+}
+
 test "talking, dealing, leaving and resuming don't buy time" with scenarios {
   with_server(() => {
     token = start_game_for_token()
