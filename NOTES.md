@@ -31,7 +31,7 @@ None.
 - Equal top scores share the win.
 - A name or a hideout is 1 to 12 letters, and a thief can't be named by a word that a command could mistake, such as "me", "if" or "ruby". The default hideout is "den", and a hideout is free again once its game starts.
 - A thief who leaves keeps their seat and their deals, and the clock plays for them. A game that all five have left is forgotten, and a finished one can't be resumed.
-- A thief who is cut off misses the talk, and the reckoning too if the game ends meanwhile.
+- A thief who is cut off misses the talk, and the reckoning too if the game ends meanwhile. A whisper to them is refused until they resume, and so is one to a thief who is too far behind to be sent it. One can still be lost on a connection that has died without the server knowing.
 - Resuming a seat closes its other connection. A wrong token closes the connection that sent it.
 - A line has at most 512 bytes, and a deal at most 8 terms. A thief can make 40 deals, counting open offers.
 - A client is slowed to 10 lines a second after a burst of 50, and so is each seat in a gang, however many connections take it in turn. A client is dropped if it falls 512 KB behind, or is silent for 10 minutes while it's in no gang.

@@ -61,7 +61,7 @@ That proof ends at the letters that a gang returns, and takes it that a connecti
 - That the order in which jewels are lost has each of the seven once, as each game starts.
 
 ## What's only tested
-- That letters and refusals reach the right connection, that a connection has one seat, and that whispers and tokens stay private.
+- That letters and refusals reach the right connection, that a connection has one seat, that whispers and tokens stay private, and that a whisper to a thief who has gone is refused.
 - That nothing but the roll call, a token and the opening is sent as a game starts.
 - That the seed gives each game different values, turns and stakes, and that no two thieves have the same values.
 - That fair deals are accepted. Random games are checked against a plain model, with terms on up to three jewels. NOTES.md says which fair deals are still refused.

@@ -106,6 +106,7 @@ pub fn Gang.play(edit self, client: ClientId, move: Move, now: MonotonicTime) ->
     :say(message) => @to_all("{name} says: {message}")
     :tell(other, message) => {
       listener = @seat_named(other)
+      if @members[listener].client is none { fail out_of_earshot(other) }
       @to(listener, "{name} whispers: {message}") + @to(seat, "You whisper to {other}: {message}")
     }
     :look if @game is none => @to(seat, @roll_call())
@@ -145,6 +146,10 @@ fn Gang.act(edit self, seat: Seat, action: Action) -> List<Event> {
 
 fn not_begun() -> Mistake {
   Mistake { advice: "The game begins when there are five of you." }
+}
+
+pub fn out_of_earshot(name: Str) -> Mistake {
+  Mistake { advice: "{name} has gone, and can't hear you." }
 }
 
 pub fn Gang.is_overdue(self, now: MonotonicTime) -> Bool {

@@ -15,6 +15,10 @@ pub data Letter { client: ClientId, text: Text }
 // What a client has yet to be sent. If `is_last` is set, its connection ends after that.
 pub data Outbox { text: Text = "", is_last: Bool = false }
 
+fn Outbox.accepts(self, text: Str) -> Bool {
+  not @is_last and @text.size + text.size <= max_outbox_size
+}
+
 pub type Post { outboxes: Table<ClientId, Outbox> = Table(), next_client: ClientId = 0 }
 
 pub fn Post.new() -> Post { Post {} }
@@ -33,10 +37,15 @@ pub fn Post.open(edit self) -> ClientId {
 
 pub fn Post.close(edit self, client: ClientId) { @outboxes.remove(client) }
 
+// Whether `send` would pass this on.
+pub fn Post.accepts(self, client: ClientId, text: Str) -> Bool {
+  @outboxes.at(client).accepts(text)
+}
+
 pub fn Post.send(edit self, edit tx: Tx, client: ClientId, text: Str) {
   edit outbox = @outboxes.at_to_edit(client)
   if outbox.is_last { return }
-  outbox.is_last = outbox.text.size + text.size > max_outbox_size
+  outbox.is_last = not outbox.accepts(text)
   outbox.text.add(if outbox.is_last { "You fell too far behind.\n" } else { "{text}\n" })
   tx.wake_all(doorbell(client))
 }
@@ -54,7 +63,8 @@ pub fn Post.hang_up(edit self, edit tx: Tx, client: ClientId, text: Str) {
 pub fn Post.has_mail(self, client: ClientId) -> Bool { @outboxes.at(client).text != "" }
 
 pub fn Post.collect(edit self, client: ClientId) -> Outbox {
-  replace(edit @outboxes.at_to_edit(client), Outbox {})
+  edit outbox = @outboxes.at_to_edit(client)
+  Outbox { text: replace(edit outbox.text, ""), is_last: outbox.is_last }
 }
 
 test "a client that never reads is cut off, and the others aren't" {

@@ -140,6 +140,13 @@ fn State.check_is_free(self, client: ClientId) {
 fn State.play(edit self, edit tx: Tx, client: ClientId, move: Move) {
   id = @gang_of.get(client) else fail Mistake { advice: "Join a gang first: join NAME" }
   letters = @gangs.at_to_edit(id).play(client, move, Clock.monotonic())
+
+  // A thief who has quit, or fallen too far behind, is in their seat until their last line is sent.
+  if move is :tell(name, _)
+      and letters.any(letter => not @post.accepts(letter.client, letter.text)) {
+    fail gang.out_of_earshot(name)
+  }
+
   @follow_up(edit tx, id, letters)
 }
 

@@ -31,3 +31,12 @@ test "a timeout that's noticed just before the thieves move on doesn't end the n
   state.time_out(edit tx, 0)
   expect not state.post.collect(0).text.contains("Time is up")
 }
+
+test "a whisper is refused if its listener has fallen too far behind to be sent it" {
+  var state = with_one_game(), tx = Tx.for_test()
+  _ = state.post.collect(2)
+  state.post.send(edit tx, 2, "x".repeat((512 << 10) + each(-5, 5)))
+  expect state.run(edit tx, 0, :move(:tell("cat", "hello"))) fails Mistake {
+    advice: "cat has gone, and can't hear you.",
+  }
+}
