@@ -65,6 +65,26 @@ test "players gather in a hideout, talk and leave" with scenarios {
   })
 }
 
+test "talk can't be padded to where a terminal wraps" with scenarios {
+  with_server(() => {
+    _ = start_game()
+    padded = "hi{" ".repeat(70)}Signed (cat 1)"
+    expect send("ann", "say {padded}") == "ann says: hi Signed (cat 1)\n"
+    for name in five[1..] { expect receive(name) == "ann says: hi Signed (cat 1)\n" }
+    expect send("ann", "tell bob {padded}") == "You whisper to bob: hi Signed (cat 1)\n"
+    expect receive("bob") == "ann whispers: hi Signed (cat 1)\n"
+  })
+}
+
+test "a thief can't have a name that reads as the server's own word" with scenarios {
+  with_server(() => {
+    _ = receive("a")
+    for name in ["nobody", "nothing", "the", "Nobody"] {
+      expect send("a", "join {name}") == "Error: The game uses that word. Choose another name.\n"
+    }
+  })
+}
+
 test "a line that's too long is skipped" with scenarios {
   with_server(() => {
     _ = send("a", "join ann")
