@@ -1,3 +1,5 @@
+import random
+
 expect parse("  ") == none
 expect parse("JOIN Ann") == :join("ann", "den")
 expect parse(" join  ann  Attic ") == :join("ann", "attic")
@@ -34,4 +36,29 @@ expect parse([0xff]) fails Mistake { .. }
 
 test "no line makes the parser panic" (line: List<u8>) {
   _ = parse(line) catch _ { none }
+}
+
+// All of Unicode's White_Space, apart from the line feed, which ends a line.
+const white_space = " \t\u{b}\u{c}\r\u{85}\u{a0}\u{1680}\u{2000}\u{2001}\u{2002}\u{2003}\u{2004}"
+  + "\u{2005}\u{2006}\u{2007}\u{2008}\u{2009}\u{200a}\u{2028}\u{2029}\u{202f}\u{205f}\u{3000}"
+
+test "in talk, each run of white space becomes one plain space, and the words are kept" (
+  seed: Int,
+) {
+  var rng = random.new(seed)
+  spaces = white_space.char_list()
+  words = List.filled_by(rng.between(1, 5), _ => ["hi", "Signed", "(cat", "1):", "é"][rng.below(5)])
+  message = words.join(" ")
+  (opening, expected) = each(("Say", Move.say(message)), ("TELL Bob", Move.tell("bob", message)))
+  var line = ""
+  for word in opening.words().list() + words {
+    line.add(word)
+    for _ in 0..rng.between(1, 3) { line.push_char(spaces[rng.below(spaces.size)]) }
+  }
+
+  expect parse(line) == :move(expected)
+}
+
+test "white space alone isn't a message" {
+  expect parse("{each("say", "tell bob")} {each(white_space.char_list())}") fails Mistake { .. }
 }
