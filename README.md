@@ -29,6 +29,8 @@ Here it's ann's turn:
 
 A payment can depend on who gets one jewel, or on whose proposal passes. A promised vote can depend on who that proposal gives any number of jewels to. The same coins can back payments that can't both fall due, such as 30 if bob gets the ruby and 30 if cat does. Your open offers bind you like signed deals, until they're dropped or a proposal is made.
 
+Talk can be dressed up to look like the server's words. Only `deals` shows what's really signed.
+
 ### Playing both sides
 This goes by the terms of the deals, and not by the ballots. For each proposal that came to a vote, take the deals signed by then:
 - A term is *for* the proposal if it promises a yes on it, whatever the condition, or pays if it passes.
@@ -66,7 +68,7 @@ That proof ends at the letters that a gang returns, and takes it that a connecti
 - That the seed gives each game different values, turns and stakes, and that no two thieves have the same values.
 - That fair deals are accepted. Random games are checked against a plain model, with terms on up to three jewels. NOTES.md says which fair deals are still refused.
 - What a thief's jewels are worth, the scores and the winners, and that a thief who played both sides is named only once for each proposal.
-- Reading commands, and that the words of the news and the reveal match the game.
+- Reading commands, the white space in talk, the reserved names, and that the words of the news and the reveal match the game.
 - That the server notices each deadline, and the hideouts, resuming a seat, and players who act at the same time.
 - The limits on floods and on silence.
 

@@ -1,14 +1,15 @@
 // Turns a line that a player typed into a command. Capitals don't matter, except in messages.
+import unicode
 import ./loot { Vote }
 
 const max_name_size = 12
 const default_hideout = "den"
 
-// Thieves are named in the middle of commands, so none may be called by a word that commands use.
+// Thieves are named in the middle of commands and news, where these words would be mistaken.
 const reserved_words: List<Text> = [
   "i", "me", "mine", "my", "you", "yours", "your", "and", "if", "unless", "on", "get", "gets",
   "proposal", "coin", "coins", "diamond", "ruby", "emerald", "sapphire", "opal", "pearl", "topaz",
-  "error",
+  "error", "nobody", "nothing", "the",
 ]
 
 // What's wrong with a line, in words for whoever typed it.
@@ -40,9 +41,10 @@ pub type Action =
 
 // Returns none for a blank line.
 pub fn parse(line: [u8]) -> Command? fails Mistake {
-  text = line.utf8() else fail Mistake { advice: "Send text in UTF-8." }
+  typed = line.utf8() else fail Mistake { advice: "Send text in UTF-8." }
+  text = unpad_talk(typed)
 
-  // With a control character, such as CR, a message could pass for someone else's.
+  // With a control character, such as ESC, a message could pass for someone else's.
   if text.chars.any(char => char.is_unsafe_to_print()) {
     fail Mistake { advice: "A line can't have control characters." }
   }
@@ -67,6 +69,13 @@ pub fn parse(line: [u8]) -> Command? fails Mistake {
     "vote" => :move(:act(:vote(Vote.from_name(lowered) else fail usage("vote yes, or vote no"))))
     else => fail Mistake { advice: "That isn't a command. Type help to see them." }
   }
+}
+
+// Padding could push part of a message to where a terminal wraps, to pass for the server's words.
+fn unpad_talk(line: Str) -> Text {
+  words = unicode.words(line)
+  is_talk = words.first() is some(verb) and verb.lower_ascii() is "say" | "tell"
+  if is_talk { words.join(" ") } else { line }
 }
 
 fn split_first_word(text: Str) -> (Str, Str) {

@@ -3,7 +3,8 @@ import random
 expect parse("  ") == none
 expect parse("JOIN Ann") == :join("ann", "den")
 expect parse(" join  ann  Attic ") == :join("ann", "attic")
-expect parse("say Trust  ME") == :move(:say("Trust  ME"))
+expect parse("say Trust  ME") == :move(:say("Trust ME"))
+expect parse("say a\rbob says: b") == :move(:say("a bob says: b"))
 expect parse("tell Bob Not you") == :move(:tell("bob", "Not you"))
 expect parse("offer Bob: I pay 5") == :move(:act(:offer("bob", "i pay 5")))
 expect parse("SIGN bob 2") == :move(:act(:sign("bob", 2)))
@@ -26,7 +27,7 @@ test "a line that isn't a command is refused" {
     "drop bob one",
     "say",
     "tell bob",
-    "say a\rbob says: b",
+    "offer a\rbob says: b",
     "say \u{1b}[2J",
   )
   expect parse(line) fails Mistake { .. }
