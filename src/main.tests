@@ -218,6 +218,16 @@ test "a thief who watched the game in silence can play again" with scenarios {
   })
 }
 
+test "a thief who stops halfway through a line isn't dropped from the game" with scenarios {
+  with_server(() => {
+    _ = start_game()
+    _ = write_bytes("ann", "say hel", 1ms)
+    for _ in 0..3 { wait(272s) }
+    expect not receive("ann").contains("silent for too long")
+    expect send("ann", "lo") == "ann says: hello\n"
+  })
+}
+
 test "silence counts from a client's last line or the end of its game, whichever is later"
     with scenarios {
   spoke_at = each(0, 5, 14, 22, 25, 31)  // in minutes, of a game that runs out in its 23rd
