@@ -228,6 +228,24 @@ test "a thief who stops halfway through a line isn't dropped from the game" with
   })
 }
 
+test "whatever a thief has left unfinished, they stay for the game and 10 minutes more"
+    with scenarios {
+  fragment = each("", "say hel", "x".repeat(600))
+  is_early = each(true, false)
+  settings = ["--listen", "127.0.0.1:8090", "--bargain-time", "12m"]
+  scenarios.run(main, settings: settings, () => {
+    for name in five[..4] { _ = send(name, "join {name}") }
+    if is_early { _ = write_bytes("ann", fragment, 1ms) }
+    _ = send("eve", "join eve")
+    if not is_early { _ = write_bytes("ann", fragment, 1ms) }
+
+    for _ in 0..68 + 9 { wait(1m) }  // The game runs out in its 68th minute.
+    expect receive("ann").ends_with("To play again, type join NAME.\n")
+    wait(1m)
+    expect receive("ann") == "You've been silent for too long. Goodbye.\n"
+  })
+}
+
 test "silence counts from a client's last line or the end of its game, whichever is later"
     with scenarios {
   spoke_at = each(0, 5, 14, 22, 25, 31)  // in minutes, of a game that runs out in its 23rd
