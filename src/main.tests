@@ -86,9 +86,10 @@ test "a thief can't have a name that reads as the server's own word" with scenar
 }
 
 test "a line that's too long is skipped" with scenarios {
+  size = each(509, 600, 100_000)
   with_server(() => {
     _ = send("a", "join ann")
-    expect send("a", "say {"x".repeat(600)}") == "Error: A line can have at most 512 bytes.\n"
+    expect send("a", "say {"x".repeat(size)}") == "Error: A line can have at most 512 bytes.\n"
     expect send("a", "say short\r") == "ann says: short\n"
   })
 }

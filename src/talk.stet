@@ -31,6 +31,7 @@ pub fn handle_connection(edit connection: listener.Connection) {
   client = visit.client
   var allowance = Bucket.full(line_rate, Clock.monotonic())
   var heard_at = Clock.monotonic(), in_gang_until = heard_at, is_in_gang = false
+  var is_too_long = false  // whether the start of the line that's arriving was thrown away
   loop {
     outbox = shared_state.change(Shared, (state, _) => state.post.collect(client))
     connection.send(outbox.text)
@@ -51,16 +52,16 @@ pub fn handle_connection(edit connection: listener.Connection) {
     is_in_gang = shared_state.read(Shared, state => state.is_in_gang(client))
     excused = max(in_gang_until - heard_at, 0s)
     connection.idle_timeout = if is_in_gang { forever } else { max_silence + excused }
+    connection.read_timeout = connection.idle_timeout  // This one applies partway through a line.
     connection.mark_idle()
     line = connection.read_line_or(
       max_line_size,
       post.doorbell(client),
       () => shared_state.read(Shared, state => state.post.has_mail(client)),
     ) catch :too_long {
-      connection.skip_line()
-      heard_at = Clock.monotonic()
-      _ = allowance.try_take(line_rate, heard_at)
-      complain(client, "A line can have at most {max_line_size} bytes.")
+      // With `skip_line`, the news would have to wait for a line that may never end.
+      connection.skip(connection.buffered().find_or_end('\n'))
+      is_too_long = true
       continue
     }
 
@@ -68,6 +69,12 @@ pub fn handle_connection(edit connection: listener.Connection) {
     typed = line else continue
     heard_at = Clock.monotonic()
     _ = allowance.try_take(line_rate, heard_at)
+    if is_too_long {
+      is_too_long = false
+      complain(client, "A line can have at most {max_line_size} bytes.")
+      continue
+    }
+
     run_line(edit connection, client, typed) catch Mistake(e) { complain(client, "{e}") }
   }
 }
