@@ -35,4 +35,5 @@ None.
 - A thief who is cut off misses the talk, and the reckoning too if the game ends meanwhile. A whisper to them is refused until they resume, and so is one to a thief who is too far behind to be sent it. One can still be lost on a connection that has died without the server knowing.
 - Resuming a seat closes its other connection. A wrong token closes the connection that sent it.
 - A line has at most 512 bytes, and a deal at most 8 terms. A thief can make 40 deals, counting open offers.
-- A client is slowed to 10 lines a second after a burst of 50, and so is each seat in a gang, however many connections take it in turn. A client is dropped if it falls 512 KB behind, or is silent for 10 minutes while it's in no gang.
+- A client is slowed to 10 lines a second after a burst of 50, and so is each seat in a gang, however many connections take it in turn. A client is dropped if it falls 512 KB behind.
+- A client is dropped if it's silent for 10 minutes while it's in no gang, or has sent no line for 30 minutes while its gang's game hasn't begun. Any whole line counts, even a blank or refused one. Nobody is dropped for silence during a game.

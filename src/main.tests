@@ -200,13 +200,69 @@ test "in each round, the jewel that's announced as at stake is the one that's lo
   })
 }
 
-test "only a client that's in no gang is dropped for its silence" with scenarios {
+test "only a client that's in no gang is dropped for 10 minutes of silence" with scenarios {
   with_server(() => {
     _ = receive("idle")
     _ = send("waiting", "join ann")
     wait(11m)
     expect receive("idle") == "You've been silent for too long. Goodbye.\n"
     expect send("waiting", "look") == "Here: ann (1 of 5).\n"
+  })
+}
+
+test "a thief who waits in a hideout is dropped 30 minutes after their last line" with scenarios {
+  with_server(() => {
+    for name in five[..2] { _ = send(name, "join {name}") }
+    _ = receive("ann")
+    wait(20m)
+    expect send("bob", "look") == "Here: ann, bob (2 of 5).\n"
+    wait(10m - 2s)
+    expect receive("ann") == ""
+    wait(2s)
+    expect receive("ann") == "You've been silent for too long. Goodbye.\n"
+    expect receive("bob") == "ann leaves. Here: bob (1 of 5).\n"
+
+    wait(20m - 2s)
+    expect receive("bob") == ""
+    wait(2s)
+    expect receive("bob") == "You've been silent for too long. Goodbye.\n"
+  })
+}
+
+test "neither news nor part of a line moves a hideout's deadline" with scenarios {
+  fragment = each("x", "x".repeat(600))
+  gap = each(1, 12)  // in minutes
+  with_server(() => {
+    _ = send("ann", "join ann")
+    _ = send("bob", "join bob")
+    for minute in 0..29 {
+      if minute % gap == 0 { _ = write_bytes("ann", fragment, 1ms) }
+      wait(1m)
+      expect send("bob", "say hello") == "bob says: hello\n"
+    }
+
+    wait(1m)
+    expect receive("ann").ends_with("hello\nYou've been silent for too long. Goodbye.\n")
+    expect receive("bob") == "ann leaves. Here: bob (1 of 5).\n"
+  })
+}
+
+test "a thief whose time runs out as the fifth joins is dropped before the game, or not at all"
+    with scenarios {
+  offset = each(-2..=2)
+  with_server(() => {
+    for name in five { _ = receive(name) }
+    joined = checkpoint()
+    for name in five[..4] { _ = send(name, "join {name}") }
+    wait(29m)
+    simulate(only: [], () => {
+      wait(30m - Duration.from_ms(checkpoint().at - joined.at + offset))
+      _ = send("eve", "join eve")
+    })
+
+    heard = receive("ann")
+    expect heard.contains("The gang is complete") != heard.contains("silent for too long")
+    expect not receive("bob").contains("ann has gone")
   })
 }
 

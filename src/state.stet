@@ -58,7 +58,12 @@ pub fn State.disconnect(edit self, edit tx: Tx, client: ClientId) {
   @follow_up(edit tx, id, letters)
 }
 
-pub fn State.is_in_gang(self, client: ClientId) -> Bool { @gang_of.has(client) }
+pub type Whereabouts = outside | waiting | playing
+
+pub fn State.whereabouts(self, client: ClientId) -> Whereabouts {
+  id = @gang_of.get(client) else return :outside
+  if @gangs.at(id).is_full() { :playing } else { :waiting }
+}
 
 // Runs the command, or else does nothing and says how long it has to wait for the line rate.
 pub fn State.try_run(edit self, edit tx: Tx, client: ClientId, command: Command) -> Decision {
@@ -134,7 +139,7 @@ fn State.resume(edit self, edit tx: Tx, client: ClientId, token: Str) {
 }
 
 fn State.check_is_free(self, client: ClientId) {
-  if @is_in_gang(client) { fail Mistake { advice: "You're already in a gang." } }
+  if @gang_of.has(client) { fail Mistake { advice: "You're already in a gang." } }
 }
 
 fn State.play(edit self, edit tx: Tx, client: ClientId, move: Move) {

@@ -10,6 +10,7 @@ import ./state { Shared, line_rate }
 
 const max_line_size = 512
 const max_silence = 10m
+const max_silence_in_hideout = 30m
 
 pub const options: listener.Options = listener.Options {
   read_timeout: max_silence,
@@ -46,19 +47,25 @@ pub fn handle_connection(edit connection: listener.Connection) {
       continue
     }
 
-    // A member of a gang may only be listening, or waiting for the rest to arrive, so that time
-    // isn't silence. The listener counts from the last input, so it's added to the timeout.
+    // `max_silence` doesn't count time in a gang. The listener counts from the last input, so that
+    // time is added to its timeout.
     if is_in_gang { in_gang_until = Clock.monotonic() }
-    is_in_gang = shared_state.read(Shared, state => state.is_in_gang(client))
+    whereabouts = shared_state.read(Shared, state => state.whereabouts(client))
+    is_in_gang = whereabouts != :outside
     excused = max(in_gang_until - heard_at, 0s)
     connection.idle_timeout = if is_in_gang { forever } else { max_silence + excused }
     connection.read_timeout = connection.idle_timeout  // This one applies partway through a line.
     connection.mark_idle()
-    line = connection.read_line_or(
-      max_line_size,
-      post.doorbell(client),
-      () => shared_state.read(Shared, state => state.post.has_mail(client)),
-    ) catch :too_long {
+
+    // A hideout has its own deadline, since only a whole line keeps a place there.
+    time_left = if whereabouts is :waiting {
+      heard_at + max_silence_in_hideout - Clock.monotonic()
+    } else {
+      forever
+    }
+
+    if time_left <= 0s { fail listener.EndReason.idle }
+    line = next_line(edit connection, client, time_left) catch :too_long {
       // With `skip_line`, the news would have to wait for a line that may never end.
       connection.skip(connection.buffered().find_or_end('\n'))
       is_too_long = true
@@ -76,6 +83,28 @@ pub fn handle_connection(edit connection: listener.Connection) {
     }
 
     run_line(edit connection, client, typed) catch Mistake(e) { complain(client, "{e}") }
+  }
+}
+
+// Returns none if mail comes first, or `time_left` runs out. The game may have begun at that very
+// moment, so the caller has to look again.
+fn next_line(
+  edit connection: listener.Connection,
+  client: ClientId,
+  time_left: Duration,
+) -> List<u8>? {
+  began = Clock.monotonic()
+  tasks.limit_waits(
+    time_left,
+    () => connection.read_line_or(
+      max_line_size,
+      post.doorbell(client),
+      () => shared_state.read(Shared, state => state.post.has_mail(client)),
+    ),
+  ) catch :idle {
+    // If it's early, it was one of the listener's own timeouts.
+    if Clock.monotonic() - began < time_left { fail listener.EndReason.idle }
+    none
   }
 }
 
