@@ -30,7 +30,7 @@ None.
 - A proposal, or a vote's condition, is refused if it names a thief with no jewel after the name, as in "ann and bob ruby". A thief who gets nothing is left out.
 - Equal top scores share the win.
 - A name or a hideout is 1 to 12 letters, and a thief can't be named by a word that a command could mistake, such as "me", "if" or "ruby", or by "nobody", "nothing" or "the". The default hideout is "den", and a hideout is free again once its game starts.
-- In `say` and `tell`, each run of white space is sent as one plain space. That's all of Unicode's, including tabs and CRs. A line with any other control character is refused.
+- In `say` and `tell`, each run of white space is sent as one plain space. That's all of Unicode's, including tabs and CRs. Otherwise, a line with a control character is refused.
 - A thief who leaves keeps their seat and their deals, and the clock plays for them. A game that all five have left is forgotten, and a finished one can't be resumed.
 - A thief who is cut off misses the talk, and the reckoning too if the game ends meanwhile. A whisper to them is refused until they resume, and so is one to a thief who is too far behind to be sent it. One can still be lost on a connection that has died without the server knowing.
 - Resuming a seat closes its other connection. A wrong token closes the connection that sent it.
