@@ -72,8 +72,15 @@ fn finish_game(edit players: List<Player>) -> Text {
 // Everyone makes all the deals that they may, each with terms that fill a line.
 fn play_largest_game(port: net.Port) {
   var players = start_game(port, "vault")
-  terms = List.filled(7, "i vote yes on my if i {jewels}").join(",")
   for maker in 0..5 {
+    // Only the first proposal has every jewel, and its author's name takes the room of one.
+    term = if maker == 0 {
+      "i vote yes on my if i {jewels}"
+    } else {
+      "i vote yes on {players[0].name} if i {jewels.replace("sapphire ", "")}"
+    }
+
+    terms = List.filled(7, term).join(",")
     taker = (maker + 1) % 5
     for number in 1..=40 {
       players[maker].send("offer {players[taker].name} {terms}")
