@@ -13,6 +13,9 @@ None.
 7. Nobody can hold up the game by going quiet or leaving.
 8. Nobody is offered a vote whose condition names a jewel that everyone knows will be lost by then.
 9. The reckoning names just those who played both sides, by the rule in README.md, each with just the right partners.
+10. A computer never cheats. Its moves depend only on what a person in its seat would know, and on chance that says nothing of the game's secrets.
+11. Every rule above holds with computers too. A computer's values, ballots and deals are secret until the end.
+12. Nobody waits for a computer: it always has a legal move, and its dealing always ends, however many deals there are.
 
 ## Other rules
 - Each thief has one vote, so a rejected author can't vote again. They can still deal, and be given jewels. A proposal needs more than half of the votes that are left, so a tie rejects it.
@@ -31,7 +34,11 @@ None.
 - Equal top scores share the win.
 - A name or a hideout is 1 to 12 letters, and a thief can't be named by a word that a command could mistake, such as "me", "if" or "ruby", or by "nobody", "nothing" or "the". The default hideout is "den", and a hideout is free again once its game starts.
 - In `say` and `tell`, each run of white space is sent as one plain space. That's all of Unicode's, including tabs and CRs. Otherwise, a line with a control character is refused.
-- A thief who leaves keeps their seat and their deals, and the clock plays for them. A game that all five have left is forgotten, and a finished one can't be resumed.
+- A thief who leaves keeps their seat and their deals, and the clock plays for them. A game of five people is forgotten once all have left, and a finished game can't be resumed.
+- A game with computers is kept for five minutes after its last person leaves, even by `quit`, unless its clock ends it sooner. The five minutes start again each time that it's left. At most 1,000 are kept, and the one left longest is forgotten first.
+- The fifth to join isn't told about `start`, since no seat is empty. A computer has no token, so nobody can resume its seat.
+- The least that a computer takes for a yes is a fifth of the loot that's left when it promises, even for a later proposal. Each deal has to reach that alone.
+- What a computer chooses to offer, sign, withdraw or propose can hint at its values and deals, as a person's choices can.
 - A thief who is cut off misses the talk, and the reckoning too if the game ends meanwhile. A whisper to them is refused until they resume, and so is one to a thief who is too far behind to be sent it. One can still be lost on a connection that has died without the server knowing.
 - Resuming a seat closes its other connection. A wrong token closes the connection that sent it.
 - A line has at most 512 bytes, and a deal at most 8 terms. A thief can make 40 deals, counting open offers.
