@@ -3,7 +3,7 @@
 part secrecy/moves
 
 import random
-import ./deals { Book, Deal, Objection, Offer }
+import ./deals { Book, Deal, Objection, Offer, Pledge }
 import ./loot {
   Ballots, Jewel, Outcome, Outlook, Seat, Split, Values, Vote, jewel_count, seats, thief_count,
 }
@@ -22,6 +22,16 @@ pub type Refusal =
   | promised(Vote)
   | no_deals_now
   | game_over
+
+// Every way that a game can change. Add a case for each new one.
+pub type Step =
+  | offer(taker: Seat, given: Pledge, asked: Pledge)
+  | sign(maker: Seat, number: Int)
+  | drop(other: Seat, number: Int)
+  | ready
+  | propose(Split)
+  | vote(Vote)
+  | time_out
 
 pub data Tally { yes: Int, no: Int }
 
@@ -146,6 +156,18 @@ fn Game.outlook(self) -> Outlook { Outlook { lost: @lost(), at_stake: @loss_orde
 
 // Those before the author have had their own proposals rejected.
 fn Game.has_vote(self, seat: Seat) -> Bool { seat >= @author }
+
+pub fn Game.take_step(edit self, actor: Seat, step: Step) -> List<Event> fails Refusal | Objection {
+  match step {
+    :offer(taker, given, asked) => [@offer(Offer { maker: actor, taker, given, asked })]
+    :sign(maker, number) => [@sign(actor, maker, number)]
+    :drop(other, number) => [@drop(actor, other, number)]
+    :ready => @ready(actor)
+    :propose(split) => @propose(actor, split)
+    :vote(vote) => @vote(actor, vote)
+    :time_out => @time_out()
+  }
+}
 
 pub fn Game.offer(edit self, offer: Offer) -> Event fails Refusal | Objection {
   claim if succeeds {

@@ -6,7 +6,7 @@ import random
 import ./command { Action, Mistake, Move }
 import ./deals { Objection }
 import ./finale { Finale }
-import ./game { Event, Game, Refusal }
+import ./game { Event, Game, Refusal, Step }
 import ./loot { Seat, seats, thief_count }
 import ./phrase { Speaker }
 import ./post { ClientId, Letter }
@@ -113,35 +113,38 @@ pub fn Gang.play(edit self, client: ClientId, move: Move, now: MonotonicTime) ->
     :look => @to(seat, @narrator(seat, now).status())
     :list_deals if @game is none => fail not_begun()
     :list_deals => @to(seat, @narrator(seat, now).deal_list())
-    :act(action) => {
-      phases_before = @game?.phases_left()
-      events = @act(seat, action) catch e {
-        fail match e {
-          Mistake(mistake) => mistake
-          Refusal(refusal) => Mistake { advice: @narrator(seat, now).explain(refusal) }
-          Objection(objection) => Mistake { advice: @narrator(seat, now).object(objection) }
-        }
+    :act(action) => @take_step(seat, @read_action(seat, action), now) catch e {
+      fail match e {
+        Mistake(mistake) => mistake
+        Refusal(refusal) => Mistake { advice: @narrator(seat, now).explain(refusal) }
+        Objection(objection) => Mistake { advice: @narrator(seat, now).object(objection) }
       }
-
-      if @game?.phases_left() != phases_before { @phase_began = now }
-      @report(events, now)
     }
   }
 }
 
-fn Gang.act(edit self, seat: Seat, action: Action) -> List<Event> {
+fn Gang.read_action(self, seat: Seat, action: Action) -> Step {
+  if @game is none { fail not_begun() }
   speaker = Speaker { names: @names(), seat }
-  edit playing = @game else fail not_begun()
   match action {
-    :offer(name, terms) => [
-      playing.offer(Speaker { ..speaker, addressee: speaker.known_thief(name) }.offer(terms)),
-    ]
-    :sign(name, number) => [playing.sign(seat, speaker.known_thief(name), number)]
-    :drop(name, number) => [playing.drop(seat, speaker.known_thief(name), number)]
-    :ready => playing.ready(seat)
-    :propose(text) => playing.propose(seat, speaker.split(text))
-    :vote(vote) => playing.vote(seat, vote)
+    :offer(name, terms) => {
+      offer = Speaker { ..speaker, addressee: speaker.known_thief(name) }.offer(terms)
+      :offer(offer.taker, offer.given, offer.asked)
+    }
+    :sign(name, number) => :sign(speaker.known_thief(name), number)
+    :drop(name, number) => :drop(speaker.known_thief(name), number)
+    :ready => :ready
+    :propose(text) => :propose(speaker.split(text))
+    :vote(vote) => :vote(vote)
   }
+}
+
+fn Gang.take_step(edit self, seat: Seat, step: Step, now: MonotonicTime) -> List<Letter> {
+  edit playing = @game else panic("the game has begun")
+  phases_before = playing.phases_left()
+  events = playing.take_step(seat, step)
+  if playing.phases_left() != phases_before { @phase_began = now }
+  @report(events, now)
 }
 
 fn not_begun() -> Mistake {

@@ -24,16 +24,6 @@ pub proof fn views_agree(a: Game, b: Game, watcher: Seat) {
   deals.same_duties(a.book, b.book, watcher)
 }
 
-// Every way that a game can change. Add a case for each new one.
-pub type Step =
-  | offer(taker: Seat, given: deals.Pledge, asked: deals.Pledge)
-  | sign(maker: Seat, number: Int)
-  | drop(other: Seat, number: Int)
-  | ready
-  | propose(Split)
-  | vote(Vote)
-  | time_out
-
 pub type Response = events(List<Event>) | refusal(Refusal) | objection(Objection)
 pub data Turn { game: Game, response: Response }
 
