@@ -24,6 +24,7 @@ pub type Command =
   | help_deals
   | quit
   | join(name: Text, hideout: Text)
+  | start
   | resume(token: Text)
   | move(Move)
 
@@ -57,6 +58,7 @@ pub fn parse(line: [u8]) -> Command? fails Mistake {
     "help" => if lowered is "deals" | "offer" { :help_deals } else { :help }
     "quit" => :quit
     "join" => parse_join(words)
+    "start" => :start
     "resume" => if words is [token] { :resume(token) } else { fail usage("resume TOKEN") }
     "say" => :move(parse_say(rest))
     "tell" => :move(parse_tell(rest))

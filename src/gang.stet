@@ -1,6 +1,6 @@
 // The players who share a hideout, and then a game. A change returns the letters that tell them
 // about it.
-part deadlines, secrecy/letters
+part stand_ins, deadlines, secrecy/letters
 
 import random
 import ./command { Action, Mistake, Move }
@@ -13,8 +13,10 @@ import ./post { ClientId, Letter }
 import ./story { Narrator }
 
 // `client` is none if the player's connection ended during the game. `token` is the secret that
-// lets them back in.
-pub data Member { name: Text, token: Text, client: ClientId? }
+// lets them back in. A computer has neither.
+pub data Member { name: Text, token: Text?, client: ClientId? }
+
+fn Member.is_computer(self) -> Bool { @token is none }
 
 // How long a round's bargaining may take, and how long its proposal and its vote may each take.
 pub data Pace { bargain_time: Duration, move_time: Duration }
@@ -35,7 +37,7 @@ pub fn Gang.is_full(self) -> Bool { @members.size == thief_count }
 
 pub fn Gang.clients(self) -> List<ClientId> { @members.filter_map(member => member.client) }
 
-pub fn Gang.tokens(self) -> List<Text> { @members.map(member => member.token) }
+pub fn Gang.tokens(self) -> List<Text> { @members.filter_map(member => member.token) }
 
 pub fn Gang.is_finished(self) -> Bool { @clients().is_empty() or @game?.is_over() == true }
 
@@ -46,14 +48,21 @@ pub fn Gang.join(edit self, member: Member, seed: u64, now: MonotonicTime) -> Li
   }
 
   @members.push(member)
-  letters = @to_all("{member.name} slips into the {@hideout}. {@roll_call()}")
-  if not @is_full() { return letters }
+  letters = @announce(member.name)
+  if @is_full() { return letters + @begin(seed, now) }
+  letters + @to(@members.size - 1, "Type start to fill the empty seats with computers.")
+}
 
+fn Gang.announce(self, newcomer: Str) -> List<Letter> {
+  @to_all("{newcomer} slips into the {@hideout}. {@roll_call()}")
+}
+
+fn Gang.begin(edit self, seed: u64, now: MonotonicTime) -> List<Letter> {
   var rng = random.new(seed)
   rng.shuffle(edit @members)
   @game = Game.new(edit rng)
   @phase_began = now
-  letters + @briefing(now)
+  @briefing(now)
 }
 
 fn Gang.briefing(self, now: MonotonicTime) -> List<Letter> {
@@ -64,7 +73,8 @@ fn Gang.briefing_for(self, seat: Seat, now: MonotonicTime) -> List<Letter> {
   claim every letter in result { letter.client == @members[seat].client }
 
   client = @members[seat].client else return []
-  greet(client, @members[seat].token, @narrator(seat, now))
+  token = @members[seat].token else panic("only a person has a connection")
+  greet(client, token, @narrator(seat, now))
 }
 
 fn greet(client: ClientId, token: Str, narrator: Narrator) -> List<Letter> {
@@ -106,6 +116,10 @@ pub fn Gang.play(edit self, client: ClientId, move: Move, now: MonotonicTime) ->
     :say(message) => @to_all("{name} says: {message}")
     :tell(other, message) => {
       listener = @seat_named(other)
+      if @members[listener].is_computer() {
+        fail Mistake { advice: "{other} only listens to offers." }
+      }
+
       if @members[listener].client is none { fail out_of_earshot(other) }
       @to(listener, "{name} whispers: {message}") + @to(seat, "You whisper to {other}: {message}")
     }
@@ -192,7 +206,7 @@ fn Gang.narrator(self, seat: Seat, now: MonotonicTime) -> Narrator {
 
   playing = @game else panic("the game has begun")
   time_left = max(@deadline(playing) - now, 0s)  // A deadline is noticed up to a second late.
-  Narrator { names: @names(), view: playing.view(seat), time_left }
+  Narrator { names: @names(), view: playing.view(seat), time_left, computers: @computers() }
 }
 
 fn Gang.names(self) -> List<Text> { @members.map(member => member.name) }
@@ -209,7 +223,7 @@ pub fn Gang.seat_of(self, client: ClientId) -> Seat {
 }
 
 pub fn Gang.seat_for(self, token: Str) -> Seat {
-  @tokens().find(token) else panic("the token is a member's")
+  @members.find_where(member => member.token == token) else panic("the token is a member's")
 }
 
 fn Gang.seat_named(self, name: Str) -> Seat {

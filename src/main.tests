@@ -41,17 +41,19 @@ fn all_send(names: [Text], line: Str) {
 }
 
 const everything = "diamond ruby emerald sapphire opal pearl topaz"
+const hint = "Type start to fill the empty seats with computers.\n"
 
 test "players gather in a hideout, talk and leave" with scenarios {
   with_server(() => {
     expect receive("a").starts_with("FIVE THIEVES, SEVEN JEWELS\n")
     expect send("a", "say hello") == "Error: Join a gang first: join NAME\n"
-    expect send("a", "join ann") == "ann slips into the den. Here: ann (1 of 5).\n"
+    expect send("a", "join ann") == "ann slips into the den. Here: ann (1 of 5).\n{hint}"
     expect send("a", "join amy") == "Error: You're already in a gang.\n"
     expect send("b", "join Ann").ends_with("Error: That name is taken in this hideout.\n")
-    expect send("b", "join bob") == "bob slips into the den. Here: ann, bob (2 of 5).\n"
-    expect send("c", "join cat").ends_with("(3 of 5).\n")
-    expect send("d", "join ann attic").ends_with("ann slips into the attic. Here: ann (1 of 5).\n")
+    expect send("b", "join bob") == "bob slips into the den. Here: ann, bob (2 of 5).\n{hint}"
+    expect send("c", "join cat").ends_with("(3 of 5).\n{hint}")
+    expect send("d", "join ann attic")
+      .ends_with("ann slips into the attic. Here: ann (1 of 5).\n{hint}")
 
     expect send("a", "tell bob Psst").ends_with("You whisper to bob: Psst\n")
     expect send("b", "say Hello").ends_with("ann whispers: Psst\nbob says: Hello\n")
@@ -99,7 +101,7 @@ test "of six who join at once, five make a gang and one starts the next" with sc
     six = ["ann", "bob", "cat", "dan", "eve", "fay"]
     heard = simulate(only: [], () => tasks.map(six, name => send(name, "join {name}")))
     expect heard.count(text => text.contains("\nThe gang is complete")) == 5
-    expect heard.count(text => text.ends_with("(1 of 5).\n")) == 1
+    expect heard.count(text => text.ends_with("(1 of 5).\n{hint}")) == 1
   })
 }
 
@@ -135,7 +137,7 @@ test "a proposal fails, the next one passes, and the players can start again" wi
     expect send(first, "vote no").ends_with("You lost your vote when your proposal failed.\n")
     all_send(order[1..], "vote yes")
     expect receive(first).contains("{second}'s proposal passes, 4 for and 0 against.")
-    expect send(first, "join zed") == "zed slips into the den. Here: zed (1 of 5).\n"
+    expect send(first, "join zed") == "zed slips into the den. Here: zed (1 of 5).\n{hint}"
   })
 }
 
@@ -271,7 +273,7 @@ test "a thief who watched the game in silence can play again" with scenarios {
     _ = start_game()
     for _ in 0..5 { wait(272s) }
     expect receive("ann").ends_with("To play again, type join NAME.\n")
-    expect send("ann", "join ann") == "ann slips into the den. Here: ann (1 of 5).\n"
+    expect send("ann", "join ann") == "ann slips into the den. Here: ann (1 of 5).\n{hint}"
   })
 }
 
@@ -471,7 +473,7 @@ test "a game that everyone has left is forgotten" with scenarios {
 test "a hideout that was left empty can be used again" with scenarios {
   with_server(() => {
     _ = send("a", "join ann\nquit")
-    expect send("b", "join bob").ends_with("Here: bob (1 of 5).\n")
+    expect send("b", "join bob").ends_with("Here: bob (1 of 5).\n{hint}")
   })
 }
 
@@ -481,7 +483,7 @@ test "a game that ends doesn't scatter those who are gathering in its hideout" w
     _ = send("fay", "join fay")
     for name in five { close(name) }
     wait(1s)
-    expect send("gus", "join gus").ends_with("Here: fay, gus (2 of 5).\n")
+    expect send("gus", "join gus").ends_with("Here: fay, gus (2 of 5).\n{hint}")
   })
 }
 
@@ -611,5 +613,57 @@ test "each thief is shown the values that are revealed as theirs, and has their 
     for at, name in five {
       expect values_revealed(reckoning, name) == values_shown(heard[at])
     }
+  })
+}
+
+test "start fills the empty seats with computers, who take the first free names" with scenarios {
+  with_server(() => {
+    expect send("outsider", "start").ends_with("\nError: Join a gang first: join NAME\n")
+    _ = send("ann", "join ann")
+    _ = send("jay", "join jay")
+    expect receive("ann") == "jay slips into the den. Here: ann, jay (2 of 5).\n"
+
+    heard = [send("jay", "start"), receive("ann")]
+    arrivals = """
+      crow (computer) slips into the den. Here: ann, jay, crow (3 of 5).
+      magpie (computer) slips into the den. Here: ann, jay, crow, magpie (4 of 5).
+      raven (computer) slips into the den. Here: ann, jay, crow, magpie, raven (5 of 5).
+      If you're cut off, connect again and type: resume
+      """
+    for text in heard {
+      token = between(text, "type: resume ", "\n")
+      expect text.starts_with("{arrivals} {token}\nThe gang is complete")
+      expect heard.count(other => other.contains(token)) == 1
+    }
+
+    order = between(heard[0], "in this order: ", ".")
+    computers = order.split_text(", ").filter(name => name is not "ann" | "jay")
+    expect send("ann", "look").contains("\nComputers: {computers.join(", ")}.\n")
+    expect send("ann", "start") == "Error: The game has already begun.\n"
+    expect send("ann", "tell crow hello") == "Error: crow only listens to offers.\n"
+    expect send("outsider", "join bob") == "bob slips into the den. Here: bob (1 of 5).\n{hint}"
+  })
+}
+
+test "a game of five people has no computers, and can't be started again" with scenarios {
+  with_server(() => {
+    heard = openings()
+    expect heard.map(text => text.count(hint)) == [1, 1, 1, 1, 0]
+    expect not (heard.join("") + send("ann", "look")).contains("Computers:")
+    expect send("ann", "start") == "Error: The game has already begun.\n"
+  })
+}
+
+test "when two start as a fifth joins, one game begins" with scenarios {
+  with_server(() => {
+    for name in five[..4] { _ = send(name, "join {name}") }
+    moves = [("ann", "start"), ("bob", "start"), ("eve", "join eve")]
+    heard = simulate(only: [], () => tasks.map(moves, ((name, line)) => send(name, line)))
+    has_eve = heard[2].contains("The gang is complete")
+    expect heard[2].ends_with("(1 of 5).\n{hint}") != has_eve
+    expect heard.count(text => text.contains("already begun")) == if has_eve { 2 } else { 1 }
+
+    seen = receive("cat")
+    expect seen.count("The gang is complete") == 1 and seen.contains("Computers: crow.") != has_eve
   })
 }

@@ -81,7 +81,7 @@ fn State.seat_to_charge(self, client: ClientId, command: Command) -> (GangId, Se
   match command {
     :join(_, hideout) => @gathering.get(hideout).map(id => (id, @gangs.at(id).free_seat()))
     :resume(token) => @tokens.get(token).map(id => (id, @gangs.at(id).seat_for(token)))
-    :move(_) => @gang_of.get(client).map(id => (id, @gangs.at(id).seat_of(client)))
+    :start | :move(_) => @gang_of.get(client).map(id => (id, @gangs.at(id).seat_of(client)))
     :help | :help_deals | :quit => none
   }
 }
@@ -92,6 +92,7 @@ fn State.run(edit self, edit tx: Tx, client: ClientId, command: Command) {
     :help_deals => @post.send(edit tx, client, help.deals)
     :quit => @post.hang_up(edit tx, client, "Goodbye.")
     :join(name, hideout) => @join(edit tx, client, name, hideout)
+    :start => @start(edit tx, client)
     :resume(token) => @resume(edit tx, client, token)
     :move(move) => @play(edit tx, client, move)
   }
@@ -118,8 +119,19 @@ fn State.join(edit self, edit tx: Tx, client: ClientId, name: Str, hideout: Str)
   member = Member { name, token: codec.hex(Random.bytes(16)), client }
   letters = @gangs.at_to_edit(id).join(member, seed: Random.bytes(8).load_le64(0), now: now)
   @follow_up(edit tx, id, letters)
-  if not @gangs.at(id).is_full() { return }
-  @gathering.remove(hideout)
+  if @gangs.at(id).is_full() { @stop_gathering(id) }
+}
+
+fn State.start(edit self, edit tx: Tx, client: ClientId) {
+  id = @gang_id(client)
+  letters = @gangs.at_to_edit(id).start(Random.bytes(8).load_le64(0), Clock.monotonic())
+  @stop_gathering(id)
+  @follow_up(edit tx, id, letters)
+}
+
+// Once a game has begun, its hideout is free again, and its seats can be resumed.
+fn State.stop_gathering(edit self, id: GangId) {
+  @gathering.remove(@gangs.at(id).hideout)
   for token in @gangs.at(id).tokens() { @tokens.put(token, id) }
 }
 
@@ -142,8 +154,12 @@ fn State.check_is_free(self, client: ClientId) {
   if @gang_of.has(client) { fail Mistake { advice: "You're already in a gang." } }
 }
 
+fn State.gang_id(self, client: ClientId) -> GangId {
+  @gang_of.get(client) else fail Mistake { advice: "Join a gang first: join NAME" }
+}
+
 fn State.play(edit self, edit tx: Tx, client: ClientId, move: Move) {
-  id = @gang_of.get(client) else fail Mistake { advice: "Join a gang first: join NAME" }
+  id = @gang_id(client)
   letters = @gangs.at_to_edit(id).play(client, move, Clock.monotonic())
 
   // A thief who has quit, or fallen too far behind, is in their seat until their last line is sent.
@@ -179,9 +195,11 @@ fn State.time_out(edit self, edit tx: Tx, id: GangId) {
   @follow_up(edit tx, id, letters)
 }
 
-// Every change to a gang ends here. Its letters are sent, and if it has finished, it's forgotten.
+// Every change to a gang ends here. Its letters are sent, its computers move, and if it has
+// finished, it's forgotten.
 fn State.follow_up(edit self, edit tx: Tx, id: GangId, letters: [Letter]) {
   @post.deliver(edit tx, letters)
+  @post.deliver(edit tx, @gangs.at_to_edit(id).move_computers(Clock.monotonic()))
   changed = @gangs.at(id)
   if not changed.is_finished() { return }
   for client in changed.clients() {

@@ -7,13 +7,17 @@ import ./payment { purse }
 import ./wording
 
 // `names` is in the order of the seats.
-pub data Narrator { names: List<Text>, view: View, time_left: Duration }
+pub data Narrator { names: List<Text>, view: View, time_left: Duration, computers: List<Seat> = [] }
 
 pub fn Narrator.opening(self) -> Text {
   """
     The gang is complete, and will propose in this order: {@list_names(seats)}.
-    {@tell(:round_began)}
+    {@computer_line()}{@tell(:round_began)}
     """
+}
+
+fn Narrator.computer_line(self) -> Text {
+  if @computers.is_empty() { "" } else { "Computers: {@list_names(@computers)}.\n" }
 }
 
 pub fn Narrator.tell(self, event: Event) -> Text {
@@ -31,7 +35,9 @@ pub fn Narrator.tell(self, event: Event) -> Text {
 }
 
 // The answer to `look`.
-pub fn Narrator.status(self) -> Text { "{@situation()}\nWaiting for {@list_names(@view.awaited)}." }
+pub fn Narrator.status(self) -> Text {
+  "{@situation()}\n{@computer_line()}Waiting for {@list_names(@view.awaited)}."
+}
 
 // The answer to `deals`.
 pub fn Narrator.deal_list(self) -> Text {

@@ -1,0 +1,47 @@
+// Seats computers in a gang, and takes their steps by the same path as a person's.
+part of gang
+
+import ./computer { Computer, Task }
+
+const computer_names: List<Text> = ["crow", "jay", "magpie", "raven", "rook"]
+
+// Fills the empty seats with computers, and begins the game.
+pub fn Gang.start(edit self, seed: u64, now: MonotonicTime) -> List<Letter> {
+  if @is_full() { fail Mistake { advice: "The game has already begun." } }
+  var letters = List<Letter>()
+  free_names = computer_names.filter(name => not @names().has(name))
+  for name in free_names[..thief_count - @members.size] {
+    @members.push(Member { name, token: none, client: none })
+    letters.append(@announce("{name} (computer)"))
+  }
+
+  letters + @begin(seed, now)
+}
+
+fn Gang.computers(self) -> List<Seat> { seats.filter(seat => @members[seat].is_computer()) }
+
+// Makes every move that the computers have to make, so that the game waits only for people.
+pub fn Gang.move_computers(edit self, now: MonotonicTime) -> List<Letter> {
+  if @game is none { return [] }
+  var letters = List<Letter>()
+  computers = @computers()
+  for task in computer.agenda {
+    for seat in computers { letters.append(@do_task(seat, task, now)) }
+  }
+
+  letters
+}
+
+fn Gang.do_task(edit self, seat: Seat, task: Task, now: MonotonicTime) -> List<Letter> {
+  var letters = List<Letter>()
+  for step in @computer_in(seat).steps(task) {
+    letters.append(@take_step(seat, step, now) catch _ { panic("a computer's steps are legal") })
+  }
+
+  letters
+}
+
+fn Gang.computer_in(self, seat: Seat) -> Computer {
+  playing = @game else panic("the game has begun")
+  Computer { view: playing.view(seat) }
+}
