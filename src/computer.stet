@@ -1,7 +1,9 @@
 // How a computer plays. It's given only its own seat's `View`, so it has nothing to cheat with.
 import ./deals { Deal }
 import ./game { Step, View }
+import ./ledger { Ledger }
 import ./loot { Jewel, Outcome, Split, Vote }
+import ./plan { Planner }
 
 pub type Task = answer_offers | propose | vote | begin_round
 
@@ -16,7 +18,7 @@ pub fn Computer.steps(self, task: Task) -> List<Step> uses nothing {
   is_awaited = @view.awaited.has(@view.seat)
   match (task, @view.stage) {
     (:answer_offers, _) => if @unanswered() is some(deal) { @answer(deal) } else { [] }
-    (:propose, :proposing) if is_awaited => [:propose(@proposal())]
+    (:propose, :proposing) if is_awaited => [:propose(Planner(@view, @signed()).proposal())]
     (:vote, :voting(split)) if is_awaited => [:vote(@ballot(split))]
     (:begin_round, :bargaining) if is_awaited => [:ready]
     else => []
@@ -29,12 +31,6 @@ fn Computer.unanswered(self) -> Deal? {
 
 fn Computer.answer(self, deal: Deal) -> List<Step> { [:drop(deal.offer.maker, deal.number)] }
 
-fn Computer.proposal(self) -> Split {
-  var split = Split {}
-  for jewel in @loot() { split.owners[Int(jewel)] = @view.seat }
-  split
-}
-
 fn Computer.ballot(self, split: Split) -> Vote {
   if @view.promised_vote is some(vote) { return vote }
   if @is_author() { return :yes }
@@ -44,13 +40,11 @@ fn Computer.ballot(self, split: Split) -> Vote {
 
 // What its jewels and its signed deals come to, if the game ends in this way.
 fn Computer.score(self, outcome: Outcome) -> Int {
-  seat = @view.seat
-  @worth(outcome.split.share(seat))
-    + @view.deals.sum(deal => deal.pays_to(seat, outcome) - deal.takes_from(seat, outcome))
+  @worth(outcome.split.share(@view.seat)) + @signed().net(outcome)
 }
 
-fn Computer.worth(self, jewels: [Jewel]) -> Int { jewels.sum(jewel => @view.values.of(jewel)) }
+fn Computer.signed(self) -> Ledger { ledger.of_signed(@view.deals, @view.seat) }
 
-fn Computer.loot(self) -> List<Jewel> { Jewel.all.filter(jewel => not @view.lost.has(jewel)) }
+fn Computer.worth(self, jewels: [Jewel]) -> Int { jewels.sum(jewel => @view.values.of(jewel)) }
 
 fn Computer.is_author(self) -> Bool { @view.seat == @view.author }

@@ -1,0 +1,42 @@
+// What some deals come to for one thief, so that a computer can weigh them, signed or not.
+import ./deals { Deal, Offer }
+import ./loot { Outcome, Seat }
+import ./payment { Payment }
+import ./promise { Promise }
+
+// A vote that another thief has promised.
+pub data Backing { voter: Seat, promise: Promise }
+
+pub data Ledger { income: List<Payment> = [], debts: List<Payment> = [], votes: List<Backing> = [] }
+
+pub fn of_offer(offer: Offer, seat: Seat) -> Ledger {
+  (voter, theirs, own) = if seat == offer.maker {
+    (offer.taker, offer.asked, offer.given)
+  } else {
+    (offer.maker, offer.given, offer.asked)
+  }
+
+  votes = theirs.promises.map(promise => Backing { voter, promise })
+  Ledger { income: theirs.payments, debts: own.payments, votes }
+}
+
+pub fn of_signed(deals: [Deal], seat: Seat) -> Ledger {
+  var total = Ledger {}
+  for deal in deals {
+    if deal.is_signed() { total = total.plus(of_offer(deal.offer, seat)) }
+  }
+
+  total
+}
+
+pub fn Ledger.plus(take self, other: Ledger) -> Ledger {
+  @income.extend(other.income)
+  @debts.extend(other.debts)
+  @votes.extend(other.votes)
+  self
+}
+
+// The coins that come in, less those that go out, if the game ends in this way.
+pub fn Ledger.net(self, outcome: Outcome) -> Int {
+  @income.sum(each => each.cost(outcome)) - @debts.sum(each => each.cost(outcome))
+}

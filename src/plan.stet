@@ -1,0 +1,165 @@
+// Finds what a computer should propose.
+//
+// A payment depends on one jewel at most, so each jewel's owner adds to the author's score by
+// itself. And a majority needs two other votes at most. So it's enough to try pairs of promises,
+// and not every split.
+import arrays
+import ./game { View }
+import ./ledger { Backing, Ledger }
+import ./loot { Jewel, Outcome, Seat, Split, jewel_count, seats, thief_count }
+
+// How many jewels go to a voter who has promised nothing, but whose yes is needed.
+const sweetener = 2
+
+// Jewels that bind a voter to a yes, and the points that the author gives up for that.
+type Bribe { voter: Seat, gifts: Split, cost: Int }
+
+pub type Planner {
+  author: Seat,
+  lost: List<Jewel>,
+  coins: Int,  // what passing is worth before any jewel is given, compared with losing everything
+  points: [[Int; thief_count]; jewel_count],  // what the author scores for each jewel's owner
+  favorites: [Seat; jewel_count],  // the owners who score the most
+  bribes: List<Bribe> = [],  // cheapest first
+}
+
+pub fn Planner.new(view: View, ledger: Ledger) -> Planner {
+  author = view.seat
+  bare = ledger.net(Outcome { author })
+  var points = [[0; thief_count]; jewel_count], favorites = [author; jewel_count]
+  for at, jewel in Jewel.all {
+    for owner in seats {
+      points[at][owner] = ledger.net(Outcome { author, split: gift(jewel, owner) }) - bare
+    }
+
+    points[at][author] += view.values.of(jewel)
+    for owner in seats {
+      if points[at][owner] > points[at][favorites[at]] { favorites[at] = owner }
+    }
+  }
+
+  coins = bare - ledger.net(Outcome {})
+  planner = Planner { author, lost: view.lost, coins, points, favorites }
+  Planner { ..planner, bribes: planner.bribes_for(ledger.votes) }
+}
+
+fn gift(jewel: Jewel, owner: Seat) -> Split {
+  var split = Split {}
+  split.owners[Int(jewel)] = owner
+  split
+}
+
+fn Planner.bribes_for(self, votes: [Backing]) -> List<Bribe> {
+  var found = Set<(Seat, Split)>()
+  for Backing { voter, promise } in votes {
+    if promise.author != @author or promise.vote != :yes { continue }
+    names_lost_jewel = @lost.any(jewel => promise.gifts.owner(jewel) is not none)
+    match (promise.is_unless, names_lost_jewel) {
+      (false, false) => found.add((voter, promise.gifts))
+      (false, true) => {}
+      (true, false) => found.extend(ways_to_break(promise.gifts).map(gifts => (voter, gifts)))
+      (true, true) => found.add((voter, Split {}))
+    }
+  }
+
+  found
+    .map(((voter, gifts)) => Bribe { voter, gifts, cost: @cost(gifts) })
+    .sorted_by(bribe => bribe.cost)
+}
+
+// A condition isn't met if any one of its jewels goes to someone else.
+fn ways_to_break(condition: Split) -> List<Split> {
+  Jewel.all.flat_map(jewel => {
+    named = condition.owner(jewel) else return []
+    seats.filter(seat => seat != named).map(seat => gift(jewel, seat))
+  })
+}
+
+// How much better the author does than by losing everything, if the best split with these gifts
+// passes.
+fn Planner.gain(self, gifts: Split) -> Int {
+  @coins
+    + Jewel.all.sum(jewel => @points[Int(jewel)][gifts.owner(jewel) else @favorites[Int(jewel)]])
+}
+
+fn Planner.cost(self, gifts: Split) -> Int { @gain(Split {}) - @gain(gifts) }
+
+fn Planner.complete(self, gifts: Split) -> Split {
+  Split {
+    owners: arrays.map(Jewel.all, jewel => {
+      if @lost.has(jewel) { none } else { some(gifts.owner(jewel) else @favorites[Int(jewel)]) }
+    }),
+  }
+}
+
+// How many must vote yes besides the author.
+pub fn votes_needed(author: Seat) -> Int { (thief_count - author) / 2 }
+
+// Voters who are all bound to a yes by these gifts.
+type Coalition { voters: List<Seat> = [], gifts: Split = Split {} }
+
+// The cheapest coalition of each size that the promises allow, up to a majority.
+fn Planner.coalitions(self) -> List<Coalition> {
+  var found: List<Coalition> = [Coalition {}]
+  cheapest = @bribes.first() else return found
+  found.push(Coalition { voters: [cheapest.voter], gifts: cheapest.gifts })
+  if votes_needed(@author) == 2 and @cheapest_pair() is some(pair) { found.push(pair) }
+  found
+}
+
+fn Planner.cheapest_pair(self) -> Coalition? {
+  var best: Coalition? = none, least = Int.max_value()
+  for at, one in @bribes {
+    if one.cost >= least { break }  // A pair costs at least as much as its dearer half.
+    for other in @bribes[..at] {
+      if other.voter == one.voter { continue }
+      gifts = merge(one.gifts, other.gifts) else continue
+      if @cost(gifts) >= least { continue }
+      least = @cost(gifts)
+      best = Coalition { voters: [one.voter, other.voter], gifts }
+    }
+  }
+
+  best
+}
+
+// Returns none if the two give some jewel to different thieves.
+fn merge(one: Split, other: Split) -> Split? {
+  var both = one
+  for at, owner in other.owners {
+    if owner is none { continue }
+    if both.owners[at] is not none and both.owners[at] != owner { return none }
+    both.owners[at] = owner
+  }
+
+  both
+}
+
+// Gifts that might win a majority, and what the author expects to gain by them.
+type Gamble { gifts: Split, expected: F64 }
+
+// Makes up a majority with voters who have promised nothing. Those whose own turns are furthest off
+// have the least reason to refuse, so they're the ones who get a sweetener.
+fn Planner.gamble(self, coalition: Coalition) -> Gamble {
+  var gifts = coalition.gifts, chance = 1.0
+  unbound = seats[@author + 1..].filter(voter => not coalition.voters.has(voter))
+  for voter in unbound.last_items(votes_needed(@author) - coalition.voters.size) {
+    split = @complete(gifts)
+    spare = split.share(@author)
+      .filter(jewel => gifts.owner(jewel) is none)
+      .sorted_by(jewel => @cost(gift(jewel, voter)))
+    for jewel in (split.share(voter) + spare).first_items(sweetener) {
+      gifts.owners[Int(jewel)] = voter
+    }
+
+    chance *= if voter == @author + 1 { 0.05 } else { 0.25 }
+  }
+
+  Gamble { gifts, expected: chance * F64(@gain(gifts)) }
+}
+
+pub fn Planner.proposal(self) -> Split {
+  gambles = @coalitions().map(coalition => @gamble(coalition))
+  best = gambles.max_by(gamble => gamble.expected) else panic("a coalition may be empty")
+  @complete(best.gifts)
+}
