@@ -316,6 +316,22 @@ fn Book.check_can_add(self, seat: Seat, added: Pledge, outlook: Outlook) {
   if most > purse { fail Objection.could_owe(seat, most) }
 }
 
+// The taker's own open offers that they must withdraw to sign this one, given all of their deals.
+// Returns none if their signed deals forbid it.
+pub fn offers_blocking(offer: Offer, deals: [Deal], outlook: Outlook) -> List<Deal>? {
+  var kept = Book { deals: deals.filter(deal => deal.is_signed()) }, blockers = List<Deal>()
+  kept.check_can_add(offer.taker, offer.asked, outlook) catch _ { return none }
+  for deal in deals {
+    if deal.is_signed() or deal.offer.maker != offer.taker { continue }
+    kept.deals.push(deal)
+    kept.check_can_add(offer.taker, offer.asked, outlook) catch _ {
+      blockers.push(kept.deals.remove(kept.deals.size - 1))
+    }
+  }
+
+  blockers
+}
+
 fn first_clash(added: [Promise], all: [Promise], outlook: Outlook) -> Promise? {
   claim (result is none) == every each in added, other in all {
     not promise.can_clash(each, other, outlook.gone_if(each.author))

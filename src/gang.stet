@@ -27,6 +27,7 @@ pub type Gang {
   phase_began: MonotonicTime,
   members: List<Member> = [],  // by seat, once the game has begun
   game: Game? = none,
+  moods: List<Mood> = [],  // if it has computers
 }
 
 pub fn Gang.new(hideout: Str, pace: Pace, now: MonotonicTime) -> Gang {

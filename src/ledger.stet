@@ -40,3 +40,9 @@ pub fn Ledger.plus(take self, other: Ledger) -> Ledger {
 pub fn Ledger.net(self, outcome: Outcome) -> Int {
   @income.sum(each => each.cost(outcome)) - @debts.sum(each => each.cost(outcome))
 }
+
+// The least that `net` can be, if the jewels that `known` leaves out may go to anyone.
+pub fn Ledger.least(self, known: Outcome) -> Int {
+  @income.sum(each => if each.is_settled_by(known) { each.cost(known) } else { 0 })
+    - @debts.sum(each => if each.is_settled_by(known) { each.cost(known) } else { each.coins })
+}

@@ -61,6 +61,12 @@ pub fn Payment.cost(self, outcome: Outcome) -> Int {
   if @is_due_given(answer_to(@question(), outcome)) { @coins } else { 0 }
 }
 
+// Whether this costs the same, whoever gets the jewels that `known` leaves out. If no proposal
+// passes, nobody can get them.
+pub fn Payment.is_settled_by(self, known: Outcome) -> Bool {
+  known.author is none or answer_to(@question(), known) is not none
+}
+
 // Whether this payment is for the author's proposal, against it, or neither.
 pub fn Payment.side(self, author: Seat) -> Vote? {
   // Nobody is said to oppose a proposal for coins that its passing would bring, or to back one for

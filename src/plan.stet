@@ -163,3 +163,11 @@ pub fn Planner.proposal(self) -> Split {
   best = gambles.max_by(gamble => gamble.expected) else panic("a coalition may be empty")
   @complete(best.gifts)
 }
+
+// What the author gains by passing, if each vote that's still missing costs the going rate.
+pub fn Planner.prospect(self, going_rate: Int) -> Int {
+  @coalitions()
+      .map(each => @gain(each.gifts) - going_rate * (votes_needed(@author) - each.voters.size))
+      .max()
+    else panic("a coalition may be empty")
+}

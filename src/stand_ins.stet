@@ -1,12 +1,15 @@
 // Seats computers in a gang, and takes their steps by the same path as a person's.
 part of gang
 
-import ./computer { Computer, Task }
+import ./computer { Computer, Mood, Task }
 
 const computer_names: List<Text> = ["crow", "jay", "magpie", "raven", "rook"]
 
+// A mood for each seat in each round.
+pub const mood_count = thief_count * thief_count
+
 // Fills the empty seats with computers, and begins the game.
-pub fn Gang.start(edit self, seed: u64, now: MonotonicTime) -> List<Letter> {
+pub fn Gang.start(edit self, seed: u64, moods: [Mood], now: MonotonicTime) -> List<Letter> {
   if @is_full() { fail Mistake { advice: "The game has already begun." } }
   var letters = List<Letter>()
   free_names = computer_names.filter(name => not @names().has(name))
@@ -15,6 +18,7 @@ pub fn Gang.start(edit self, seed: u64, now: MonotonicTime) -> List<Letter> {
     letters.append(@announce("{name} (computer)"))
   }
 
+  @moods = moods
   letters + @begin(seed, now)
 }
 
@@ -43,5 +47,6 @@ fn Gang.do_task(edit self, seat: Seat, task: Task, now: MonotonicTime) -> List<L
 
 fn Gang.computer_in(self, seat: Seat) -> Computer {
   playing = @game else panic("the game has begun")
-  Computer { view: playing.view(seat) }
+  view = playing.view(seat)
+  Computer { mood: @moods[seat * thief_count + view.author], view }
 }

@@ -1,6 +1,7 @@
 // These tests type games against computers. Each person's client id is their seat.
 import ./game { View }
 import ./loot { Jewel, Values }
+import ./reckoning { Ending }
 
 // The diamond is worth 30 and the opal 4.
 const usual_values = Values { points: [30, 22, 16, 12, 4, 7, 9] }
@@ -12,6 +13,7 @@ type Den { gang: Gang, unread: List<Text> = List.filled(5, "") }
 // `order` has the five names, and those of birds are computers.
 fn Den.new(
   order: Str,
+  moods: [Mood] = [128; mood_count],
   values: [Values; 5] = [usual_values; 5],
   losses: [Jewel] = [:pearl, :emerald, :sapphire, :diamond, :ruby, :opal, :topaz],
 ) -> Den {
@@ -24,7 +26,7 @@ fn Den.new(
 
   now = Clock.monotonic()
   empty = Gang.new("den", Pace { bargain_time: 3m, move_time: 1m }, now)
-  var den = Den { gang: Gang { ..empty, members, game: Game.start(values, losses) } }
+  var den = Den { gang: Gang { ..empty, members, moods, game: Game.start(values, losses) } }
   den.follow_up(den.gang.briefing(now))
   den
 }
@@ -87,4 +89,111 @@ test "a lone player who has lost their vote still gets to bargain in each round"
   }
 
   expect heard.count("== The reckoning ==") == 1
+}
+
+// The mildest moods and the greediest.
+fn any_moods() -> [Mood; mood_count] { [each(u8(0), 255); mood_count] }
+
+// Makes an offer to a computer, which has to answer at once. Returns whether it signed.
+fn Den.offer(edit self, maker: Str, taker: Str, terms: Str) -> Bool {
+  heard = @send(maker, "offer {taker} {terms}")
+  label = (heard.cut_text("You offer (").1 else panic("{heard}")).cut(')').0
+  is_signed = heard.contains("\nSigned ({label}): ")
+  expect is_signed != heard.contains("\nDropped by {taker} ({label}).\n")
+  is_signed
+}
+
+test "a computer signs any offer that only pays it" {
+  var den = Den(each("ann crow jay magpie raven", "crow ann jay magpie raven"), any_moods())
+  for terms in ["i pay 1", "i pay 2 unless yours passes", "i pay 3 if jay gets opal, i pay 1"] {
+    expect den.offer("ann", "crow", terms)
+  }
+}
+
+test "a computer drops an offer that brings it nothing, or too little for what it asks" {
+  var den = Den(each("ann crow jay magpie raven", "ann jay magpie raven crow"), any_moods())
+  refused = [
+    "you pay 1",
+    "i pay 19, you vote yes on mine",
+    "i pay 25 unless mine passes, you vote yes on mine",
+    "i pay 30 if jay gets opal, you vote yes on mine",
+    "i pay 30, you pay 11 if i get opal, you vote yes on mine",
+    "you vote yes on mine unless you get {everything}",
+    "you vote yes on mine if you get {everything}, you vote yes on mine if you get opal",
+    "you vote yes on mine if you get {everything}, you pay 5",
+    "you vote no on mine",
+    "you vote yes on yours",
+    "i vote yes on mine",
+    "i pay 30, you vote no on yours",
+    "i pay 5, you pay 5",
+    "i pay 30 if mine passes, you pay 1 unless mine passes",
+  ]
+
+  expect refused.filter(terms => {
+    var trial = copy den
+    trial.offer("ann", "crow", terms)
+  }) == []
+}
+
+test "a computer's yes is due only on its terms, and it votes before a person does" {
+  var den = Den(each("ann crow jay magpie raven", "ann jay magpie raven crow"), any_moods())
+  expect den.offer("ann", "crow", "you vote yes on mine if you get {everything}")
+  _ = den.send("ann", "ready")
+  expect den.send("ann", "propose me {everything}").count(" has voted.") == 4
+  expect den.send("ann", "vote yes").contains("ann's proposal fails, 1 for and 4 against.")
+}
+
+test "a computer's yes can be bought" {
+  var den = Den("ann crow jay magpie raven", any_moods())
+  expect den.offer("ann", "jay", "i pay 15 if mine passes, you vote yes on mine if you get diamond")
+  expect den.offer("ann", "raven", "i pay 7, you vote yes on mine if you get ruby emerald")
+  _ = den.send("ann", "ready")
+  _ = den.send("ann", "propose jay diamond, raven ruby emerald, me sapphire opal pearl topaz")
+  expect den.send("ann", "vote yes").contains("For: ann, jay and raven. Against: crow and magpie.")
+}
+
+fn Den.ending(self) -> Ending { @gang.game?.ending() else panic("the game is over") }
+
+fn Den.run_out(edit self) {
+  while not @gang.is_finished() { @time_out() }
+}
+
+test "a computer's no can be bought" {
+  var den = Den("crow jay ann magpie raven", any_moods())
+  expect den.offer("ann", "jay", "i pay 30, you vote no on crow's")
+  expect den.send("ann", "ready").contains("\ncrow proposes:\n")
+  den.run_out()
+  expect den.ending().polls[0].ballots[1] == :no
+}
+
+test "a jewel in a computer's proposal can be bought, for more than it's worth" {
+  var den = Den("crow ann jay magpie raven", any_moods())
+  expect den.offer("ann", "crow", "i pay {each(5, 30)} if i get opal")
+  expect den.send("ann", "ready").contains("\n  ann: opal (worth")
+}
+
+test "a computer pays for a yes on its own proposal, but not too much, and not twice" {
+  var den = Den("crow ann bob cat dan", any_moods())
+  expect not den.offer("ann", "crow", "you pay 30, i vote yes on yours")
+  expect not den.offer("ann", "crow", "you pay 1, i vote yes on yours if i get {everything}")
+  expect not den.offer("ann", "crow", "you pay 29, i pay 30 if yours passes")
+  expect not den.offer("ann", "crow", "i pay 1, i vote no on yours")
+  expect den.offer("ann", "crow", "you pay 10, i vote yes on yours")
+  expect not den.offer("ann", "crow", "you pay 1, i vote yes on yours")
+  expect den.offer("bob", "crow", "i vote yes on yours if i get ruby")
+  den.time_out()
+  expect den.view("ann").stage == :voting(loot.Split { owners: [0, 2, 0, 0, 0, 0, 0] })
+}
+
+test "an unbound computer counts what it's paid if a proposal fails" {
+  var den = Den("ann bob cat dan crow", [0; mood_count])
+  is_paid = each(false, true)
+  if is_paid {
+    expect den.offer("bob", "crow", "i pay 30 unless ann's passes")
+  }
+
+  den.time_out()
+  _ = den.send("ann", "propose crow diamond, me {everything.trim_prefix("diamond")}")
+  den.run_out()
+  expect (den.ending().polls[0].ballots[4] == :no) == is_paid
 }

@@ -5,7 +5,7 @@ import rate_limit { Bucket, BucketLimit, Decision }
 import shared_state { SharedState, Table, Tx, Visitor }
 import tasks
 import ./command { Command, Mistake, Move }
-import ./gang { Gang, Member, Pace }
+import ./gang { Gang, Member, Pace, mood_count }
 import ./help
 import ./loot { Seat, thief_count }
 import ./post { ClientId, Letter, Post }
@@ -124,7 +124,8 @@ fn State.join(edit self, edit tx: Tx, client: ClientId, name: Str, hideout: Str)
 
 fn State.start(edit self, edit tx: Tx, client: ClientId) {
   id = @gang_id(client)
-  letters = @gangs.at_to_edit(id).start(Random.bytes(8).load_le64(0), Clock.monotonic())
+  moods = Random.bytes(mood_count)
+  letters = @gangs.at_to_edit(id).start(Random.bytes(8).load_le64(0), moods, Clock.monotonic())
   @stop_gathering(id)
   @follow_up(edit tx, id, letters)
 }

@@ -1,0 +1,113 @@
+// What a computer's vote costs, and which offers it signs.
+part of computer
+
+// Signs the offer, once it has withdrawn any of its own that are in the way, or else drops it.
+fn Computer.answer(self, deal: Deal) -> List<Step> {
+  Deal { offer, number, .. } = deal
+  if not @wants(offer) { return [:drop(offer.maker, number)] }
+  outlook = Outlook { lost: @view.lost, at_stake: @view.at_stake }
+  blockers =
+    deals.offers_blocking(offer, @view.deals, outlook) else return [:drop(offer.maker, number)]
+  blockers.map(own => Step.drop(own.offer.taker, own.number)) + [:sign(offer.maker, number)]
+}
+
+fn Computer.wants(self, offer: Offer) -> Bool {
+  terms = ledger.of_offer(offer, @view.seat)
+  promises = offer.asked.promises
+  if terms.votes.any(each => each.promise.author == @view.seat and each.promise.vote == :no) {
+    return false
+  }
+
+  promises.all(promise => @would_promise(promise, terms))
+    and (promises.any(promise => promise.author != @view.seat) or @gets_anything(terms))
+    and (terms.debts.is_empty() or @would_pay(terms))
+}
+
+fn Computer.gets_anything(self, terms: Ledger) -> Bool {
+  (terms.debts.is_empty() and not terms.income.is_empty())
+    or @endings().any(ending => terms.least(ending) > 0)
+    or terms.votes.any(each => each.promise.author == @view.seat or @would_buy_no(each))
+}
+
+// Each proposal that may yet pass, with its split unknown, and the loss of all the loot.
+fn Computer.endings(self) -> List<Outcome> {
+  seats[@view.author..].map(author => Outcome { author }) + [Outcome {}]
+}
+
+fn Computer.would_promise(self, promise: Promise, terms: Ledger) -> Bool {
+  if promise.author == @view.seat { return promise.vote == :yes }
+  if promise.vote == :yes {
+    return @sure_gain(promise, terms) >= @yes_price(promise.author)
+  }
+
+  // A no that was sold in advance could leave it with nothing to offer that round's author.
+  promise.author == @view.author
+    and @endings()
+      .all(ending => ending.author == promise.author or terms.least(ending) >= @no_price())
+}
+
+// The jewels and net coins that a deal makes sure of, if this vote falls due and the proposal
+// passes.
+fn Computer.sure_gain(self, promise: Promise, terms: Ledger) -> Int {
+  known = if promise.is_unless { Split {} } else { promise.gifts }
+  @worth(known.share(@view.seat)) + terms.least(Outcome { author: promise.author, split: known })
+}
+
+// It risks no more coins than the votes that it gets are worth, so it can't be lured into a bet.
+fn Computer.would_pay(self, terms: Ledger) -> Bool {
+  if not @is_author() {
+    worth = if terms.votes.any(each => @would_buy_no(each)) { @bid_for_no() } else { 0 }
+    return @endings().all(ending => terms.least(ending) + worth >= 0)
+  }
+
+  before = @prospect(Ledger {})
+  worth = @prospect(Ledger { votes: terms.votes }) - before
+  @endings()[1..].all(ending => terms.least(ending) + worth >= 0) and @prospect(terms) >= before
+}
+
+// What it expects of its own proposal, with these terms signed too.
+fn Computer.prospect(self, terms: Ledger) -> Int {
+  going_rate = @share_of_loot(if @view.stage is :bargaining { 25 } else { 45 })
+  Planner(@view, @signed().plus(terms)).prospect(going_rate)
+}
+
+// The least gain for which it backs this thief's proposal.
+fn Computer.expectation(self, author: Seat) -> Int {
+  // The last thief decides alone, so has only one more jewel to lose by waiting.
+  if author == thief_count - 2 { return @worth(@loot()) - @worth([@view.at_stake]) + 1 }
+  @share_of_loot(if @view.seat == author + 1 { @by_mood(40, 60) } else { @by_mood(25, 45) })
+}
+
+fn Computer.yes_price(self, author: Seat) -> Int {
+  max(@expectation(author), @share_of_loot(20)) + max(-@interest_in(author), 0)
+}
+
+fn Computer.no_price(self) -> Int {
+  @share_of_loot(@by_mood(5, 15)) + max(@interest_in(@view.author), 0)
+}
+
+// The coins that its signed deals make it gain if this proposal passes, or lose.
+fn Computer.interest_in(self, author: Seat) -> Int {
+  signed = @signed()
+  signed.least(Outcome { author }) - signed.net(Outcome {})
+}
+
+fn Computer.bid_for_no(self) -> Int { @share_of_loot(@by_mood(5, 15)) }
+
+fn Computer.would_buy_no(self, vote: Backing) -> Bool {
+  vote.promise == @plain_no() and @noes_wanted() > 0 and @undecided().has(vote.voter)
+}
+
+fn Computer.plain_no(self) -> Promise { Promise { author: @view.author, vote: :no } }
+
+// The voters after it who haven't promised it a no on this round's proposal.
+fn Computer.undecided(self) -> List<Seat> {
+  votes = @signed().votes
+  seats[@view.seat + 1..].filter(voter => not votes.has(Backing { voter, promise: @plain_no() }))
+}
+
+// How many more noes, besides its own, would make sure that it proposes next.
+fn Computer.noes_wanted(self) -> Size {
+  if @view.seat != @view.author + 1 { return 0 }
+  max(@undecided().size - plan.votes_needed(@view.author) + 1, 0)
+}
