@@ -1,32 +1,41 @@
 // How a computer plays. It's given only its own seat's `View`, so it has nothing to cheat with.
-part haggling
+part haggling, offers
 
-import ./deals { Deal, Offer }
+import ./deals { Deal, Offer, Pledge }
 import ./game { Step, View }
 import ./ledger { Backing, Ledger }
 import ./loot { Jewel, Outcome, Outlook, Seat, Split, Vote, seats, thief_count }
+import ./payment { Condition, Payment, purse }
 import ./plan { Planner }
 import ./promise { Promise }
 
-pub type Task = answer_offers | propose | vote | begin_round
-
 // After any change to a game, all of its computers do each of these in turn. Once through is
 // enough, since a new round always has a person to wait for.
-pub const agenda: List<Task> = [:answer_offers, :propose, :vote, :begin_round]
+//
+// They all withdraw their offers to people before they deal with each other. Otherwise a person
+// would learn of such a deal from the one offer that was withdrawn to make way for it.
+pub type Task = answer_offer | withdraw_offers | buy_noes | sell_yes | propose | vote | begin_round
 
 // How greedy a computer is in one round. It's the only chance that a computer uses.
 pub type Mood = u8
 
-pub data Computer { view: View, mood: Mood }
+pub data Computer { view: View, mood: Mood, computers: List<Seat> }
 
 // The steps that a task calls for now, which are often none.
 pub fn Computer.steps(self, task: Task) -> List<Step> uses nothing {
   is_awaited = @view.awaited.has(@view.seat)
+
+  // A person who is the author can deal until they propose, so the computers leave the votes to
+  // them.
+  is_among_computers = @computers.has(@view.author)
   match (task, @view.stage) {
-    (:answer_offers, _) => if @unanswered() is some(deal) { @answer(deal) } else { [] }
+    (:answer_offer, _) => if @unanswered() is some(deal) { @answer(deal) } else { [] }
+    (:withdraw_offers, :proposing) if is_among_computers => @withdrawals()
+    (:buy_noes, :proposing) if is_among_computers => @bids_for_noes(@computers)
+    (:sell_yes, :proposing) if is_among_computers => @sale()
     (:propose, :proposing) if is_awaited => [:propose(Planner(@view, @signed()).proposal())]
     (:vote, :voting(split)) if is_awaited => [:vote(@ballot(split))]
-    (:begin_round, :bargaining) if is_awaited => [:ready]
+    (:begin_round, :bargaining) if is_awaited => @offers_to_people() + [:ready]
     else => []
   }
 }

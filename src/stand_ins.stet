@@ -29,7 +29,7 @@ pub fn Gang.move_computers(edit self, now: MonotonicTime) -> List<Letter> {
   if @game is none { return [] }
   var letters = List<Letter>()
   computers = @computers()
-  for task in computer.agenda {
+  for task in Task.all {
     for seat in computers { letters.append(@do_task(seat, task, now)) }
   }
 
@@ -39,14 +39,27 @@ pub fn Gang.move_computers(edit self, now: MonotonicTime) -> List<Letter> {
 fn Gang.do_task(edit self, seat: Seat, task: Task, now: MonotonicTime) -> List<Letter> {
   var letters = List<Letter>()
   for step in @computer_in(seat).steps(task) {
-    letters.append(@take_step(seat, step, now) catch _ { panic("a computer's steps are legal") })
+    letters.append(@try_step(seat, step, now))
+    if step is :offer(taker, _, _) and @members[taker].is_computer() {
+      for answer in @computer_in(taker).steps(:answer_offer) {
+        letters.append(@try_step(taker, answer, now))
+      }
+    }
   }
 
   letters
 }
 
+// Like a person, a computer finds out that its deals forbid an offer by being refused.
+fn Gang.try_step(edit self, seat: Seat, step: Step, now: MonotonicTime) -> List<Letter> {
+  @take_step(seat, step, now) catch _ {
+    if step is not :offer(_, _, _) { panic("a computer's other steps are legal") }
+    []
+  }
+}
+
 fn Gang.computer_in(self, seat: Seat) -> Computer {
   playing = @game else panic("the game has begun")
   view = playing.view(seat)
-  Computer { mood: @moods[seat * thief_count + view.author], view }
+  Computer { mood: @moods[seat * thief_count + view.author], view, computers: @computers() }
 }

@@ -197,3 +197,93 @@ test "an unbound computer counts what it's paid if a proposal fails" {
   den.run_out()
   expect (den.ending().polls[0].ballots[4] == :no) == is_paid
 }
+
+test "before an author types anything, the computers have offered their votes, and are ready" {
+  var den = Den("ann crow jay magpie raven", any_moods())
+  opening = den.receive("ann")
+  for name in computer_names[..4] {
+    expect opening.contains("\n{name} offers: {name} votes yes on ann's proposal if {name} gets ")
+    expect opening.contains("Type sign {name} 1, or drop {name} 1.\n{name} is ready.\n")
+  }
+
+  // The offers stay open until she proposes.
+  _ = den.send("ann", "ready")
+  expect den.send("ann", "sign jay 1").starts_with("Signed (jay 1): ")
+}
+
+test "a computer withdraws just the offers that block one that it wants" {
+  var den = Den("ann crow bob cat dan", any_moods())
+  expect not den.offer("bob", "crow", "i pay 1, you vote no on ann's")
+  expect den.offer("bob", "crow", "i pay 1")
+  expect not den.receive("ann").contains("Dropped")
+
+  expect den.offer("bob", "crow", "i pay 29, you vote no on ann's")
+  expect den.receive("ann") == "Dropped by crow (crow 1).\n"
+  expect den.send("dan", "sign crow 1").contains("\nSigned (crow 1): crow pays ")
+  expect not den.offer("ann", "crow", "you vote yes on mine if you get {everything}")
+}
+
+test "a computer bids for a person's yes, and for a no if its turn is next" {
+  var den = Den("crow jay ann magpie raven", any_moods())
+  opening = den.receive("ann")
+  expect opening.contains(
+    " unless crow's proposal passes; ann votes no on crow's proposal. Type sign jay 1"
+  )
+  expect den.send("ann", "sign crow 1")
+    == "Signed (crow 1): ann votes yes on crow's proposal if ann gets opal and ann gets pearl.\n"
+  expect den.send("ann", "ready").contains("\n  ann: opal, pearl (worth 11 to you)\n")
+}
+
+fn Den.deals_between_computers(self) -> List<deals.Deal> {
+  computers = @gang.computers()
+  computers
+    .flat_map(seat => @gang.computer_in(seat).view.deals)
+    .filter(deal => computers.has(deal.offer.maker) and computers.has(deal.offer.taker))
+}
+
+test "computers deal with each other once the bargaining is over, and in silence" {
+  var den = Den("crow jay ann magpie raven")
+  _ = den.receive("ann")
+  expect den.deals_between_computers().is_empty()
+  expect den.send("ann", "ready").cut_text("\ncrow proposes:").0 == """
+    ann is ready.
+    The bargaining is over. crow is dividing the loot. [1:00 left]
+    Dropped by crow (crow 1).
+    Dropped by crow (crow 2).
+    Dropped by jay (jay 1).
+    """
+  expect not den.deals_between_computers().is_empty()
+  expect den.send("ann", "deals") == "You have no deals, and no open offers.\n"
+}
+
+test "nothing that computers do in round 1 depends on a person's values, or on later stakes" (
+  seed: Int,
+) {
+  var rng = random.new(seed), order = computer_names[..4] + ["ann"]
+  rng.shuffle(edit order)
+  moods = rng.bytes(mood_count)
+  lines: List<Text> = [
+    "offer crow i pay {rng.between(1, 15)}, you vote no on {order[0]}'s",
+    "offer jay i pay {rng.between(1, 15)}, you vote yes on {order[0]}'s if you get ruby opal",
+    "offer {order[0]} you pay {rng.between(1, 15)}, i vote yes on yours if i get topaz",
+    "sign {order[rng.below(5)]} 1",
+    "ready",
+    "propose me diamond emerald pearl, jay ruby opal, raven sapphire topaz",
+    "vote {if rng.chance(0.5) { "yes" } else { "no" }}",
+  ]
+
+  var values = loot.draw_values(edit rng), losses = copy Jewel.all[..]
+  var one = Den(order.join(" "), moods, values, losses)
+  values[one.seat("ann")] = loot.draw_values(edit rng)[0]
+  rng.shuffle(edit losses[1..])
+  var other = Den(order.join(" "), moods, values, losses)
+  for line in lines {
+    for name in computer_names[..4] { expect one.view(name) == other.view(name) }
+    _ = one.send("ann", line)
+    _ = other.send("ann", line)
+  }
+
+  one.run_out()
+  other.run_out()
+  expect one.ending().polls[0] == other.ending().polls[0]
+}

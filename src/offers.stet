@@ -1,0 +1,66 @@
+// The offers that a computer makes.
+part of computer
+
+// It asks for the rest of its price in jewels, so that an author can afford several votes.
+const most_coins_asked = 10
+
+// Each person gets two offers at most, as the round begins.
+fn Computer.offers_to_people(self) -> List<Step> {
+  people = seats[@view.author..].filter(seat => not @computers.has(seat))
+  if @is_author() { return people.flat_map(person => @bids_for_yes(person)) }
+  (if people.has(@view.author) { @sale() } else { [] }) + @bids_for_noes(people)
+}
+
+// Offers the author its yes, for a little more than it would take.
+fn Computer.sale(self) -> List<Step> {
+  if @view.seat <= @view.author { return [] }
+  price = @yes_price(@view.author) + @share_of_loot(10)
+  enough = bundles(@loot()).filter(bundle => @worth(bundle) + most_coins_asked >= price)
+  jewels = enough.min_by(bundle => (bundle.size, (@worth(bundle) - price).abs())) else @loot()
+
+  var asked = Pledge {}
+  if @worth(jewels) < price {
+    asked.payments.push(Payment {
+      coins: min(price - @worth(jewels), purse),
+      condition: Condition { question: :author, answer: @view.author },
+    })
+  }
+
+  [:offer(@view.author, @yes_for(@view.seat, jewels), asked)]
+}
+
+// Every choice of some of these jewels.
+fn bundles(jewels: [Jewel]) -> List<List<Jewel>> {
+  var found: List<List<Jewel>> = [[]]
+  for jewel in jewels { found.append(found.map(bundle => bundle + [jewel])) }
+  found
+}
+
+// It has a pair of its cheapest jewels for each vote that it needs, and lets the voter choose.
+fn Computer.bids_for_yes(self, voter: Seat) -> List<Step> {
+  cheapest_first = @loot().sorted_by(jewel => @view.values.of(jewel))
+  cheapest_first[..2 * plan.votes_needed(@view.author)].chunks(2)
+    .map(pair => Step.offer(voter, Pledge {}, @yes_for(voter, pair)))
+}
+
+fn Computer.yes_for(self, voter: Seat, jewels: [Jewel]) -> Pledge {
+  var gifts = Split {}
+  for jewel in jewels { gifts.owners[Int(jewel)] = voter }
+  Pledge { promises: [Promise { author: @view.author, vote: :yes, gifts }] }
+}
+
+// If its turn is next, it may pay to have this round's proposal fail.
+fn Computer.bids_for_noes(self, among: [Seat]) -> List<Step> {
+  condition = Condition { question: :author, answer: @view.author, is_unless: true }
+  given = Pledge { payments: [Payment { coins: @bid_for_no(), condition }] }
+  @undecided()
+    .filter(voter => among.has(voter))
+    .last_items(@noes_wanted())
+    .map(voter => Step.offer(voter, given, Pledge { promises: [@plain_no()] }))
+}
+
+fn Computer.withdrawals(self) -> List<Step> {
+  @view.deals
+    .filter(deal => not deal.is_signed() and deal.offer.maker == @view.seat)
+    .map(deal => Step.drop(deal.offer.taker, deal.number))
+}
