@@ -67,7 +67,7 @@ fn Computer.would_pay(self, terms: Ledger) -> Bool {
 
 // What it expects of its own proposal, with these terms signed too.
 fn Computer.prospect(self, terms: Ledger) -> Int {
-  going_rate = @share_of_loot(if @view.stage is :bargaining { 25 } else { 45 })
+  going_rate = @share_of_loot(if @view.stage is :bargaining { 25 } else { 40 })
   Planner(@view, @signed().plus(terms)).prospect(going_rate)
 }
 
@@ -75,7 +75,7 @@ fn Computer.prospect(self, terms: Ledger) -> Int {
 fn Computer.expectation(self, author: Seat) -> Int {
   // The last thief decides alone, so has only one more jewel to lose by waiting.
   if author == thief_count - 2 { return @worth(@loot()) - @worth([@view.at_stake]) + 1 }
-  @share_of_loot(if @view.seat == author + 1 { @by_mood(40, 60) } else { @by_mood(25, 45) })
+  @share_of_loot(if @view.seat == author + 1 { @by_mood(40, 60) } else { @by_mood(20, 50) })
 }
 
 fn Computer.yes_price(self, author: Seat) -> Int {
@@ -92,7 +92,7 @@ fn Computer.interest_in(self, author: Seat) -> Int {
   signed.least(Outcome { author }) - signed.net(Outcome {})
 }
 
-fn Computer.bid_for_no(self) -> Int { @share_of_loot(@by_mood(5, 15)) }
+fn Computer.bid_for_no(self) -> Int { @share_of_loot(@by_mood(11, 15)) }
 
 fn Computer.would_buy_no(self, vote: Backing) -> Bool {
   vote.promise == @plain_no() and @noes_wanted() > 0 and @undecided().has(vote.voter)

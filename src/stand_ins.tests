@@ -1,6 +1,8 @@
 // These tests type games against computers. Each person's client id is their seat.
+import ./deals { Deal, Pledge }
 import ./game { View }
-import ./loot { Jewel, Values }
+import ./loot { Jewel, Split, Values }
+import ./promise { Promise }
 import ./reckoning { Ending }
 
 // The diamond is worth 30 and the opal 4.
@@ -145,10 +147,10 @@ test "a computer's yes is due only on its terms, and it votes before a person do
 
 test "a computer's yes can be bought" {
   var den = Den("ann crow jay magpie raven", any_moods())
-  expect den.offer("ann", "jay", "i pay 15 if mine passes, you vote yes on mine if you get diamond")
-  expect den.offer("ann", "raven", "i pay 7, you vote yes on mine if you get ruby emerald")
+  expect den.offer("ann", "jay", "i pay 20 if mine passes, you vote yes on mine if you get diamond")
+  expect den.offer("ann", "raven", "i pay 7, you vote yes on mine if you get ruby emerald pearl")
   _ = den.send("ann", "ready")
-  _ = den.send("ann", "propose jay diamond, raven ruby emerald, me sapphire opal pearl topaz")
+  _ = den.send("ann", "propose jay diamond, raven ruby emerald pearl, me sapphire opal topaz")
   expect den.send("ann", "vote yes").contains("For: ann, jay and raven. Against: crow and magpie.")
 }
 
@@ -182,7 +184,7 @@ test "a computer pays for a yes on its own proposal, but not too much, and not t
   expect not den.offer("ann", "crow", "you pay 1, i vote yes on yours")
   expect den.offer("bob", "crow", "i vote yes on yours if i get ruby")
   den.time_out()
-  expect den.view("ann").stage == :voting(loot.Split { owners: [0, 2, 0, 0, 0, 0, 0] })
+  expect den.view("ann").stage == :voting(Split { owners: [0, 2, 0, 0, 0, 0, 0] })
 }
 
 test "an unbound computer counts what it's paid if a proposal fails" {
@@ -234,7 +236,7 @@ test "a computer bids for a person's yes, and for a no if its turn is next" {
   expect den.send("ann", "ready").contains("\n  ann: opal, pearl (worth 11 to you)\n")
 }
 
-fn Den.deals_between_computers(self) -> List<deals.Deal> {
+fn Den.deals_between_computers(self) -> List<Deal> {
   computers = @gang.computers()
   computers
     .flat_map(seat => @gang.computer_in(seat).view.deals)
@@ -286,4 +288,126 @@ test "nothing that computers do in round 1 depends on a person's values, or on l
   one.run_out()
   other.run_out()
   expect one.ending().polls[0] == other.ending().polls[0]
+}
+
+// The ticket's plain player, and two who make no deals. As the author, the miser keeps everything,
+// and the sharer gives two jewels to each voter who is needed.
+type Style = plain | miser | sharer
+
+// Plays a whole game alone, as ann. Returns her seat too.
+fn play_alone(edit rng: random.Rng, style: Style) -> (Seat, Ending) {
+  now = Clock.monotonic()
+  var den = Den { gang: Gang.new("den", Pace { bargain_time: 3m, move_time: 1m }, now) }
+  _ = den.gang.join(Member { name: "ann", token: "ann", client: none }, 0, now)
+  letters = den.gang.start(rng.next(), rng.bytes(mood_count), now)
+  den.follow_up(letters)
+  seat = den.seat("ann")
+  while den.view("ann").stage is not :over {
+    for step in steps_of(style, den.view("ann")) {
+      news = den.gang.take_step(seat, step, now)
+      den.follow_up(news)
+    }
+  }
+
+  (seat, den.ending())
+}
+
+fn steps_of(style: Style, view: View) -> List<Step> {
+  match view.stage {
+    :bargaining if style != :plain => [:ready]
+    :bargaining if view.seat == view.author =>
+      cheapest_majority(view).map(deal => Step.sign(deal.offer.maker, deal.number)) + [:ready]
+    :bargaining if view.seat > view.author => {
+      var gifts = Split {}
+      for jewel in cheapest_first(view).last_items(2) { gifts.owners[Int(jewel)] = view.seat }
+      yes = Pledge { promises: [Promise { author: view.author, vote: :yes, gifts }] }
+      [:offer(view.author, yes, Pledge {}), :ready]
+    }
+    :bargaining | :over => [:ready]
+    :proposing => [:propose(split_of(style, view))]
+    :voting(split) => {
+      wanted = worth_to(view, cheapest_first(view).last_items(2))
+      is_content = view.seat == view.author or worth_to(view, split.share(view.seat)) >= wanted
+      [:vote(view.promised_vote else if is_content { :yes } else { :no })]
+    }
+  }
+}
+
+fn cheapest_first(view: View) -> List<Jewel> {
+  Jewel.all.filter(jewel => not view.lost.has(jewel)).sorted_by(jewel => view.values.of(jewel))
+}
+
+fn worth_to(view: View, jewels: [Jewel]) -> Int { jewels.sum(jewel => view.values.of(jewel)) }
+
+fn jewels_asked(sale: Deal) -> List<Jewel> {
+  sale.offer.given.promises[0].gifts.share(sale.offer.maker)
+}
+
+// It's empty if no offers that go together make a majority.
+fn cheapest_majority(view: View) -> List<Deal> {
+  open = view.deals.filter(deal => not deal.is_signed())
+  var choices: List<List<Deal>> = [[]]
+  for _ in 0..(5 - view.author) / 2 {
+    choices = choices.flat_map(chosen => {
+      taken = chosen.flat_map(jewels_asked)
+      open
+        .filter(deal => not jewels_asked(deal).any(jewel => taken.has(jewel)))
+        .map(deal => chosen + [deal])
+    })
+  }
+
+  passed = loot.Outcome { author: view.seat }
+  choices.min_by(
+    chosen => chosen.sum(deal => worth_to(view, jewels_asked(deal)) + deal.offer.asked.cost(passed))
+  ) else []
+}
+
+fn split_of(style: Style, view: View) -> Split {
+  var split = Split {}
+  for at, jewel in cheapest_first(view) {
+    is_shared = style == :sharer and at / 2 < (5 - view.author) / 2
+    split.owners[Int(jewel)] = if is_shared { 4 - at / 2 } else { view.seat }
+  }
+
+  for deal in view.deals.filter(deal => deal.signed_in == view.author) {
+    for jewel in jewels_asked(deal) { split.owners[Int(jewel)] = deal.offer.maker }
+  }
+
+  split
+}
+
+// Each is a percentage of the games.
+type Figures { won: F64 = 0.0, won_by_seat: [F64; 5] = [0.0; 5], past_round_1: F64 = 0.0 }
+
+fn measure(style: Style) -> Figures {
+  var rng = random.new(1), figures = Figures {}
+  for _ in 0..1000 {
+    (seat, ending) = play_alone(edit rng, style)
+    if ending.outcome.author != 0 { figures.past_round_1 += 0.1 }
+    winners = ending.winners()
+    for winner in winners {
+      figures.won_by_seat[winner] += 0.1 / F64(winners.size)
+      if winner == seat { figures.won += 0.1 / F64(winners.size) }
+    }
+  }
+
+  figures
+}
+
+fn Figures.line(self) -> Text {
+  ([@won] + @won_by_seat[..] + [@past_round_1]).map(figure => figure.to_fixed(1)).join(" | ")
+}
+
+test "over 1,000 games, the computers give a plain player a good game" {
+  [plain, miser, sharer] = Style.all.map(measure) else panic("there are three")
+  expect 15.0 <= plain.won <= 35.0 and plain.won > max(miser.won, sharer.won)
+  expect plain.won_by_seat.all(won => won <= 40.0)
+  expect plain.past_round_1 >= 25.0
+
+  // README.md has these rows, so change it too.
+  expect [plain.line(), miser.line(), sharer.line()] == [
+    "24.3 | 25.2 | 18.8 | 25.5 | 14.0 | 16.6 | 38.0",
+    "4.7 | 10.2 | 4.8 | 22.4 | 25.9 | 36.7 | 77.2",
+    "11.7 | 12.6 | 5.5 | 25.8 | 23.6 | 32.5 | 74.8",
+  ]
 }
