@@ -1,7 +1,8 @@
 // These tests type games against computers. Each person's client id is their seat.
 import ./deals { Deal, Pledge }
 import ./game { View }
-import ./loot { Jewel, Split, Values }
+import ./loot { Jewel, Outcome, Split, Values }
+import ./payment { Condition, Payment, Question }
 import ./promise { Promise }
 import ./reckoning { Ending }
 
@@ -290,6 +291,174 @@ test "nothing that computers do in round 1 depends on a person's values, or on l
   expect one.ending().polls[0] == other.ending().polls[0]
 }
 
+// Terms that a thief could give in this round. The jewels that they name mostly go to that thief.
+fn random_pledge(edit rng: random.Rng, seat: Seat, view: View, most_coins: Int) -> Pledge {
+  var pledge = Pledge {}
+  left = cheapest_first(view)
+  for _ in 0..rng.below(3) {
+    author: Seat = if rng.chance(0.6) { view.author } else { rng.between(view.author, 4) }
+    is_unless = rng.chance(0.2)
+    var gifts = Split {}
+    for jewel in rng.sample(left, rng.below(6)) {
+      gifts.owners[Int(jewel)] = if rng.chance(0.9) { seat } else { seats[rng.below(5)] }
+    }
+
+    coins = rng.between(1, most_coins)
+    question: Question = if rng.chance(0.5) { :author } else { :owner(left[rng.below(left.size)]) }
+    match rng.below(5) {
+      0 => pledge.payments.push(Payment { coins })
+      1 => pledge.payments.push(Payment {
+        coins,
+        condition: Condition { question, answer: author, is_unless },
+      })
+      2 => pledge.promises.push(Promise { author, vote: :no, gifts, is_unless })
+      else => pledge.promises.push(Promise { author, vote: :yes, gifts, is_unless })
+    }
+  }
+
+  pledge
+}
+
+// Something that a person might try, which is often refused.
+fn random_step(edit rng: random.Rng, view: View) -> Step {
+  other = seats[rng.below(5)]
+  var split = Split {}
+  for jewel in cheapest_first(view) { split.owners[Int(jewel)] = rng.between(other, 4) }
+  if view.stage is :voting(_) {
+    return :vote(if rng.chance(0.2) { :yes } else { :no })
+  }
+
+  match rng.below(20) {
+    0..=1 => :ready
+    2..=4 => :propose(split)
+    5 => :sign(other, rng.between(1, 3))
+    6 => :drop(other, rng.between(1, 3))
+    else => :offer(
+      other,
+      random_pledge(edit rng, view.seat, view, 25),
+      random_pledge(edit rng, other, view, 8),
+    )
+  }
+}
+
+// What a thief's jewels and these deals come to, with open offers counted as signed.
+fn takings(seat: Seat, values: Values, deals: [Deal], outcome: Outcome) -> Int {
+  outcome.split.share(seat).sum(jewel => values.of(jewel)) + deals.sum(deal => {
+    to_maker = deal.offer.asked.cost(outcome) - deal.offer.given.cost(outcome)
+    if deal.offer.maker == seat { to_maker } else { -to_maker }
+  })
+}
+
+fn pledge_by(seat: Seat, deal: Deal) -> Pledge {
+  if deal.offer.maker == seat { deal.offer.given } else { deal.offer.asked }
+}
+
+// Tries each of a computer's yeses on proposals that give one thief all that it doesn't name.
+fn expect_no_cheap_yes(view: View, deal: Deal) {
+  for promise in pledge_by(view.seat, deal).promises {
+    if promise.vote == :no or promise.author == view.seat { continue }
+    for owner in seats {
+      var split = if promise.is_unless { Split {} } else { promise.gifts }
+      for jewel in cheapest_first(view) { split.owners[Int(jewel)] = split.owner(jewel) else owner }
+      gain = takings(view.seat, view.values, [deal], Outcome { author: promise.author, split })
+      expect if promise.is_due(promise.author, split) {
+        5 * gain >= worth_to(view, cheapest_first(view))
+      }
+    }
+  }
+}
+
+fn Den.expect_computers_behave(self) {
+  computers = @gang.computers()
+  for seat in computers {
+    view = @gang.computer_in(seat).view
+    expect not view.awaited.has(seat)
+    for deal in view.deals {
+      expect deal.is_signed() or deal.offer.maker == seat
+      expect_no_cheap_yes(view, deal)
+      if view.stage is :bargaining
+          and computers.has(deal.offer.maker)
+          and computers.has(deal.offer.taker) {
+        expect deal.signed_in is some(round) and round < view.author
+      }
+    }
+  }
+}
+
+fn Den.expect_fair_offers(self) {
+  computers = @gang.computers()
+  for seat in seats.filter(seat => not computers.has(seat)) {
+    for author, news in @unread[seat].split_text("\n== Round ").list()[1..] {
+      expect computer_names.all(name => news.count("\n{name} offers: ") <= 3)
+      last = computers.last() else panic("there's a computer")
+      if author == seat and last > seat {
+        expect news.cut_text("\n{@gang.names()[last]} is ready.").0.contains(" offers: ")
+      }
+    }
+  }
+}
+
+// `proposals` has each split that a person got to vote on.
+fn Den.expect_sound_ballots(self, proposals: Map<Seat, Split>) {
+  ending = @ending()
+  for poll in ending.polls {
+    for seat in @gang.computers().filter(seat => seat >= poll.author) {
+      if seat == poll.author {
+        expect poll.ballots[seat] == :yes
+        continue
+      }
+
+      split = proposals.get(poll.author) else continue
+      own = ending.deals.filter(
+        deal => deal.offer.involves(seat) and deal.signed_in is some(round) and round <= poll.author
+      )
+      is_bound = own.any(deal => pledge_by(seat, deal).calls_for(:yes, poll.author, split))
+      gain = takings(seat, ending.values[seat], own, Outcome { author: poll.author, split })
+        - takings(seat, ending.values[seat], own, Outcome {})
+      expect if not is_bound and gain <= 0 { poll.ballots[seat] == :no }
+    }
+  }
+}
+
+fn play_at_random(edit rng: random.Rng) {
+  people = rng.between(1, 4)
+  var order = computer_names[people..] + "ann bob cat dan".words().map(name => "{name}")[..people]
+  var losses = copy Jewel.all[..], proposals = Map<Seat, Split>()
+  rng.shuffle(edit order)
+  rng.shuffle(edit losses)
+  var den = Den(order.join(" "), rng.bytes(mood_count), loot.draw_values(edit rng), losses)
+  while not den.gang.is_finished() {
+    den.expect_computers_behave()
+    view = den.view(order[den.gang.clients()[rng.below(people)]])
+    if view.stage is :voting(split) { proposals[view.author] = split }
+    if rng.chance(0.03) {
+      den.time_out()
+      continue
+    }
+
+    step = random_step(edit rng, view)
+    letters = den.gang.take_step(view.seat, step, Clock.monotonic()) catch _ { continue }
+    den.follow_up(letters)
+    if step is :offer(taker, given, asked) and den.gang.computers().has(taker) {
+      is_signed = den.view(order[view.seat]).deals.count(deal => deal.is_signed())
+        > view.deals.count(deal => deal.is_signed())
+      if asked == Pledge {} and given.promises.is_empty() and not given.payments.is_empty() {
+        expect is_signed
+      }
+
+      if given == Pledge {} and asked.promises.is_empty() { expect not is_signed }
+    }
+  }
+
+  den.expect_fair_offers()
+  den.expect_sound_ballots(proposals)
+}
+
+test "whatever people do, computers keep to their rules, and nobody waits for them" (seed: Int) {
+  var rng = random.new(seed)
+  for _ in 0..10 { play_at_random(edit rng) }
+}
+
 // The ticket's plain player, and two who make no deals. As the author, the miser keeps everything,
 // and the sharer gives two jewels to each voter who is needed.
 type Style = plain | miser | sharer
@@ -356,7 +525,7 @@ fn cheapest_majority(view: View) -> List<Deal> {
     })
   }
 
-  passed = loot.Outcome { author: view.seat }
+  passed = Outcome { author: view.seat }
   choices.min_by(
     chosen => chosen.sum(deal => worth_to(view, jewels_asked(deal)) + deal.offer.asked.cost(passed))
   ) else []
