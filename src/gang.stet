@@ -40,7 +40,12 @@ pub fn Gang.clients(self) -> List<ClientId> { @members.filter_map(member => memb
 
 pub fn Gang.tokens(self) -> List<Text> { @members.filter_map(member => member.token) }
 
-pub fn Gang.is_finished(self) -> Bool { @clients().is_empty() or @game?.is_over() == true }
+pub fn Gang.is_deserted(self) -> Bool { @clients().is_empty() }
+
+// A game with computers goes on when it's deserted, so that a lone player can come back to it.
+pub fn Gang.is_finished(self) -> Bool {
+  @game?.is_over() == true or (@is_deserted() and not @members.any(member => member.is_computer()))
+}
 
 // The fifth to join starts the game, and `seed` then decides the seats, the values and the losses.
 pub fn Gang.join(edit self, member: Member, seed: u64, now: MonotonicTime) -> List<Letter> {

@@ -667,3 +667,68 @@ test "when two start as a fifth joins, one game begins" with scenarios {
     expect seen.count("The gang is complete") == 1 and seen.contains("Computers: crow.") != has_eve
   })
 }
+
+// Returns ann's token.
+fn start_alone() -> Text {
+  between(send("ann", "join ann\nstart"), "type: resume ", "\n")
+}
+
+const wrong_token = "Error: That token is wrong, or its game has ended.\n"
+
+test "a lone player's game is kept for five minutes each time that they leave" with scenarios {
+  absence = each(301s, 6m)
+  scenarios.run(main, settings: ["--listen", "127.0.0.1:8090", "--bargain-time", "1h"], () => {
+    token = start_alone()
+    expect send("ann", "offer crow i pay 1").contains("\nSigned (crow ")
+    for away in [4m, 299s] {
+      close("ann")
+      wait(away)
+      expect between(send("ann", "resume {token}"), "Signed (crow ", "\n")
+        .ends_with(": ann pays 1.")
+      wait(6m)
+    }
+
+    close("ann")
+    wait(absence)
+    expect send("ann", "resume {token}").ends_with(wrong_token)
+  })
+}
+
+test "a deserted game's clock runs on, and its timeouts don't keep it longer" with scenarios {
+  is_in_time = each(true, false)
+  scenarios.run(main, settings: ["--listen", "127.0.0.1:8090", "--move-time", "1h"], () => {
+    token = start_alone()
+    _ = send("ann", "quit")
+    wait(if is_in_time { 4m } else { 6m })
+    heard = send("again", "resume {token}")
+    expect heard.contains(if is_in_time { " left]\nComputers: " } else { wrong_token })
+    expect not heard.contains("Bargain now")
+  })
+}
+
+test "a deserted game that runs out is forgotten" with scenarios {
+  settings = ["--listen", "127.0.0.1:8090", "--bargain-time", "1s", "--move-time", "1s"]
+  scenarios.run(main, settings: settings, () => {
+    token = start_alone()
+    close("ann")
+    wait(1m)
+    expect send("again", "resume {token}").ends_with(wrong_token)
+    wait(5m)
+    expect send("bob", "join bob").ends_with(hint)
+  })
+}
+
+test "of two who buy a computer's vote both ways at once, just one gets it" with scenarios {
+  with_server(() => {
+    for name in five[..2] { _ = send(name, "join {name}") }
+    opening = send("ann", "start")
+    author = between(opening, "in this order: ", ",")
+    seller = between(opening, "Computers: ", ".").cut_last(' ').1 else panic("there are three")
+    moves = [
+      ("ann", "offer {seller} you vote yes on {author}'s if you get {everything}"),
+      ("bob", "offer {seller} i pay 30, you vote no on {author}'s"),
+    ]
+    heard = simulate(only: [], () => tasks.map(moves, ((name, line)) => send(name, line)))
+    expect heard.count(text => text.contains("\nSigned ({seller} ")) == 1
+  })
+}

@@ -2,7 +2,7 @@
 // so if it fails or panics, the state stays as it was and nothing is sent.
 import codec
 import rate_limit { Bucket, BucketLimit, Decision }
-import shared_state { SharedState, Table, Tx, Visitor }
+import shared_state { KeyQueue, SharedState, Table, Tx, Visitor }
 import tasks
 import ./command { Command, Mistake, Move }
 import ./gang { Gang, Member, Pace, mood_count }
@@ -17,6 +17,10 @@ pub shared port Shared = SharedState<State>
 // a new connection costs nothing.
 pub const line_rate: BucketLimit = BucketLimit { n: 10, per: 1s, burst: 50 }
 
+// How long a game with computers is kept after its last person leaves, and how many are.
+const max_deserted_time = 5m
+const max_deserted_games = 1000
+
 type GangId = Int
 
 pub type State {
@@ -27,6 +31,8 @@ pub type State {
   gang_of: Table<ClientId, GangId> = Table(),
   gathering: Table<Text, GangId> = Table(),  // the gang in each hideout that still has room
   tokens: Table<Text, GangId> = Table(),     // for each seat in a game that has begun
+  deserted: KeyQueue<GangId> = KeyQueue(),   // in the order that they were left
+  deserted_at: Table<GangId, MonotonicTime> = Table(),
   next_gang: GangId = 0,
 }
 
@@ -37,6 +43,8 @@ fn State.visit_tables(edit self, edit visitor: Visitor) {
   @gang_of.visit(edit visitor)
   @gathering.visit(edit visitor)
   @tokens.visit(edit visitor)
+  @deserted.visit(edit visitor)
+  @deserted_at.visit(edit visitor)
 }
 
 pub fn new(pace: Pace) -> SharedState<State> {
@@ -172,9 +180,11 @@ fn State.play(edit self, edit tx: Tx, client: ClientId, move: Move) {
   @follow_up(edit tx, id, letters)
 }
 
-// Moves on each game whose time is up, until the server stops.
+// Forgets games that nobody came back to, and moves on each game whose time is up, until
+// the server stops.
 pub fn keep_time() {
   while tasks.sleep(1s) is :woke {
+    shared_state.change(Shared, (state, _) => state.forget_deserted())
     now = Clock.monotonic()
     overdue =
       shared_state.read(Shared, state => state.gangs.keys_where((_, each) => each.is_overdue(now)))
@@ -202,14 +212,41 @@ fn State.follow_up(edit self, edit tx: Tx, id: GangId, letters: [Letter]) {
   @post.deliver(edit tx, letters)
   @post.deliver(edit tx, @gangs.at_to_edit(id).move_computers(Clock.monotonic()))
   changed = @gangs.at(id)
-  if not changed.is_finished() { return }
-  for client in changed.clients() {
-    @gang_of.remove(client)
-    @post.send(edit tx, client, "To play again, type join NAME.")
-  }
+  if changed.is_finished() {
+    for client in changed.clients() {
+      @gang_of.remove(client)
+      @post.send(edit tx, client, "To play again, type join NAME.")
+    }
 
-  for token in changed.tokens() { @tokens.remove(token) }
-  if @gathering.get(changed.hideout) == id { @gathering.remove(changed.hideout) }
+    @forget(id)
+  } else if not changed.is_deserted() {
+    @clear_desertion(id)
+  } else if not @deserted.has(id) {
+    @deserted.push_back(id)
+    @deserted_at.put(id, Clock.monotonic())
+    @forget_deserted()
+  }
+}
+
+fn State.clear_desertion(edit self, id: GangId) {
+  @deserted.remove(id)
+  @deserted_at.remove(id)
+}
+
+// Forgets the games that were left longest, until the rest are within the limits.
+fn State.forget_deserted(edit self) {
+  while @deserted.first() is some(id) {
+    is_recent = Clock.monotonic() - @deserted_at.at(id) < max_deserted_time
+    if is_recent and @deserted.size() <= max_deserted_games { return }
+    @forget(id)
+  }
+}
+
+fn State.forget(edit self, id: GangId) {
+  forgotten = @gangs.at(id)
+  for token in forgotten.tokens() { @tokens.remove(token) }
+  if @gathering.get(forgotten.hideout) == id { @gathering.remove(forgotten.hideout) }
+  @clear_desertion(id)
   @allowances.remove(id)
   @gangs.remove(id)
 }

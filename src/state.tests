@@ -40,3 +40,32 @@ test "a whisper is refused if its listener has fallen too far behind to be sent 
     advice: "cat has gone, and can't hear you.",
   }
 }
+
+// Starts a game alone, leaves it, and returns the token.
+fn State.desert_a_game(edit self) -> Text {
+  var tx = Tx.for_test()
+  client = @connect(edit tx)
+  @run(edit tx, client, :join("ann", "den"))
+  @run(edit tx, client, :start)
+  [token] = @gangs.at(@gang_id(client)).tokens() else panic("only a person has a token")
+  @disconnect(edit tx, client)
+  token
+}
+
+test "at most 1,000 deserted games are kept, and the one left longest is forgotten first" {
+  var state = State { pace: Pace { bargain_time: 3m, move_time: 1m } }, tx = Tx.for_test()
+  tokens = List.filled_by(1000, _ => state.desert_a_game())
+  expect tokens.all(token => state.tokens.has(token))
+
+  client = state.connect(edit tx)
+  state.run(edit tx, client, :resume(tokens[0]))
+  state.disconnect(edit tx, client)
+  _ = state.desert_a_game()
+  expect tokens.filter(token => not state.tokens.has(token)) == [tokens[1]]
+  expect state.gangs.size() == 1000
+
+  _ = tasks.sleep(5m)
+  state.forget_deserted()
+  expect state.gangs.is_empty() and state.tokens.is_empty() and state.allowances.is_empty()
+  expect state.deserted.is_empty() and state.deserted_at.is_empty()
+}
