@@ -12,7 +12,8 @@ import ./loot { Jewel, Outcome, Seat, Split, jewel_count, seats, thief_count }
 const sweetener = 2
 
 // Jewels that bind a voter to a yes, and the points that the author gives up for that.
-type Bribe { voter: Seat, gifts: Split, cost: Int }
+// `wanted` and `barred` have a bit for each jewel's owner, since there can be 600,000 pairs to try.
+type Bribe { voter: Seat, gifts: Split, cost: Int, wanted: u64, barred: u64 }
 
 pub type Planner {
   author: Seat,
@@ -62,9 +63,20 @@ fn Planner.bribes_for(self, votes: [Backing]) -> List<Bribe> {
     }
   }
 
-  found
-    .map(((voter, gifts)) => Bribe { voter, gifts, cost: @cost(gifts) })
-    .sorted_by(bribe => bribe.cost)
+  found.map(((voter, gifts)) => @bribe(voter, gifts)).sorted_by(bribe => bribe.cost)
+}
+
+fn Planner.bribe(self, voter: Seat, gifts: Split) -> Bribe {
+  var wanted = u64(0), barred = u64(0)
+  for at, owner in gifts.owners {
+    if owner is none { continue }
+    for seat in seats {
+      bit = u64(1) << (at * thief_count + seat)
+      if owner == seat { wanted |= bit } else { barred |= bit }
+    }
+  }
+
+  Bribe { voter, gifts, cost: @cost(gifts), wanted, barred }
 }
 
 // A condition isn't met if any one of its jewels goes to someone else.
@@ -112,8 +124,9 @@ fn Planner.cheapest_pair(self) -> Coalition? {
   for at, one in @bribes {
     if one.cost >= least { break }  // A pair costs at least as much as its dearer half.
     for other in @bribes[..at] {
-      if other.voter == one.voter { continue }
-      gifts = merge(one.gifts, other.gifts) else continue
+      if other.voter == one.voter or (other.wanted & one.barred) != 0 { continue }
+      if (other.wanted & one.wanted) == 0 and one.cost + other.cost >= least { continue }
+      gifts = merge(one.gifts, other.gifts)
       if @cost(gifts) >= least { continue }
       least = @cost(gifts)
       best = Coalition { voters: [one.voter, other.voter], gifts }
@@ -123,16 +136,8 @@ fn Planner.cheapest_pair(self) -> Coalition? {
   best
 }
 
-// Returns none if the two give some jewel to different thieves.
-fn merge(one: Split, other: Split) -> Split? {
-  var both = one
-  for at, owner in other.owners {
-    if owner is none { continue }
-    if both.owners[at] is not none and both.owners[at] != owner { return none }
-    both.owners[at] = owner
-  }
-
-  both
+fn merge(one: Split, other: Split) -> Split {
+  Split { owners: arrays.map(Jewel.all, jewel => one.owner(jewel) else other.owner(jewel)) }
 }
 
 // Gifts that might win a majority, and what the author expects to gain by them.
