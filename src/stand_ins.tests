@@ -291,6 +291,33 @@ test "nothing that computers do in round 1 depends on a person's values, or on l
   expect one.ending().polls[0] == other.ending().polls[0]
 }
 
+test "a computer answers 160 offers of eight terms, and then proposes and votes" {
+  var den = Den("crow ann bob cat dan"), rng = random.new(each(0..3))
+  names = den.gang.names()
+  for count in 0..40 {
+    for name in names[1..] {
+      terms = List.filled_by(8, at => {
+        joint = if rng.chance(0.2) { "unless" } else { "if" }
+        gifts = rng.sample(Jewel.all, 2).map(jewel => "{names[rng.below(5)]} gets {jewel.name}")
+        match at {
+          0 if count < 30 => "i pay 1 {joint} {gifts[0]}"
+          1 if count % 3 == 0 => "you pay {rng.between(1, 3)} {joint} {gifts[0]}"
+          2 => "you vote yes on yours {joint} {gifts[0]}"
+          else => "i vote yes on yours {joint} {gifts.join(" ")}"
+        }
+      })
+
+      _ = den.offer(name, "crow", terms.join(", "))
+    }
+  }
+
+  for name in names[1..] { _ = den.send(name, "ready") }
+  expect den.receive("ann").ends_with("\ncrow has voted.\n")
+  expect den.view("ann").stage is :voting(split) and split.is_complete([])
+  den.run_out()
+  expect den.ending().outcome.author == 0
+}
+
 // Terms that a thief could give in this round. The jewels that they name mostly go to that thief.
 fn random_pledge(edit rng: random.Rng, seat: Seat, view: View, most_coins: Int) -> Pledge {
   var pledge = Pledge {}

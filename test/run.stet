@@ -1,7 +1,9 @@
 // Runs the built server on real sockets, for what a simulation can't show. It plays the largest
-// game that the limits allow, and then a hundred small ones at once.
+// games that the limits allow, with a computer and without, and then a hundred small ones at
+// once.
 import exec
 import net
+import random
 import settings
 import tasks
 import unix
@@ -94,6 +96,65 @@ fn play_largest_game(port: net.Port) {
   if finish_game(edit players).count("Round 1, ") != 200 { panic("a deal wasn't revealed") }
 }
 
+// Starts games of four people until crow has the first turn.
+fn start_with_crow(port: net.Port) -> List<Player> {
+  loop {
+    var players = List<Player>(), first = ""
+    for name in ["a", "b", "c", "d"] {
+      var player = Player { name, socket: net.connect("127.0.0.1", port) }
+      player.send("join {name} nest")
+      _ = player.read_to("with computers.")
+      players.push(player)
+    }
+
+    players[0].send("start")
+    for edit player in players {
+      _ = player.read_to("in this order: ")
+      first = player.read_to(",")
+    }
+
+    if first == "crow" { return players }
+  }
+}
+
+// A yes whose condition is one of hundreds. Those that clash do so only over the last jewel. The
+// others leave out the jewels that half of the voters name, so that many pairs go together.
+fn hard_term(edit rng: random.Rng, voter: Int, does_clash: Bool) -> Text {
+  owners = ["a", "b", "c", "d", "you"]
+  all = jewels.words().list()
+  named = if does_clash { rng.sample(all[..6], 2) } else if voter < 2 { all[..4] } else { all[4..] }
+  gifts = named.map(jewel => "{owners[rng.below(5)]} {jewel}").join(" ")
+  "i vote yes on you if {gifts}{if does_clash { " i topaz" } else { "" }}"
+}
+
+fn check_is_prompt(began: MonotonicTime) {
+  taken = Clock.monotonic() - began
+  if taken > 1s { panic("crow took {taken}") }
+}
+
+// Four people make crow all the offers that they may. It has to plan its proposal to weigh the last
+// few, which ask for a coin.
+fn play_hardest_game_for_a_computer(port: net.Port, does_clash: Bool) {
+  var players = start_with_crow(port), rng = random.new(1)
+  for count in 1..=40 {
+    for voter, edit player in players {
+      var terms = List.filled_by(8, _ => hard_term(edit rng, voter, does_clash))
+      if count > 38 { terms[0] = "you pay 1" }
+      began = Clock.monotonic()
+      player.send("offer crow {terms.join(",")}")
+      _ = player.read_to("You offer (")
+      label = player.read_to(")")
+      _ = player.read_to("({label})")
+      check_is_prompt(began)
+    }
+  }
+
+  began = Clock.monotonic()
+  for player in players { player.send("ready") }
+  _ = players[0].read_to("crow has voted.")
+  check_is_prompt(began)
+}
+
 fn play_small_game(port: net.Port, index: Int) {
   hideout = "{Char(u8('a' + index / 26))}{Char(u8('a' + index % 26))}"
   var players = start_game(port, hideout)
@@ -109,6 +170,7 @@ fn main() {
   if Exec.stream(server, :output)?.next() is none { panic("the server didn't start") }
 
   play_largest_game(port)
+  for does_clash in [true, false] { play_hardest_game_for_a_computer(port, does_clash) }
   _ = tasks.map_index(100, index => play_small_game(port, index))
 
   // On Windows, :term is a kill.
