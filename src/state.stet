@@ -131,6 +131,12 @@ fn State.join(edit self, edit tx: Tx, client: ClientId, name: Str, hideout: Str)
 }
 
 fn State.start(edit self, edit tx: Tx, client: ClientId) {
+  // The seed and the moods are drawn apart, so the computers' chance says nothing of the secrets.
+  claim before Gang.start(_, seed, given_moods, _) {
+    (any Random.bytes(size) returned drawn { size == 8 and drawn.le64(0) == seed })
+      and any Random.bytes(size) returned drawn { size == 25 and given_moods == drawn }
+  }
+
   id = @gang_id(client)
   moods = Random.bytes(mood_count)
   letters = @gangs.at_to_edit(id).start(Random.bytes(8).load_le64(0), moods, Clock.monotonic())

@@ -122,7 +122,14 @@ fn start_with_crow(port: net.Port) -> List<Player> {
 fn hard_term(edit rng: random.Rng, voter: Int, does_clash: Bool) -> Text {
   owners = ["a", "b", "c", "d", "you"]
   all = jewels.words().list()
-  named = if does_clash { rng.sample(all[..6], 2) } else if voter < 2 { all[..4] } else { all[4..] }
+  named = if does_clash {
+    rng.sample(all[..6], 2)
+  } else if voter < 2 {
+    copy all[..4]
+  } else {
+    copy all[4..]
+  }
+
   gifts = named.map(jewel => "{owners[rng.below(5)]} {jewel}").join(" ")
   "i vote yes on you if {gifts}{if does_clash { " i topaz" } else { "" }}"
 }

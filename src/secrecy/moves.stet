@@ -5,9 +5,15 @@ part of game
 // The two games may differ in the other thieves' values, in all ballots, past and present, and in
 // every deal that the watcher isn't a party to.
 pub spec fn Game.looks_like(self, other: Game, watcher: Seat) -> Bool {
+  @loss_order == other.loss_order and @looks_like_so_far(other, watcher)
+}
+
+// They may differ in the stakes of later rounds too.
+pub spec fn Game.looks_like_so_far(self, other: Game, watcher: Seat) -> Bool {
   @values[watcher] == other.values[watcher]
-    and @loss_order == other.loss_order
     and @author == other.author
+    and @loss_order[..@author] == other.loss_order[..@author]
+    and @loss_order[@author] == other.loss_order[@author]
     and @book.looks_like(other.book, watcher)
     and match (@phase, other.phase) {
       (:voting(split, cast), :voting(other_split, other_cast)) => split == other_split
@@ -17,7 +23,7 @@ pub spec fn Game.looks_like(self, other: Game, watcher: Seat) -> Bool {
 }
 
 pub proof fn views_agree(a: Game, b: Game, watcher: Seat) {
-  require a.looks_like(b, watcher)
+  require a.looks_like_so_far(b, watcher)
   claim if a.view(watcher) returns x and b.view(watcher) returns y { x == y }
   claim a.stage() == b.stage() and a.phases_left() == b.phases_left()
 
