@@ -2,7 +2,7 @@
 part haggling, offers
 
 import ./deals { Deal, Offer, Pledge }
-import ./game { Step, View }
+import ./game { Game, Step, View }
 import ./ledger { Backing, Ledger }
 import ./loot { Jewel, Outcome, Outlook, Seat, Split, Vote, seats, thief_count }
 import ./payment { Condition, Payment, purse }
@@ -40,11 +40,32 @@ pub fn Computer.steps(self, task: Task) -> List<Step> uses nothing {
   }
 }
 
+// Whenever a game is waiting for a computer, it has a step that the game accepts.
+pub proof fn has_a_legal_move(playing: Game, seat: Seat, player: Computer, task: Task) {
+  require player.view == playing.view(seat), player.view.awaited.has(seat)
+  require (task, playing.stage()) is (:begin_round, :bargaining)
+    | (:propose, :proposing)
+    | (:vote, :voting(_))
+  claim if player.steps(task) returns steps {
+    steps.last() is some(step)
+      and step is :ready | :propose(_) | :vote(_)
+      and if playing.after(seat, step) returns turn { turn.response is :events(_) }
+  }
+}
+
 fn Computer.unanswered(self) -> Deal? {
   @view.deals.first_where(deal => not deal.is_signed() and deal.offer.taker == @view.seat)
 }
 
 fn Computer.ballot(self, split: Split) -> Vote {
+  claim match @view.promised_vote {
+    some(promised) => result == promised
+    none if @view.seat == @view.author => result == :yes
+    none => if result == :yes {
+      @score(Outcome { author: @view.author, split }) > @score(Outcome {})
+    }
+  }
+
   if @view.promised_vote is some(vote) { return vote }
   if @is_author() { return :yes }
   gain = @score(Outcome { author: @view.author, split }) - @score(Outcome {})
@@ -53,17 +74,23 @@ fn Computer.ballot(self, split: Split) -> Vote {
 
 // What its jewels and its signed deals come to, if the game ends in this way.
 fn Computer.score(self, outcome: Outcome) -> Int {
-  @worth(outcome.split.share(@view.seat)) + @signed().net(outcome)
+  @worth_of_share(outcome.split) + @signed().net(outcome)
 }
 
 fn Computer.signed(self) -> Ledger { ledger.of_signed(@view.deals, @view.seat) }
 
-fn Computer.worth(self, jewels: [Jewel]) -> Int { jewels.sum(jewel => @view.values.of(jewel)) }
+fn Computer.worth_of_share(self, split: Split) -> Int {
+  claim result == @points(split)
+
+  split.share(@view.seat).sum(jewel => @view.values.of(jewel))
+}
+
+fn Computer.worth_of_loot(self) -> Int { @loot().sum(jewel => @view.values.of(jewel)) }
 
 fn Computer.is_author(self) -> Bool { @view.seat == @view.author }
 
 fn Computer.loot(self) -> List<Jewel> { Jewel.all.filter(jewel => not @view.lost.has(jewel)) }
 
-fn Computer.share_of_loot(self, percent: Int) -> Int { (@worth(@loot()) * percent).ceil_div(100) }
+fn Computer.share_of_loot(self, percent: Int) -> Int { (@worth_of_loot() * percent).ceil_div(100) }
 
 fn Computer.by_mood(self, least: Int, most: Int) -> Int { least + (most - least + 1) * @mood / 256 }

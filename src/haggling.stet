@@ -3,6 +3,12 @@ part of computer
 
 // Signs the offer, once it has withdrawn any of its own that are in the way, or else drops it.
 fn Computer.answer(self, deal: Deal) -> List<Step> {
+  spec signing = Step.sign(deal.offer.maker, deal.number)
+  claim result == [:drop(deal.offer.maker, deal.number)] or result.last() == signing
+  claim if result.last() == signing and deal.offer.maker != @view.seat {
+    @is_paid_for_yeses(deal.offer.asked, deal.offer.given)
+  }
+
   Deal { offer, number, .. } = deal
   if not @wants(offer) { return [:drop(offer.maker, number)] }
   outlook = Outlook { lost: @view.lost, at_stake: @view.at_stake }
@@ -11,7 +17,28 @@ fn Computer.answer(self, deal: Deal) -> List<Step> {
   blockers.map(own => Step.drop(own.offer.taker, own.number)) + [:sign(offer.maker, number)]
 }
 
+// If one of its yeses falls due on another's proposal, and that passes, its jewels and this deal's
+// coins come to a fifth of the loot or more.
+spec fn Computer.is_paid_for_yeses(self, own: Pledge, theirs: Pledge) -> Bool {
+  every author: Seat, split: Split {
+    if author != @view.seat and own.calls_for(:yes, author, split) {
+      coins = theirs.cost(Outcome { author, split }) - own.cost(Outcome { author, split })
+      5 * (@points(split) + coins) >= @points_left()
+    }
+  }
+}
+
+spec fn Computer.points(self, split: Split) -> Int {
+  Jewel.all.sum(jewel => if split.owner(jewel) == @view.seat { @view.values.of(jewel) } else { 0 })
+}
+
+spec fn Computer.points_left(self) -> Int {
+  Jewel.all.sum(jewel => if @view.lost.has(jewel) { 0 } else { @view.values.of(jewel) })
+}
+
 fn Computer.wants(self, offer: Offer) -> Bool {
+  claim if result and offer.maker != @view.seat { @is_paid_for_yeses(offer.asked, offer.given) }
+
   terms = ledger.of_offer(offer, @view.seat)
   promises = offer.asked.promises
   if terms.votes.any(each => each.promise.author == @view.seat and each.promise.vote == :no) {
@@ -49,8 +76,14 @@ fn Computer.would_promise(self, promise: Promise, terms: Ledger) -> Bool {
 // The jewels and net coins that a deal makes sure of, if this vote falls due and the proposal
 // passes.
 fn Computer.sure_gain(self, promise: Promise, terms: Ledger) -> Int {
+  claim every author: Seat, split: Split {
+    if promise.is_due(author, split) {
+      result <= @points(split) + terms.net(Outcome { author, split })
+    }
+  }
+
   known = if promise.is_unless { Split {} } else { promise.gifts }
-  @worth(known.share(@view.seat)) + terms.least(Outcome { author: promise.author, split: known })
+  @worth_of_share(known) + terms.least(Outcome { author: promise.author, split: known })
 }
 
 // It risks no more coins than the votes that it gets are worth, so it can't be lured into a bet.
@@ -74,11 +107,16 @@ fn Computer.prospect(self, terms: Ledger) -> Int {
 // The least gain for which it backs this thief's proposal.
 fn Computer.expectation(self, author: Seat) -> Int {
   // The last thief decides alone, so has only one more jewel to lose by waiting.
-  if author == thief_count - 2 { return @worth(@loot()) - @worth([@view.at_stake]) + 1 }
+  if author == thief_count - 2 {
+    return @worth_of_loot() - @view.values.of(@view.at_stake) + 1
+  }
+
   @share_of_loot(if @view.seat == author + 1 { @by_mood(40, 60) } else { @by_mood(20, 50) })
 }
 
 fn Computer.yes_price(self, author: Seat) -> Int {
+  claim 5 * result >= @points_left()
+
   max(@expectation(author), @share_of_loot(20)) + max(-@interest_in(author), 0)
 }
 

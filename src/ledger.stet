@@ -1,6 +1,6 @@
 // What some deals come to for one thief, so that a computer can weigh them, signed or not.
 import ./deals { Deal, Offer }
-import ./loot { Outcome, Seat }
+import ./loot { Jewel, Outcome, Seat, Split }
 import ./payment { Payment }
 import ./promise { Promise }
 
@@ -43,6 +43,14 @@ pub fn Ledger.net(self, outcome: Outcome) -> Int {
 
 // The least that `net` can be, if the jewels that `known` leaves out may go to anyone.
 pub fn Ledger.least(self, known: Outcome) -> Int {
+  claim every author: Seat, split: Split {
+    if known.author == author and every jewel: Jewel {
+      known.split.owner(jewel) is none or known.split.owner(jewel) == split.owner(jewel)
+    } {
+      result <= @net(Outcome { author, split })
+    }
+  }
+
   @income.sum(each => if each.is_settled_by(known) { each.cost(known) } else { 0 })
     - @debts.sum(each => if each.is_settled_by(known) { each.cost(known) } else { each.coins })
 }

@@ -13,20 +13,32 @@ fn Computer.offers_to_people(self) -> List<Step> {
 
 // Offers the author its yes, for a little more than it would take.
 fn Computer.sale(self) -> List<Step> {
-  if @view.seat <= @view.author { return [] }
-  price = @yes_price(@view.author) + @share_of_loot(10)
-  enough = bundles(@loot()).filter(bundle => @worth(bundle) + most_coins_asked >= price)
-  jewels = enough.min_by(bundle => (bundle.size, (@worth(bundle) - price).abs())) else @loot()
-
-  var asked = Pledge {}
-  if @worth(jewels) < price {
-    asked.payments.push(Payment {
-      coins: min(price - @worth(jewels), purse),
-      condition: Condition { question: :author, answer: @view.author },
-    })
+  claim every step in result {
+    step is :offer(_, given, asked) and @is_paid_for_yeses(given, asked)
   }
 
-  [:offer(@view.author, @yes_for(@view.seat, jewels), asked)]
+  if @view.seat <= @view.author { return [] }
+  price = @yes_price(@view.author) + @share_of_loot(10)
+  gifts = @jewels_for(price)
+  shortfall = price - @worth_of_share(gifts)
+  condition = Condition { question: :author, answer: @view.author }
+  var asked = Pledge {}
+  if shortfall > 0 {
+    asked.payments.push(Payment { coins: min(shortfall, purse), condition })
+  }
+
+  [:offer(@view.author, @yes_for(gifts), asked)]
+}
+
+// The fewest jewels that come close to this price, or else all of them.
+fn Computer.jewels_for(self, price: Int) -> Split {
+  claim @points(result) + most_coins_asked >= price or @points(result) == @points_left()
+
+  bundles(@loot())
+      .map(bundle => plan.gifts_to(@view.seat, bundle))
+      .filter(gifts => @worth_of_share(gifts) + most_coins_asked >= price)
+      .min_by(gifts => (gifts.share(@view.seat).size, (@worth_of_share(gifts) - price).abs()))
+    else plan.gifts_to(@view.seat, @loot())
 }
 
 // Every choice of some of these jewels.
@@ -40,12 +52,10 @@ fn bundles(jewels: [Jewel]) -> List<List<Jewel>> {
 fn Computer.bids_for_yes(self, voter: Seat) -> List<Step> {
   cheapest_first = @loot().sorted_by(jewel => @view.values.of(jewel))
   cheapest_first[..2 * plan.votes_needed(@view.author)].chunks(2)
-    .map(pair => Step.offer(voter, Pledge {}, @yes_for(voter, pair)))
+    .map(pair => Step.offer(voter, Pledge {}, @yes_for(plan.gifts_to(voter, pair))))
 }
 
-fn Computer.yes_for(self, voter: Seat, jewels: [Jewel]) -> Pledge {
-  var gifts = Split {}
-  for jewel in jewels { gifts.owners[Int(jewel)] = voter }
+fn Computer.yes_for(self, gifts: Split) -> Pledge {
   Pledge { promises: [Promise { author: @view.author, vote: :yes, gifts }] }
 }
 

@@ -17,7 +17,7 @@ type Bribe { voter: Seat, gifts: Split, cost: Int, wanted: u64, barred: u64 }
 
 pub type Planner {
   author: Seat,
-  lost: List<Jewel>,
+  pub readonly lost: List<Jewel>,
   coins: Int,  // what passing is worth before any jewel is given, compared with losing everything
   points: [[Int; thief_count]; jewel_count],  // what the author scores for each jewel's owner
   favorites: [Seat; jewel_count],  // the owners who score the most
@@ -25,12 +25,14 @@ pub type Planner {
 }
 
 pub fn Planner.new(view: View, ledger: Ledger) -> Planner {
+  claim result.lost == view.lost
+
   author = view.seat
   bare = ledger.net(Outcome { author })
   var points = [[0; thief_count]; jewel_count], favorites = [author; jewel_count]
   for at, jewel in Jewel.all {
     for owner in seats {
-      points[at][owner] = ledger.net(Outcome { author, split: gift(jewel, owner) }) - bare
+      points[at][owner] = ledger.net(Outcome { author, split: gifts_to(owner, [jewel]) }) - bare
     }
 
     points[at][author] += view.values.of(jewel)
@@ -44,10 +46,12 @@ pub fn Planner.new(view: View, ledger: Ledger) -> Planner {
   Planner { ..planner, bribes: planner.bribes_for(ledger.votes) }
 }
 
-fn gift(jewel: Jewel, owner: Seat) -> Split {
-  var split = Split {}
-  split.owners[Int(jewel)] = owner
-  split
+pub fn gifts_to(owner: Seat, jewels: [Jewel]) -> Split {
+  claim every jewel: Jewel { (result.owner(jewel) == owner) == jewels.has(jewel) }
+
+  Split {
+    owners: arrays.map(Jewel.all, jewel => if jewels.has(jewel) { some(owner) } else { none }),
+  }
 }
 
 fn Planner.bribes_for(self, votes: [Backing]) -> List<Bribe> {
@@ -83,7 +87,7 @@ fn Planner.bribe(self, voter: Seat, gifts: Split) -> Bribe {
 fn ways_to_break(condition: Split) -> List<Split> {
   Jewel.all.flat_map(jewel => {
     named = condition.owner(jewel) else return []
-    seats.filter(seat => seat != named).map(seat => gift(jewel, seat))
+    seats.filter(seat => seat != named).map(seat => gifts_to(seat, [jewel]))
   })
 }
 
@@ -97,6 +101,8 @@ fn Planner.gain(self, gifts: Split) -> Int {
 fn Planner.cost(self, gifts: Split) -> Int { @gain(Split {}) - @gain(gifts) }
 
 fn Planner.complete(self, gifts: Split) -> Split {
+  claim result.is_complete(@lost)
+
   Split {
     owners: arrays.map(Jewel.all, jewel => {
       if @lost.has(jewel) { none } else { some(gifts.owner(jewel) else @favorites[Int(jewel)]) }
@@ -152,7 +158,7 @@ fn Planner.gamble(self, coalition: Coalition) -> Gamble {
     split = @complete(gifts)
     spare = split.share(@author)
       .filter(jewel => gifts.owner(jewel) is none)
-      .sorted_by(jewel => @cost(gift(jewel, voter)))
+      .sorted_by(jewel => @cost(gifts_to(voter, [jewel])))
     for jewel in (split.share(voter) + spare).first_items(sweetener) {
       gifts.owners[Int(jewel)] = voter
     }
@@ -164,6 +170,8 @@ fn Planner.gamble(self, coalition: Coalition) -> Gamble {
 }
 
 pub fn Planner.proposal(self) -> Split {
+  claim result.is_complete(@lost)
+
   gambles = @coalitions().map(coalition => @gamble(coalition))
   best = gambles.max_by(gamble => gamble.expected) else panic("a coalition may be empty")
   @complete(best.gifts)

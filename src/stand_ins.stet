@@ -26,6 +26,8 @@ fn Gang.computers(self) -> List<Seat> { seats.filter(seat => @members[seat].is_c
 
 // Makes every move that the computers have to make, so that the game waits only for people.
 pub fn Gang.move_computers(edit self, now: MonotonicTime) -> List<Letter> {
+  claim terminates
+
   if @game is none { return [] }
   var letters = List<Letter>()
   computers = @computers()
