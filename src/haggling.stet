@@ -133,7 +133,12 @@ fn Computer.interest_in(self, author: Seat) -> Int {
 fn Computer.bid_for_no(self) -> Int { @share_of_loot(@by_mood(11, 15)) }
 
 fn Computer.would_buy_no(self, vote: Backing) -> Bool {
-  vote.promise == @plain_no() and @noes_wanted() > 0 and @undecided().has(vote.voter)
+  // A voter who still has its bid could sign that too, and be paid twice.
+  has_bid = @view.deals.any(deal => not deal.is_signed() and deal.offer.taker == vote.voter)
+  vote.promise == @plain_no()
+    and @noes_wanted() > 0
+    and @undecided().has(vote.voter)
+    and not has_bid
 }
 
 fn Computer.plain_no(self) -> Promise { Promise { author: @view.author, vote: :no } }

@@ -237,6 +237,17 @@ test "a computer bids for a person's yes, and for a no if its turn is next" {
   expect den.send("ann", "ready").contains("\n  ann: opal, pearl (worth 11 to you)\n")
 }
 
+test "a computer frees its coins for a cheaper no, and doesn't pay one voter twice" {
+  var den = Den("ann crow bob cat dan", [255; mood_count])
+  expect den.offer("bob", "crow", "you pay 5, i vote no on ann's")
+  expect den.receive("dan").ends_with("\nDropped by crow (crow 1).\n")
+  expect not den.offer("bob", "crow", "you pay 5, i vote no on ann's")
+
+  // Its own bid for cat's no is still open.
+  expect not den.offer("cat", "crow", "you pay 5, i vote no on ann's")
+  expect den.send("cat", "sign crow 1").starts_with("Signed (crow 1): crow pays 15 ")
+}
+
 fn Den.deals_between_computers(self) -> List<Deal> {
   computers = @gang.computers()
   computers
