@@ -23,7 +23,7 @@ None.
 - A deal has two signers: the thief who offers it, and the one it's offered to, who sees it before signing.
 - The check on coins and clashing votes may be cautious about later losses. It knows which jewels are lost and which is at stake, and takes each of the others as lost or kept, whichever is worse. So payments that need four jewels and the last proposal count as able to fall due together, though it has only three.
 - Ballots are secret until the end. Players see who has voted, and the totals, even where those give a deal away.
-- A bound thief still has to type their vote, or wait for the clock, since a vote that was cast at once would give the deal away.
+- A bound person still has to type their vote, or wait for the clock, since a vote that was cast at once would give the deal away.
 - When a vote's time is up, a silent thief casts any vote that they promised. Otherwise the author votes yes, and anyone else no.
 - An author who proposes nothing in time is rejected without a vote, and open offers lapse then too.
 - An offer's taker is only checked against their other deals when they sign, and only they hear of a refusal. The offer stays open.

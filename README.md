@@ -5,7 +5,11 @@ A bargaining game for five players, who sign private side deals that the server 
     stet build
     tmp/main --listen 127.0.0.1:9000
 
-Then each player runs `nc 127.0.0.1 9000` and types `join NAME`. Friends can keep a game to themselves with `join NAME HIDEOUT`. The game starts when five have joined, and `help` lists the commands. Games are kept in memory, so stopping the server ends them. The connection isn't encrypted.
+Then each player runs `nc 127.0.0.1 9000` and types `join NAME`. Friends can keep a game to themselves with `join NAME HIDEOUT`. The game starts when five have joined, and `help` lists the commands.
+
+**To play alone,** or with fewer than five, join and then type `start`. Computers fill the empty seats. If you're cut off, such a game is kept for five minutes, and `resume TOKEN` gets you back in.
+
+Games are kept in memory, so stopping the server ends them. The connection isn't encrypted.
 
 ## The game
 Each thief has 30 coins, one vote, and secret values for the seven jewels, which add up to 100. Turns go in a random order, and each round has three phases:
@@ -41,6 +45,33 @@ This goes by the terms of the deals, and not by the ballots. For each proposal t
 
 The reckoning lists, in turn order, all of that thief's partners in deals for, and then all in deals against, so a partner may be in both lists.
 
+## The computers
+A computer has a person's coins, values and limits, and knows only what a person in its seat would. It never talks, and it moves at once. Its only chance is a secret mood, drawn for each round, that places its prices in the ranges below. Percentages are of what the remaining loot is worth to it, so in round 1 they're points.
+
+| | Its price |
+|-|-|
+| Its yes | 20 to 50%, or 40 to 60% if it proposes next. On the fourth proposal, more than it could keep in the fifth. Never under a fifth. |
+| Its no | 5 to 15%, in coins, and only on this round's proposal |
+| A jewel in its proposal | More than the jewel is worth to it, as in `offer crow i pay 10 if i get opal`, unless it needs that jewel to buy a vote |
+
+- **Signing.** It signs any offer that only pays it. For a vote, it counts just the jewels that the vote's condition gives it and the payments that are certain, less any that it might have to make. If the vote would cost it coins under other deals, it adds those to the price. It takes no bets, and signs nothing with a no on its own proposal.
+- **Buying.** As the author it pays up to 25% for a yes that it needs, in jewels and coins, or 40% once the bargaining is over. If its turn is next, it pays 11 to 15% for each no that it needs.
+- **Offering.** As a round begins, it offers its yes to a person who is the author, for its price and another 10% of the loot, so haggling pays. As the author, it offers each voting person a pair of its cheapest jewels for a yes. If its turn is next, it bids for noes.
+- **Among themselves.** When the bargaining ends on a computer's turn, the computers withdraw their open offers. The next to propose bids for the others' noes, and then each that's free offers the author its yes. On a person's turn they don't deal with each other.
+- **Proposing.** It finds the best split that its deals make sure of passing. It takes a chance instead if there's none, or if that looks far better, by giving two cheap jewels to each unbound voter that it needs.
+- **Voting.** Unbound, it votes yes on its own proposal, and on another's only if that gains it its usual price for a yes, compared with losing all the loot.
+
+### How good a game it is
+Each row is 1,000 games of one player and four computers, in percent, with a shared win split evenly. A test in src/stand_ins.tests plays them.
+
+| The player | Wins | Won by 1st to propose | 2nd | 3rd | 4th | 5th | Past round 1 |
+|-|-:|-:|-:|-:|-:|-:|-:|
+| Plain | 24.3 | 25.2 | 18.8 | 25.5 | 14.0 | 16.6 | 38.0 |
+| No deals, and proposes to keep everything | 4.7 | 10.2 | 4.8 | 22.4 | 25.9 | 36.7 | 77.2 |
+| No deals, and gives two jewels to each voter needed | 11.7 | 12.6 | 5.5 | 25.8 | 23.6 | 32.5 | 74.8 |
+
+The plain player offers each author a yes for their own two dearest jewels. As the author, they sign the cheapest offers that make a majority, if any do, and keep the other jewels. Unbound, all three back another's proposal only if it gives them as much as their two dearest jewels.
+
 ## What's proved
 The proofs are about calls that return. Only adding up a thief's coins is also proved never to panic. A panic in a move undoes that move, and sends nothing.
 
@@ -59,18 +90,27 @@ The proofs are about calls that return. Only adding up a thief's coins is also p
 
 That proof ends at the letters that a gang returns, and takes it that a connection has just one seat. It says nothing of how long a reply takes. It's also proved that the seed handed to each gang, and each token, come from separate random draws.
 
+**The computers.** They move by the game's own steps, so the rules above hold with them too.
+- What a computer chooses doesn't depend on the others' values, ballots or moods, on deals that aren't its own, or on later stakes. The moods and the game's seed come from separate random draws.
+- The news of each step that it takes keeps the same secrets as a person's, and nobody else is sent anything when two computers deal. Which step it chooses does depend on its own values and deals, as a person's does.
+- When the game is waiting for it to be ready, propose or vote, the game accepts the step that it chooses. The computers' moves after any change come to an end.
+- No offer that it signs, and none that it makes to sell its vote, promises its yes on another's proposal for less than a fifth of the remaining loot.
+- It votes as it promised. Unbound, it votes yes on its own proposal, and on another's only if by its own count that beats losing all the loot. The count is only tested.
+
 ## What's checked at run time
 - That the order in which jewels are lost has each of the seven once, as each game starts.
 
 ## What's only tested
 - That letters and refusals reach the right connection, that a connection has one seat, that whispers and tokens stay private, and that a whisper to a thief who has gone is refused.
-- That nothing but the roll call, a token and the opening is sent as a game starts.
+- That nothing but the roll call, a token and the opening is sent as a game starts, before any computer moves.
 - That the seed gives each game different values, turns and stakes, and that no two thieves have the same values.
 - That fair deals are accepted. Random games are checked against a plain model, with terms on up to three jewels. NOTES.md says which fair deals are still refused.
 - What a thief's jewels are worth, the scores and the winners, and that a thief who played both sides is named only once for each proposal.
 - Reading commands, the white space in talk, the reserved names, and that the words of the news and the reveal match the game.
 - That the server notices each deadline, and the hideouts, resuming a seat, and players who act at the same time.
-- The limits on floods and on silence.
+- The limits on floods and on silence, and how long and how many deserted games are kept.
+- That computers move after every change, answer each offer at once with steps that the game accepts, and are quick with 160 offers.
+- The rest of their judgment: what they sign, withdraw and offer, the limit of three offers, that people get the first chance, and that a proposal is the best one.
 
 ## The code
 All of it is in src/.
@@ -80,5 +120,6 @@ All of it is in src/.
 | loot, promise, payment, deals, game, reckoning | The rules, with no text or clock |
 | command, phrase | Reading what players type |
 | story, wording, finale, help | What players are told |
-| gang, state, post, talk, main | Seats, deadlines, outboxes and connections |
+| computer, haggling, offers, plan, ledger | How a computer plays |
+| gang, stand_ins, state, post, talk, main | Seats, deadlines, outboxes and connections |
 | deadlines, secrecy/ | Proofs about the clock and the secrets, which nothing runs |

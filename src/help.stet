@@ -7,11 +7,13 @@ pub const welcome = """
   A failed proposal costs its author their vote, and the gang a jewel. So buy votes, or sell
   yours, in private deals. You start with {purse} coins, and the most in jewels plus coins wins.
   Type join NAME to play, or help to see the commands.
+  To play alone, join and then type start, and computers take the other seats.
   """
 
 pub const commands = """
   Commands:
     join NAME [HIDEOUT]   wait for a gang of five; friends can agree on a hideout
+    start                 play now, even alone: computers fill the empty seats
     say MESSAGE           talk to the gang
     tell NAME MESSAGE     whisper to one thief
     look                  see how the game stands

@@ -732,3 +732,15 @@ test "of two who buy a computer's vote both ways at once, just one gets it" with
     expect heard.count(text => text.contains("\nSigned ({seller} ")) == 1
   })
 }
+
+test "a newcomer is told how to play alone, and can see a game through" with scenarios {
+  with_server(() => {
+    expect receive("ann").contains("To play alone, join and then type start")
+    expect send("ann", "help").contains("\n  start  ")
+    _ = start_alone()
+    for _ in 0..5 { wait(272s) }
+    heard = receive("ann")
+    expect heard.count("== The reckoning ==") == 1 and heard.contains("To play again")
+    expect heard.count("proposed nothing") == heard.count("ann proposed nothing")
+  })
+}
