@@ -3,7 +3,6 @@
 // A payment depends on one jewel at most, so each jewel's owner adds to the author's score by
 // itself. And a majority needs two other votes at most. So it's enough to try pairs of promises,
 // and not every split.
-import arrays
 import ./game { View }
 import ./ledger { Backing, Ledger }
 import ./loot { Jewel, Outcome, Seat, Split, jewel_count, seats, thief_count }
@@ -46,12 +45,16 @@ pub fn Planner.new(view: View, ledger: Ledger) -> Planner {
   Planner { ..planner, bribes: planner.bribes_for(ledger.votes) }
 }
 
+fn split_by(owner_of: fn(Jewel) -> Seat?) -> Split {
+  var split = Split {}
+  for jewel in Jewel.all { split.owners[Int(jewel)] = owner_of(jewel) }
+  split
+}
+
 pub fn gifts_to(owner: Seat, jewels: [Jewel]) -> Split {
   claim every jewel: Jewel { (result.owner(jewel) == owner) == jewels.has(jewel) }
 
-  Split {
-    owners: arrays.map(Jewel.all, jewel => if jewels.has(jewel) { some(owner) } else { none }),
-  }
+  split_by(jewel => if jewels.has(jewel) { some(owner) } else { none })
 }
 
 fn Planner.bribes_for(self, votes: [Backing]) -> List<Bribe> {
@@ -103,11 +106,9 @@ fn Planner.cost(self, gifts: Split) -> Int { @gain(Split {}) - @gain(gifts) }
 fn Planner.complete(self, gifts: Split) -> Split {
   claim result.is_complete(@lost)
 
-  Split {
-    owners: arrays.map(Jewel.all, jewel => {
-      if @lost.has(jewel) { none } else { some(gifts.owner(jewel) else @favorites[Int(jewel)]) }
-    }),
-  }
+  split_by(jewel => {
+    if @lost.has(jewel) { none } else { some(gifts.owner(jewel) else @favorites[Int(jewel)]) }
+  })
 }
 
 // How many must vote yes besides the author.
@@ -143,7 +144,7 @@ fn Planner.cheapest_pair(self) -> Coalition? {
 }
 
 fn merge(one: Split, other: Split) -> Split {
-  Split { owners: arrays.map(Jewel.all, jewel => one.owner(jewel) else other.owner(jewel)) }
+  split_by(jewel => one.owner(jewel) else other.owner(jewel))
 }
 
 // Gifts that might win a majority, and what the author expects to gain by them.
