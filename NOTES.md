@@ -16,6 +16,7 @@ None.
 10. A computer never cheats. Its moves depend only on what a person in its seat would know, and on chance that says nothing of the game's secrets.
 11. Every rule above holds with computers too. A computer's values, ballots and deals are secret until the end.
 12. Nobody waits for a computer: it always has a legal move, and its dealing always ends, however many deals there are.
+13. A seat is handed to a computer only when its own thief asks, and is never handed back.
 
 ## Other rules
 - Each thief has one vote, so a rejected author can't vote again. They can still deal, and be given jewels. A proposal needs more than half of the votes that are left, so a tie rejects it.
@@ -34,10 +35,13 @@ None.
 - Equal top scores share the win.
 - A name or a hideout is 1 to 12 letters, and a thief can't be named by a word that a command could mistake, such as "me", "if" or "ruby", or by "nobody", "nothing" or "the". The default hideout is "den", and a hideout is free again once its game starts.
 - In `say` and `tell`, each run of white space is sent as one plain space. That's all of Unicode's, including tabs and CRs. Otherwise, a line with a control character is refused.
-- A thief who leaves keeps their seat and their deals, and the clock plays for them. A game of five people is forgotten once all have left, and a finished game can't be resumed.
+- A thief who leaves keeps their seat and their deals, and the clock plays for them. A game with no computers is forgotten once all have left, and a finished game can't be resumed.
 - A game with computers is kept for five minutes after its last person leaves, even by `quit`, unless its clock ends it sooner. The five minutes start again each time that it's left. At most 1,000 are kept, and the one left longest is forgotten first.
-- The fifth to join isn't told about `start`, since no seat is empty. A computer has no token, so nobody can resume its seat.
-- The least that a computer takes for a yes is a fifth of the loot that's left when it promises, even for a later proposal. Each deal has to reach that alone.
+- The fifth to join isn't told about `start`, since no seat is empty. A computer that fills an empty seat has no token, so nobody can resume that seat, or whisper to it.
+- `auto` drops each open offer that its thief made or received, before the computer moves. Their signed deals, ready, proposal and ballot stand, and the clock runs on. If they were ready already, the computer makes no opening offers in that round.
+- After `auto`, the game counts as one with computers, and a thief who stays to watch hasn't left it. Once computers play all five seats, the game is played to its end at once.
+- A watcher's `offer`, `sign`, `drop`, `ready`, `propose`, `vote` or `auto` gets "A computer is playing your seat.", but a line that isn't a whole command, such as `vote maybe`, gets the usual advice.
+- The least that a computer takes for a yes is a fifth of the loot that's left when it promises, even for a later proposal. Each deal has to reach that alone. It keeps a deal that its thief signed before `auto`, whatever the price.
 - What a computer chooses to offer, sign, withdraw or propose can hint at its values and deals, as a person's choices can.
 - A thief who is cut off misses the talk, and the reckoning too if the game ends meanwhile. A whisper to them is refused until they resume, and so is one to a thief who is too far behind to be sent it. One can still be lost on a connection that has died without the server knowing.
 - Resuming a seat closes its other connection. A wrong token closes the connection that sent it.
