@@ -25,6 +25,7 @@ pub type Command =
   | quit
   | join(name: Text, hideout: Text)
   | start
+  | auto
   | resume(token: Text)
   | move(Move)
 
@@ -59,6 +60,7 @@ pub fn parse(line: [u8]) -> Command? fails Mistake {
     "quit" => :quit
     "join" => parse_join(words)
     "start" => :start
+    "auto" => :auto
     "resume" => if words is [token] { :resume(token) } else { fail usage("resume TOKEN") }
     "say" => :move(parse_say(rest))
     "tell" => :move(parse_tell(rest))

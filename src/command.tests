@@ -4,6 +4,7 @@ expect parse("  ") == none
 expect parse("JOIN Ann") == :join("ann", "den")
 expect parse(" join  ann  Attic ") == :join("ann", "attic")
 expect parse("Start") == :start
+expect parse("Auto") == :auto
 expect parse("say Trust  ME") == :move(:say("Trust ME"))
 expect parse("say a\rbob says: b") == :move(:say("a bob says: b"))
 expect parse("tell Bob Not you") == :move(:tell("bob", "Not you"))

@@ -48,6 +48,10 @@ pub data Offer { maker: Seat, taker: Seat, given: Pledge, asked: Pledge }
 
 pub fn Offer.involves(self, seat: Seat) -> Bool { seat == @maker or seat == @taker }
 
+pub fn Offer.partner_of(self, seat: Seat) -> Seat {
+  if seat == @maker { @taker } else { @maker }
+}
+
 // Whether this is for the author's proposal or against it. With terms on both sides, it's neither.
 pub fn Offer.side(self, author: Seat) -> Vote? {
   is_for = @given.has_term_on(:yes, author) or @asked.has_term_on(:yes, author)

@@ -13,10 +13,11 @@ import ./post { ClientId, Letter }
 import ./story { Narrator }
 
 // `client` is none if the player's connection ended during the game. `token` is the secret that
-// lets them back in. A computer has neither.
-pub data Member { name: Text, token: Text?, client: ClientId? }
+// lets them back in. A computer that filled an empty seat has neither.
+pub data Member { name: Text, token: Text?, client: ClientId?, has_handed_over: Bool = false }
 
-fn Member.is_computer(self) -> Bool { @token is none }
+// Whether a computer plays this seat, which may still be a person's.
+fn Member.is_computer(self) -> Bool { @token is none or @has_handed_over }
 
 // How long a round's bargaining may take, and how long its proposal and its vote may each take.
 pub data Pace { bargain_time: Duration, move_time: Duration }
@@ -122,7 +123,7 @@ pub fn Gang.play(edit self, client: ClientId, move: Move, now: MonotonicTime) ->
     :say(message) => @to_all("{name} says: {message}")
     :tell(other, message) => {
       listener = @seat_named(other)
-      if @members[listener].is_computer() {
+      if @members[listener].token is none {
         fail Mistake { advice: "{other} only listens to offers." }
       }
 
@@ -143,8 +144,13 @@ pub fn Gang.play(edit self, client: ClientId, move: Move, now: MonotonicTime) ->
   }
 }
 
-fn Gang.read_action(self, seat: Seat, action: Action) -> Step {
+fn Gang.check_can_act(self, seat: Seat) {
   if @game is none { fail not_begun() }
+  if @members[seat].has_handed_over { fail Mistake { advice: "A computer is playing your seat." } }
+}
+
+fn Gang.read_action(self, seat: Seat, action: Action) -> Step {
+  @check_can_act(seat)
   speaker = Speaker { names: @names(), seat }
   match action {
     :offer(name, terms) => {

@@ -24,6 +24,7 @@ pub const commands = """
     ready                 say that you've finished bargaining for this round
     propose SPLIT         divide the loot, as in: propose me ruby opal, bob pearl, ...
     vote yes, vote no     cast your secret ballot
+    auto                  have a computer play your seat for the rest of the game
     resume TOKEN          take your seat back after you were cut off
     help, quit
   """

@@ -744,3 +744,49 @@ test "a newcomer is told how to play alone, and can see a game through" with sce
     expect heard.count("proposed nothing") == heard.count("ann proposed nothing")
   })
 }
+
+test "auto is refused outside a game, in the same words as ready" with scenarios {
+  line = each("auto", "ready")
+  with_server(() => {
+    expect send("outsider", "help").contains("\n  auto  ")
+    expect send("outsider", line) == "Error: Join a gang first: join NAME\n"
+    for name in five[..2] { _ = send(name, "join {name}") }
+    expect send("bob", line) == "Error: The game begins when there are five of you.\n"
+    expect not between(send("bob", "start"), "Computers: ", ".").contains("bob")
+  })
+}
+
+const seat_is_taken = "Error: A computer is playing your seat.\n"
+
+test "a thief who has handed over can talk, leave and come back, but not play" with scenarios {
+  with_server(() => {
+    token = between(openings()[1], "type: resume ", "\n")
+    expect send("bob", "auto").starts_with("bob hands their seat to a computer.\n")
+    for line in ["ready", "offer cat i pay 1", "auto"] { expect send("bob", line) == seat_is_taken }
+
+    skip_news()
+    expect send("bob", "say back soon") == "bob says: back soon\n"
+    for name in ["ann", "cat", "dan", "eve"] { expect receive(name) == "bob says: back soon\n" }
+    expect send("cat", "tell bob hello") == "You whisper to bob: hello\n"
+    expect send("bob", "tell cat bye") == "cat whispers: hello\nYou whisper to cat: bye\n"
+
+    _ = send("bob", "quit")
+    expect send("cat", "tell bob hello").ends_with("Error: bob has gone, and can't hear you.\n")
+    resumed = send("again", "resume {token}")
+    expect resumed.contains("\nbob is back.\n== Round 1")
+      and resumed.contains("\nComputers: bob.\n")
+    expect send("again", "ready") == seat_is_taken
+  })
+}
+
+test "after auto, a game that began with five people is kept when they've all left" with scenarios {
+  is_in_time = each(true, false)
+  scenarios.run(main, settings: ["--listen", "127.0.0.1:8090", "--bargain-time", "1h"], () => {
+    token = between(openings()[0], "type: resume ", "\n")
+    _ = send("bob", "auto")
+    for name in five { close(name) }
+    wait(if is_in_time { 4m } else { 6m })
+    expect send("again", "resume {token}")
+      .contains(if is_in_time { "\nComputers: bob.\n" } else { wrong_token })
+  })
+}

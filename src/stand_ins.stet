@@ -22,6 +22,30 @@ pub fn Gang.start(edit self, seed: u64, moods: [Mood], now: MonotonicTime) -> Li
   letters + @begin(seed, now)
 }
 
+// Has a computer play the client's seat from now on. `moods` are used if it's the game's first.
+pub fn Gang.hand_over(
+  edit self,
+  client: ClientId,
+  moods: [Mood],
+  now: MonotonicTime,
+) -> List<Letter> {
+  seat = @seat_of(client)
+  @check_can_act(seat)
+  @members[seat].has_handed_over = true
+  if @moods.is_empty() { @moods = moods }
+  letters = @to_all("{@members[seat].name} hands their seat to a computer.")
+  letters + @drop_offers(seat, now)
+}
+
+fn Gang.drop_offers(edit self, seat: Seat, now: MonotonicTime) -> List<Letter> {
+  var letters = List<Letter>()
+  for deal in @computer_in(seat).view.deals.filter(deal => not deal.is_signed()) {
+    letters.append(@try_step(seat, :drop(deal.offer.partner_of(seat), deal.number), now))
+  }
+
+  letters
+}
+
 fn Gang.computers(self) -> List<Seat> { seats.filter(seat => @members[seat].is_computer()) }
 
 // Makes every move that the computers have to make, so that the game waits only for people.

@@ -1,4 +1,5 @@
 // These tests type games against computers. Each person's client id is their seat.
+import tasks
 import ./deals { Deal, Pledge }
 import ./game { View }
 import ./loot { Jewel, Outcome, Split, Values }
@@ -29,7 +30,8 @@ fn Den.new(
 
   now = Clock.monotonic()
   empty = Gang.new("den", Pace { bargain_time: 3m, move_time: 1m }, now)
-  var den = Den { gang: Gang { ..empty, members, moods, game: Game.start(values, losses) } }
+  var den = Den { gang: Gang { ..empty, members, game: Game.start(values, losses) } }
+  if not den.gang.computers().is_empty() { den.gang.moods = moods }
   den.follow_up(den.gang.briefing(now))
   den
 }
@@ -47,9 +49,16 @@ fn Den.receive(edit self, name: Str) -> Text { replace(edit @unread[@seat(name)]
 
 // Types a line, and returns all that its typist has been sent since they last read.
 fn Den.send(edit self, name: Str, line: Str) -> Text {
-  some(:move(move)) = command.parse(line) else panic("it's a move")
+  parsed = command.parse(line)
   seat = @seat(name)
-  letters = @gang.play(seat, move, Clock.monotonic()) catch e { @gang.to(seat, "Error: {e}") }
+  letters = match parsed {
+    some(:move(move)) => @gang.play(seat, move, Clock.monotonic())
+    some(:auto) => @gang.hand_over(seat, [128; mood_count], Clock.monotonic())
+    else => panic("it's a move, or auto")
+  } catch e {
+    @gang.to(seat, "Error: {e}")
+  }
+
   @follow_up(letters)
   @receive(name)
 }
@@ -617,4 +626,107 @@ test "over 1,000 games, the computers give a plain player a good game" {
     "4.7 | 10.2 | 4.8 | 22.4 | 25.9 | 36.7 | 77.2",
     "11.7 | 12.6 | 5.5 | 25.8 | 23.6 | 32.5 | 74.8",
   ]
+}
+
+const five_people = "ann bob cat dan eve"
+const seat_is_taken = "Error: A computer is playing your seat.\n"
+
+fn Den.all_send(edit self, names: Str, line: Str) {
+  for name in names.words() { expect not @send(name, line).contains("Error") }
+}
+
+fn Den.skip_news(edit self) { @unread = List.filled(5, "") }
+
+// Types `auto`, and returns what that sends to each seat.
+fn Den.hand_over(edit self, name: Str) -> List<Text> {
+  @skip_news()
+  own = @send(name, "auto")
+  @gang.names().map(each => if each == name { own } else { @receive(each) })
+}
+
+test "a computer that takes over from the last to bargain ends the bargaining" {
+  var den = Den(five_people)
+  den.all_send("ann cat dan eve", "ready")
+  for heard in den.hand_over("bob") {
+    expect heard.starts_with("bob hands their seat to a computer.\n")
+    expect heard.contains("\nbob is ready.\nThe bargaining is over.")
+  }
+
+  expect den.send("cat", "look").ends_with("\nComputers: bob.\nWaiting for ann.\n")
+}
+
+test "auto drops just its thief's open offers, and the computer answers new ones" {
+  var den = Den(five_people)
+  den.all_send("cat eve", "offer bob i pay 3")
+  den.all_send("bob", "sign eve 1")
+  den.all_send("bob cat", "offer dan i pay 2")
+  [ann, bob, cat, dan, eve] = den.hand_over("bob") else panic("there are five")
+  expect bob.contains("computer.\nDropped by bob (cat 1).\nDropped by bob (dan 1).\n")
+  expect [cat, dan].all(heard => heard.contains("computer.\nDropped by bob (bob 1).\n"))
+  expect [ann, bob, cat, dan, eve].map(heard => heard.count("Dropped")) == [0, 2, 1, 1, 0]
+
+  expect den.offer("cat", "bob", "i pay 1")
+  expect den.receive("bob").ends_with("\nSigned (cat 2): cat pays 1.\n")
+  listed = den.send("bob", "deals")
+  expect listed.starts_with("Signed (eve 1): eve pays 3.\n")
+  expect listed.ends_with("\nSigned (cat 2): cat pays 1.\n")
+  expect den.send("dan", "sign cat 1") == "Signed (cat 1): cat pays 2.\n"
+}
+
+test "a computer that takes over in a vote casts it, unless its thief has voted or promised" {
+  var den = Den(five_people)
+  earlier = each("nothing", "voted", "promised")
+  den.all_send("ann", "offer bob you vote yes on mine")
+  if earlier == "promised" { den.all_send("bob", "sign ann 1") }
+  den.all_send(five_people, "ready")
+  den.all_send("ann", "propose me {everything}")
+  den.all_send("ann cat", "vote yes")
+  den.all_send("dan", "vote no")
+  if earlier == "voted" {
+    den.all_send("bob", "vote yes")
+    expect den.hand_over("bob").all(heard => heard == "bob hands their seat to a computer.\n")
+    expect den.send("eve", "vote no").contains("For: ann, bob and cat.")
+    return
+  }
+
+  den.all_send("eve", "vote no")
+  verdict = if earlier == "promised" { "passes, 3 for and 2" } else { "fails, 2 for and 3" }
+  for heard in den.hand_over("bob") {
+    expect heard.contains("computer.\nbob has voted.\nann's proposal {verdict} against.")
+  }
+}
+
+test "a computer that takes over from the author proposes and votes at once" {
+  var den = Den(five_people)
+  den.all_send(five_people, "ready")
+  for heard in den.hand_over("ann") {
+    expect heard.contains("\nann proposes:\n") and heard.ends_with("\nann has voted.\n")
+  }
+
+  expect den.view("ann").stage is :voting(split) and split.is_complete([])
+  expect den.view("ann").awaited == [1, 2, 3, 4]
+}
+
+test "auto leaves the clock and the moods alone, and its seat is listed in turn order" {
+  var den = Den("jay ann crow bob cat", [7; mood_count])
+  _ = tasks.sleep(1m)
+  _ = den.hand_over("ann")
+  expect den.send("ann", "look")
+    .ends_with("[2:00 left]\nComputers: jay, ann, crow.\nWaiting for bob, cat.\n")
+  expect den.gang.moods.all(mood => mood == 7)
+}
+
+test "a thief who has handed over can't act in any phase" {
+  var den = Den(five_people)
+  _ = den.hand_over("bob")
+  lines = [
+    "offer zed i pay 1", "sign ann 1", "drop ann 1", "ready", "propose me ruby", "vote no", "auto",
+  ]
+  while not den.gang.is_finished() {
+    den.skip_news()
+    before = copy den
+    for line in lines { expect den.send("bob", line) == seat_is_taken }
+    expect den == before
+    den.time_out()
+  }
 }

@@ -89,7 +89,7 @@ fn State.seat_to_charge(self, client: ClientId, command: Command) -> (GangId, Se
   match command {
     :join(_, hideout) => @gathering.get(hideout).map(id => (id, @gangs.at(id).free_seat()))
     :resume(token) => @tokens.get(token).map(id => (id, @gangs.at(id).seat_for(token)))
-    :start | :move(_) => @gang_of.get(client).map(id => (id, @gangs.at(id).seat_of(client)))
+    :start | :auto | :move(_) => @gang_of.get(client).map(id => (id, @gangs.at(id).seat_of(client)))
     :help | :help_deals | :quit => none
   }
 }
@@ -101,6 +101,7 @@ fn State.run(edit self, edit tx: Tx, client: ClientId, command: Command) {
     :quit => @post.hang_up(edit tx, client, "Goodbye.")
     :join(name, hideout) => @join(edit tx, client, name, hideout)
     :start => @start(edit tx, client)
+    :auto => @hand_over(edit tx, client)
     :resume(token) => @resume(edit tx, client, token)
     :move(move) => @play(edit tx, client, move)
   }
@@ -141,6 +142,12 @@ fn State.start(edit self, edit tx: Tx, client: ClientId) {
   moods = Random.bytes(mood_count)
   letters = @gangs.at_to_edit(id).start(Random.bytes(8).load_le64(0), moods, Clock.monotonic())
   @stop_gathering(id)
+  @follow_up(edit tx, id, letters)
+}
+
+fn State.hand_over(edit self, edit tx: Tx, client: ClientId) {
+  id = @gang_id(client)
+  letters = @gangs.at_to_edit(id).hand_over(client, Random.bytes(mood_count), Clock.monotonic())
   @follow_up(edit tx, id, letters)
 }
 

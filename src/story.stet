@@ -89,8 +89,7 @@ fn Narrator.ballot_request(self) -> Text {
 
 // What this thief calls a deal in commands: the other signer's name, and its number.
 fn Narrator.label(self, deal: Deal) -> Text {
-  other = if deal.offer.maker == @view.seat { deal.offer.taker } else { deal.offer.maker }
-  "{@names[other]} {deal.number}"
+  "{@names[deal.offer.partner_of(@view.seat)]} {deal.number}"
 }
 
 fn Narrator.describe(self, deal: Deal) -> Text {
