@@ -9,8 +9,8 @@ import ./payment { Condition, Payment, purse }
 import ./plan { Planner }
 import ./promise { Promise }
 
-// After any change to a game, all of its computers do each of these in turn. Once through is
-// enough, since a new round always has a person to wait for.
+// After any change to a game, all of its computers do each of these in turn. They start again
+// if the game is still waiting for one of them, as when the last to be ready was a computer.
 //
 // They all withdraw their offers to people before they deal with each other. Otherwise a person
 // would learn of such a deal from the one offer that was withdrawn to make way for it.

@@ -456,7 +456,7 @@ fn Game.reject(edit self, tally: Tally?) -> List<Event> {
 }
 
 // Those who have yet to act in this phase.
-fn Game.awaited(self) -> List<Seat> {
+pub fn Game.awaited(self) -> List<Seat> {
   match @phase {
     :bargaining(is_ready) => seats.filter(seat => not is_ready[seat])
     :proposing => [@author]

@@ -790,3 +790,30 @@ test "after auto, a game that began with five people is kept when they've all le
       .contains(if is_in_time { "\nComputers: bob.\n" } else { wrong_token })
   })
 }
+
+test "when all five hand over at once, they all see the reckoning, and can play again"
+    with scenarios {
+  with_server(() => {
+    _ = start_game()
+    for heard in simulate(only: [], () => tasks.map(five, name => send(name, "auto"))) {
+      expect heard.count(" hands their seat to a computer.\n") == 5
+      expect heard.count("== The reckoning ==") == 1
+      expect heard.ends_with("To play again, type join NAME.\n")
+    }
+
+    _ = start_alone()
+    expect send("ann", "ready").starts_with("ann is ready.\n")
+  })
+}
+
+test "an offer that's signed as its maker hands over is either signed or dropped" with scenarios {
+  with_server(() => {
+    _ = start_game()
+    _ = send("bob", "offer cat i pay 3")
+    moves = [("bob", "auto"), ("cat", "sign bob 1")]
+    heard = simulate(only: [], () => tasks.map(moves, ((name, line)) => send(name, line)))
+    is_dropped = heard[0].contains("Dropped by bob (cat 1).")
+    expect heard[1].contains("Error: There's no such offer") == is_dropped
+    expect send("bob", "deals").contains("Signed (cat 1): bob pays 3.") != is_dropped
+  })
+}

@@ -55,11 +55,22 @@ pub fn Gang.move_computers(edit self, now: MonotonicTime) -> List<Letter> {
   if @game is none { return [] }
   var letters = List<Letter>()
   computers = @computers()
-  for task in Task.all {
-    for seat in computers { letters.append(@do_task(seat, task, now)) }
+
+  // With no person to wait for, one pass may end the bargaining, and each of the rest plays a
+  // round.
+  for _ in 0..1 + thief_count {
+    for task in Task.all {
+      for seat in computers { letters.append(@do_task(seat, task, now)) }
+    }
+
+    if not @awaits_a_computer() { return letters }
   }
 
-  letters
+  panic("computers finish a round in each pass")
+}
+
+fn Gang.awaits_a_computer(self) -> Bool {
+  @game is some(playing) and playing.awaited().any(seat => @members[seat].is_computer())
 }
 
 fn Gang.do_task(edit self, seat: Seat, task: Task, now: MonotonicTime) -> List<Letter> {

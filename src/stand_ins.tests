@@ -730,3 +730,72 @@ test "a thief who has handed over can't act in any phase" {
     den.time_out()
   }
 }
+
+test "once computers play every seat, they finish the game at once" {
+  var den = Den(each("ann crow jay magpie raven", "crow jay magpie raven ann"), any_moods())
+  for _ in 0..each(0..5) {
+    if den.view("ann").stage is not :voting(_) { den.time_out() }
+  }
+
+  expect den.send("ann", "auto").count("== The reckoning ==") == 1
+}
+
+test "computers who inherit noes on every proposal play all five rounds at once" {
+  var den = Den(five_people)
+  names = den.gang.names()
+  for seat, name in names {
+    partner = names[(seat + 1) % 5]
+    noes = names[..seat + 1].map(author => "i vote no on {author}'s")
+    den.all_send(name, "offer {partner} {noes.join(", ")}")
+    den.all_send(partner, "sign {name} 1")
+  }
+
+  den.all_send("ann bob cat dan", "auto")
+  heard = den.send("eve", "auto")
+  expect heard.count("'s proposal fails, 0 for") == 5 and heard.contains("== The reckoning ==")
+}
+
+// People deal at random, and hand over at any point, so computers inherit deals that they'd refuse.
+fn hand_over_at_random(edit rng: random.Rng) {
+  people = rng.between(1, 5)
+  var order = computer_names[people..] + five_people.words().map(name => "{name}")[..people]
+  rng.shuffle(edit order)
+  var den = Den(order.join(" "), rng.bytes(mood_count), loot.draw_values(edit rng))
+  var inherited = Map.of(den.gang.computers(), seat => (seat, List<Deal>()))
+  while not den.gang.is_finished() {
+    expect den.gang.computers() == inherited.keys().sorted()
+    for seat, signed in inherited {
+      own = den.view(order[seat])
+      expect not own.awaited.has(seat) and signed.all(deal => own.deals.has(deal))
+      for deal in own.deals.filter(deal => not signed.has(deal)) {
+        expect deal.is_signed() or not inherited.has(deal.offer.taker)
+        expect_no_cheap_yes(own, deal)
+      }
+    }
+
+    view = den.view(order[den.gang.clients()[rng.below(people)]])
+    if inherited.has(view.seat) { continue }
+    match rng.below(50) {
+      0 => den.time_out()
+      1 => {
+        inherited[view.seat] = view.deals.filter(deal => deal.is_signed())
+        den.all_send(order[view.seat], "auto")
+      }
+      else => {
+        step: Step = match view.deals.last() {
+          some(deal) if not deal.is_signed() and rng.chance(0.3) =>
+            :sign(deal.offer.maker, deal.number)
+          else => random_step(edit rng, view)
+        }
+
+        letters = den.gang.take_step(view.seat, step, Clock.monotonic()) catch _ { continue }
+        den.follow_up(letters)
+      }
+    }
+  }
+}
+
+test "whenever people hand over, their deals stand, and nobody waits for a computer" (seed: Int) {
+  var rng = random.new(seed)
+  for _ in 0..5 { hand_over_at_random(edit rng) }
+}
