@@ -7,7 +7,12 @@ import ./promise { Promise }
 // A vote that another thief has promised.
 pub data Backing { voter: Seat, promise: Promise }
 
-pub data Ledger { income: List<Payment> = [], debts: List<Payment> = [], votes: List<Backing> = [] }
+pub data Ledger {
+  income: List<Payment> = [],
+  debts: List<Payment> = [],
+  votes: List<Backing> = [],
+  own_votes: List<Promise> = [],
+}
 
 pub fn of_offer(offer: Offer, seat: Seat) -> Ledger {
   (voter, theirs, own) = if seat == offer.maker {
@@ -17,7 +22,7 @@ pub fn of_offer(offer: Offer, seat: Seat) -> Ledger {
   }
 
   votes = theirs.promises.map(promise => Backing { voter, promise })
-  Ledger { income: theirs.payments, debts: own.payments, votes }
+  Ledger { income: theirs.payments, debts: own.payments, votes, own_votes: own.promises }
 }
 
 pub fn of_signed(deals: [Deal], seat: Seat) -> Ledger {
@@ -33,6 +38,7 @@ pub fn Ledger.plus(take self, other: Ledger) -> Ledger {
   @income.extend(other.income)
   @debts.extend(other.debts)
   @votes.extend(other.votes)
+  @own_votes.extend(other.own_votes)
   self
 }
 

@@ -6,12 +6,13 @@
 import ./game { View }
 import ./ledger { Backing, Ledger }
 import ./loot { Jewel, Outcome, Seat, Split, jewel_count, seats, thief_count }
+import ./promise { Promise }
 
 // How many jewels go to a voter who has promised nothing, but whose yes is needed.
 const sweetener = 2
 
 // Jewels that bind a voter to a yes, and the points that the author gives up for that.
-// `wanted` and `barred` have a bit for each jewel's owner, since there can be 600,000 pairs to try.
+// `wanted` and `barred` have a bit for each jewel's owner, since there can be 960,000 pairs to try.
 type Bribe { voter: Seat, gifts: Split, cost: Int, wanted: u64, barred: u64 }
 
 pub type Planner {
@@ -20,6 +21,8 @@ pub type Planner {
   coins: Int,  // what passing is worth before any jewel is given, compared with losing everything
   points: [[Int; thief_count]; jewel_count],  // what the author scores for each jewel's owner
   favorites: [Seat; jewel_count],  // the owners who score the most
+  // on this proposal, which only a person who handed over can have promised
+  own_noes: List<Promise>,
   bribes: List<Bribe> = [],  // cheapest first
 }
 
@@ -41,7 +44,8 @@ pub fn Planner.new(view: View, ledger: Ledger) -> Planner {
   }
 
   coins = bare - ledger.net(Outcome {})
-  planner = Planner { author, lost: view.lost, coins, points, favorites }
+  own_noes = ledger.own_votes.filter(promise => promise.author == author and promise.vote == :no)
+  planner = Planner { author, lost: view.lost, coins, points, favorites, own_noes }
   Planner { ..planner, bribes: planner.bribes_for(ledger.votes) }
 }
 
@@ -61,16 +65,21 @@ fn Planner.bribes_for(self, votes: [Backing]) -> List<Bribe> {
   var found = Set<(Seat, Split)>()
   for Backing { voter, promise } in votes {
     if promise.author != @author or promise.vote != :yes { continue }
-    names_lost_jewel = @lost.any(jewel => promise.gifts.owner(jewel) is not none)
-    match (promise.is_unless, names_lost_jewel) {
-      (false, false) => found.add((voter, promise.gifts))
-      (false, true) => {}
-      (true, false) => found.extend(ways_to_break(promise.gifts).map(gifts => (voter, gifts)))
-      (true, true) => found.add((voter, Split {}))
-    }
+    for gifts in @ways_to_trigger(promise) { found.add((voter, gifts)) }
   }
 
   found.map(((voter, gifts)) => @bribe(voter, gifts)).sorted_by(bribe => bribe.cost)
+}
+
+// Each of these gifts is enough to make the vote fall due.
+fn Planner.ways_to_trigger(self, promise: Promise) -> List<Split> {
+  names_lost_jewel = @lost.any(jewel => promise.gifts.owner(jewel) is not none)
+  match (promise.is_unless, names_lost_jewel) {
+    (false, false) => [promise.gifts]
+    (false, true) => []
+    (true, false) => ways_to_break(promise.gifts)
+    (true, true) => [Split {}]
+  }
 }
 
 fn Planner.bribe(self, voter: Seat, gifts: Split) -> Bribe {
@@ -147,15 +156,31 @@ fn merge(one: Split, other: Split) -> Split {
   split_by(jewel => one.owner(jewel) else other.owner(jewel))
 }
 
+// Adds the cheapest way out of each of the author's own noes in turn. It's none if one has no way.
+fn Planner.free_own_vote(self, given: Split) -> Split? {
+  var gifts = given
+  for no in @own_noes {
+    gifts = try @ways_to_trigger(Promise { ..no, is_unless: not no.is_unless })
+      .filter(way => merge(gifts, way) == merge(way, gifts))
+      .map(way => merge(gifts, way))
+      .min_by(merged => @cost(merged))
+  }
+
+  gifts
+}
+
 // Gifts that might win a majority, and what the author expects to gain by them.
 type Gamble { gifts: Split, expected: F64 }
 
 // Makes up a majority with voters who have promised nothing. Those whose own turns are furthest off
 // have the least reason to refuse, so they're the ones who get a sweetener.
 fn Planner.gamble(self, coalition: Coalition) -> Gamble {
-  var gifts = coalition.gifts, chance = 1.0
+  freed = @free_own_vote(coalition.gifts)
+  missing = votes_needed(@author) - coalition.voters.size + if freed is none { 1 } else { 0 }
   unbound = seats[@author + 1..].filter(voter => not coalition.voters.has(voter))
-  for voter in unbound.last_items(votes_needed(@author) - coalition.voters.size) {
+  var gifts = freed else coalition.gifts
+  var chance = if missing <= unbound.size { 1.0 } else { 0.0 }
+  for voter in unbound.last_items(missing) {
     split = @complete(gifts)
     spare = split.share(@author)
       .filter(jewel => gifts.owner(jewel) is none)

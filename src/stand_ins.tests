@@ -755,6 +755,28 @@ test "computers who inherit noes on every proposal play all five rounds at once"
   expect heard.count("'s proposal fails, 0 for") == 5 and heard.contains("== The reckoning ==")
 }
 
+test "a computer plans around a no that its thief promised on their own proposal" {
+  var den = Den(five_people)
+  (condition, backers) = each(
+    ("unless you get topaz", "ann, bob and cat"),
+    ("if i get diamond topaz", "ann, bob and cat"),
+    ("if bob gets opal", "bob, cat and eve"),
+    ("", "bob, cat and eve"),
+  )
+  den.all_send("ann", "offer bob you vote yes on mine if you get opal")
+  den.all_send("ann", "offer cat you vote yes on mine if you get pearl")
+  den.all_send("ann", "offer dan i vote no on mine {condition}")
+  den.all_send("bob cat dan", "sign ann 1")
+  den.all_send(five_people, "ready")
+  den.all_send("ann", "auto")
+
+  // eve has promised nothing, and backs it if she gets anything.
+  has_share = not den.receive("eve").contains("eve: nothing")
+  den.all_send("eve", if has_share { "vote yes" } else { "vote no" })
+  den.time_out()
+  expect den.receive("ann").contains("ann's proposal. For: {backers}.")
+}
+
 // People deal at random, and hand over at any point, so computers inherit deals that they'd refuse.
 fn hand_over_at_random(edit rng: random.Rng) {
   people = rng.between(1, 5)
