@@ -1,6 +1,6 @@
 // The players who share a hideout, and then a game. A change returns the letters that tell them
 // about it.
-part stand_ins, deadlines, secrecy/letters, secrecy/computers
+part stand_ins, deadlines, handover, secrecy/letters, secrecy/computers
 
 import random
 import ./command { Action, Mistake, Move }

@@ -38,8 +38,12 @@ pub fn Gang.hand_over(
 }
 
 fn Gang.drop_offers(edit self, seat: Seat, now: MonotonicTime) -> List<Letter> {
+  claim @members == old @members and @has_clock_of(old self)
+
   var letters = List<Letter>()
   for deal in @computer_in(seat).view.deals.filter(deal => not deal.is_signed()) {
+    invariant @has_clock_of(old self)
+
     letters.append(@try_step(seat, :drop(deal.offer.partner_of(seat), deal.number), now))
   }
 
@@ -51,6 +55,10 @@ fn Gang.computers(self) -> List<Seat> { seats.filter(seat => @members[seat].is_c
 // Makes every move that the computers have to make, so that the game waits only for people.
 pub fn Gang.move_computers(edit self, now: MonotonicTime) -> List<Letter> {
   claim terminates
+  claim @members == old @members
+  claim before Gang.take_step(gang, actor, _, _) {
+    gang.members[actor].token is none or gang.members[actor].has_handed_over
+  }
 
   if @game is none { return [] }
   var letters = List<Letter>()

@@ -95,6 +95,8 @@ fn State.seat_to_charge(self, client: ClientId, command: Command) -> (GangId, Se
 }
 
 fn State.run(edit self, edit tx: Tx, client: ClientId, command: Command) {
+  claim before Gang.hand_over(_, asker, _, _) { command == :auto and asker == client }
+
   match command {
     :help => @post.send(edit tx, client, help.commands)
     :help_deals => @post.send(edit tx, client, help.deals)
@@ -146,6 +148,11 @@ fn State.start(edit self, edit tx: Tx, client: ClientId) {
 }
 
 fn State.hand_over(edit self, edit tx: Tx, client: ClientId) {
+  // As in `start`, the moods are a draw of their own.
+  claim before Gang.hand_over(_, _, moods, _) {
+    any Random.bytes(size) returned drawn { size == 25 and moods == drawn }
+  }
+
   id = @gang_id(client)
   letters = @gangs.at_to_edit(id).hand_over(client, Random.bytes(mood_count), Clock.monotonic())
   @follow_up(edit tx, id, letters)
