@@ -1,6 +1,6 @@
 // Runs the built server on real sockets, for what a simulation can't show. It plays the largest
-// games that the limits allow, with a computer and without, and then a hundred small ones at
-// once.
+// games that the limits allow, with a computer, without one and with seats handed over, and then a
+// hundred small ones at once.
 import exec
 import net
 import random
@@ -71,8 +71,19 @@ fn finish_game(edit players: List<Player>) -> Text {
   reckoning
 }
 
+// Everyone hands their seat to a computer. Returns the reckoning.
+fn hand_over_game(edit players: List<Player>) -> Text {
+  began = Clock.monotonic()
+  for player in players { player.send("auto") }
+  var reckoning = ""
+  for edit player in players { _ = player.read_to("== The reckoning ==") }
+  check_is_prompt(began)
+  for edit player in players { reckoning = player.read_to("To play again") }
+  reckoning
+}
+
 // Everyone makes all the deals that they may, each with terms that fill a line.
-fn play_largest_game(port: net.Port) {
+fn play_largest_game(port: net.Port, hands_over: Bool) {
   var players = start_game(port, "vault")
   for maker in 0..5 {
     // Only the first proposal has every jewel, and its author's name takes the room of one.
@@ -93,21 +104,23 @@ fn play_largest_game(port: net.Port) {
   }
 
   players[0].send("deals")
-  if finish_game(edit players).count("Round 1, ") != 200 { panic("a deal wasn't revealed") }
+  reckoning = if hands_over { hand_over_game(edit players) } else { finish_game(edit players) }
+  if reckoning.count("Round 1, ") != 200 { panic("a deal wasn't revealed") }
 }
 
-// Starts games of four people until crow has the first turn.
-fn start_with_crow(port: net.Port) -> List<Player> {
+// Starts games of four people until crow has the first turn. If crow is a person too, they're the
+// last of the players.
+fn start_with_crow(port: net.Port, is_person: Bool = false) -> List<Player> {
   loop {
     var players = List<Player>(), first = ""
-    for name in ["a", "b", "c", "d"] {
+    for name in ["a", "b", "c", "d", "crow"].first_items(if is_person { 5 } else { 4 }) {
       var player = Player { name, socket: net.connect("127.0.0.1", port) }
       player.send("join {name} nest")
-      _ = player.read_to("with computers.")
+      _ = player.read_to(" of 5).")
       players.push(player)
     }
 
-    players[0].send("start")
+    if not is_person { players[0].send("start") }
     for edit player in players {
       _ = player.read_to("in this order: ")
       first = player.read_to(",")
@@ -136,7 +149,7 @@ fn hard_term(edit rng: random.Rng, voter: Int, does_clash: Bool) -> Text {
 
 fn check_is_prompt(began: MonotonicTime) {
   taken = Clock.monotonic() - began
-  if taken > 1s { panic("crow took {taken}") }
+  if taken > 1s { panic("a computer took {taken}") }
 }
 
 // Four people make crow all the offers that they may. It has to plan its proposal to weigh the last
@@ -162,6 +175,37 @@ fn play_hardest_game_for_a_computer(port: net.Port, does_clash: Bool) {
   check_is_prompt(began)
 }
 
+// The author has 200 deals when they type auto, so their computer has to plan with them all, or
+// else drop them all.
+fn hand_over_hardest_seat(port: net.Port, does_clash: Bool, is_signed: Bool) {
+  var players = start_with_crow(port, is_person: true), rng = random.new(1)
+  for count in 0..200 {
+    voter = count % 4
+    name = players[voter].name
+    var terms = List.filled_by(8, _ => " " + hard_term(edit rng, voter, does_clash)).join(",")
+    (maker, taker) = if count < 160 { (voter, 4) } else { (4, voter) }
+    if maker != voter {
+      terms = terms.replace(" i ", " {name} ").replace(" you ", " me ")
+    }
+
+    label = "{players[maker].name} {count / 4 + 1}"
+    players[maker].send("offer {players[taker].name}{terms}")
+    _ = players[maker].read_to("You offer")
+    _ = players[taker].read_to("Type sign {label},")
+    if is_signed {
+      players[taker].send("sign {label}")
+      _ = players[taker].read_to("Signed ({label})")
+    }
+  }
+
+  began = Clock.monotonic()
+  var crow = players.remove(4)
+  crow.send("auto")
+  _ = crow.read_to("crow is ready.")
+  _ = hand_over_game(edit players)
+  check_is_prompt(began)
+}
+
 fn play_small_game(port: net.Port, index: Int) {
   hideout = "{Char(u8('a' + index / 26))}{Char(u8('a' + index % 26))}"
   var players = start_game(port, hideout)
@@ -176,8 +220,10 @@ fn main() {
     else panic("the server didn't start")
   if Exec.stream(server, :output)?.next() is none { panic("the server didn't start") }
 
-  play_largest_game(port)
+  for hands_over in [false, true] { play_largest_game(port, hands_over) }
   for does_clash in [true, false] { play_hardest_game_for_a_computer(port, does_clash) }
+  for does_clash in [true, false] { hand_over_hardest_seat(port, does_clash, is_signed: true) }
+  hand_over_hardest_seat(port, does_clash: false, is_signed: false)
   _ = tasks.map_index(100, index => play_small_game(port, index))
 
   // On Windows, :term is a kill.
