@@ -9,6 +9,8 @@ Then each player runs `nc 127.0.0.1 9000` and types `join NAME`. Friends can kee
 
 **To play alone,** or with fewer than five, join and then type `start`. Computers fill the empty seats. If you're cut off, such a game is kept for five minutes, and `resume TOKEN` gets you back in.
 
+**If you're called away,** type `auto`, at any point in any game. Your open offers, made or received, are dropped, and a computer plays your seat from then on, under your name and with your values. What you've done stands, the clock runs on, and the score is yours, but you can't take the seat back. You can stay to watch, use `say`, `tell`, `look`, `deals` and `help`, or leave and `resume`. The game now counts as one with computers, and once they play all five seats, they finish it at once.
+
 Games are kept in memory, so stopping the server ends them. The connection isn't encrypted.
 
 ## The game
@@ -61,6 +63,8 @@ A computer has a person's coins, values and limits, and knows only what a person
 - **Proposing.** It finds the best split that its deals make sure of passing. It takes a chance instead if there's none, or if that looks far better, by giving two cheap jewels to each unbound voter that it needs.
 - **Voting.** Unbound, it votes yes on its own proposal, and on another's only if that gains it its usual price for a yes, compared with losing all the loot.
 
+A computer that takes over a seat keeps its thief's deals, even those that it would have refused. If they promised a no on their own proposal, it looks for jewels that get it out of that, or else for one more voter, and may miss the best split.
+
 ### How good a game it is
 Each row is 1,000 games of one player and four computers, in percent, with a shared win split evenly. A test in src/stand_ins.tests plays them.
 
@@ -86,18 +90,24 @@ The proofs are about calls that return. Only adding up a thief's coins is also p
 - The ending can't be had until the game is over. It has the values that the thieves played with and every signed deal, and it names just those who played both sides, each with just the right partners, in turn order.
 - Nothing that a thief types restarts the clock without ending the phase, and nor does leaving or resuming. Each timeout moves the game on, and it has at most 15 phases.
 
-**The secrets.** Until the game ends, the text that's addressed to a thief doesn't depend on the others' values, on how they voted, or on deals between them, except through each vote's totals. That covers the opening, every move in the game and its refusal, the time that's left, timeouts, leaving and resuming. The totals can give things away: 0 for and 5 against shows every ballot, and a yes cast by the clock may show a promise.
+**The secrets.** Until the game ends, the text that's addressed to a thief doesn't depend on the others' values, on how they voted, or on deals between them, except through each vote's totals. That covers the opening, every move in the game and its refusal, the time that's left, timeouts, leaving and resuming. Of `auto`, it covers just the news of each offer that's dropped. The totals can give things away: 0 for and 5 against shows every ballot, and a yes cast by the clock may show a promise.
 
 That proof ends at the letters that a gang returns, and takes it that a connection has just one seat. It says nothing of how long a reply takes. It's also proved that the seed handed to each gang, and each token, come from separate random draws.
 
 **The computers.** They move by the game's own steps, so the rules above hold with them too.
 - What a computer chooses doesn't depend on the others' values, ballots or moods, on deals that aren't its own, or on later stakes. The moods and the game's seed come from separate random draws.
-- The news of each step that it takes keeps the same secrets as a person's, and nobody else is sent anything when two computers deal. Which step it chooses does depend on its own values and deals, as a person's does.
+- The news of each step that it takes keeps the same secrets as a person's, and no other seat is sent anything when two computers deal. Which step it chooses does depend on its own values and deals, as a person's does.
 - When the game is waiting for it to be ready, propose or vote, the game accepts the step that it chooses. The computers' moves after any change come to an end.
 - No offer that it signs, and none that it makes to sell its vote, promises its yes on another's proposal for less than a fifth of the remaining loot.
 - It votes as it promised. Unbound, it votes yes on its own proposal, and on another's only if by its own count that beats losing all the loot. The count is only tested.
 
+**Handing over.**
+- Any thief in a game can hand over their own seat, once. That changes nobody else's, and dropping their offers leaves the phase and the clock alone.
+- No command but `auto` asks for that, and only for the connection that typed it. No move, timeout, leaving or resuming hands a seat over, or back.
+- A computer takes steps only for a seat that was empty or handed over. A thief who has handed over can't offer, sign, drop, be ready, propose or vote.
+
 ## What's checked at run time
+- That the game isn't waiting for a computer, each time that they've moved.
 - That the order in which jewels are lost has each of the seven once, as each game starts.
 
 ## What's only tested
@@ -110,7 +120,8 @@ That proof ends at the letters that a gang returns, and takes it that a connecti
 - That the server notices each deadline, and the hideouts, resuming a seat, and players who act at the same time.
 - The limits on floods and on silence, and how long and how many deserted games are kept.
 - That computers move after every change, answer each offer at once with steps that the game accepts, and are quick with 160 offers.
-- The rest of their judgment: what they sign, withdraw and offer, the limit of three offers, that people get the first chance, and that a proposal is the best one.
+- That `auto` drops just its thief's open offers, tells the others of none but their own, and is quick with 200 deals. That a watcher is sent their seat's news, and can talk and resume.
+- The rest of the computers' judgment: what they sign, withdraw and offer, the limit of three offers, that people get the first chance, and that a proposal is the best one.
 
 ## The code
 All of it is in src/.
@@ -122,4 +133,4 @@ All of it is in src/.
 | story, wording, finale, help | What players are told |
 | computer, haggling, offers, plan, ledger | How a computer plays |
 | gang, stand_ins, state, post, talk, main | Seats, deadlines, outboxes and connections |
-| deadlines, secrecy/ | Proofs about the clock and the secrets, which nothing runs |
+| deadlines, handover, secrecy/ | Proofs about the clock, `auto` and the secrets, which nothing runs |
