@@ -77,7 +77,7 @@ Each row is 1,000 games of one player and four computers, in percent, with a sha
 The plain player offers each author a yes for their own two dearest jewels. As the author, they sign the cheapest offers that make a majority, if any do, and keep the other jewels. Unbound, all three back another's proposal only if it gives them as much as their two dearest jewels.
 
 ## What's proved
-The proofs are about calls that return. Only adding up a thief's coins is also proved never to panic. A panic in a move undoes that move, and sends nothing.
+The proofs cover one move at a time, once its line has been read. They don't rule out a panic (an internal error), except in adding up a thief's coins. A panic in a move undoes that move, and sends nothing.
 
 **The rules.** These proofs stop at the game's own data, before it's put into words.
 - A proposal gives each jewel that's left to exactly one thief, and a lost jewel never comes back.
@@ -87,31 +87,33 @@ The proofs are about calls that return. Only adding up a thief's coins is also p
 - No open offer has a vote whose condition names a lost jewel, the jewel at stake if the vote is on a later proposal, or more jewels than that proposal will have.
 - No thief's deals can cost more than 30 coins, however the game ends. Each signed payment that falls due goes to the other signer. Nobody ends in debt, and the five end with 150 coins between them.
 - Only an offer's taker can sign it, and they get the terms that it had. A dropped offer is gone, and two thieves never use a deal's number again. A signed deal is never changed or removed.
-- The ending can't be had until the game is over. It has the values that the thieves played with and every signed deal, and it names just those who played both sides, each with just the right partners, in turn order.
+- The reckoning comes only when the game is over. It has the values that the thieves played with and every signed deal, and it names just those who played both sides, each with just the right partners, in turn order.
 - Nothing that a thief types restarts the clock without ending the phase, and nor does leaving or resuming. Each timeout moves the game on, and it has at most 15 phases.
 
-**The secrets.** Until the game ends, the text that's addressed to a thief doesn't depend on the others' values, on how they voted, or on deals between them, except through each vote's totals. That covers the opening, every move in the game and its refusal, the time that's left, timeouts, leaving and resuming. Of `auto`, it covers just the news of each offer that's dropped. The totals can give things away: 0 for and 5 against shows every ballot, and a yes cast by the clock may show a promise.
+**The secrets.** Until the game ends, the server's words tell a thief nothing about the others' values, how they voted, or the deals between them. That covers the opening, each move and its refusal, the time that's left, timeouts, leaving and resuming. For `auto`, it's only tested. Two things can still give a secret away:
+- A vote's totals. 0 for and 5 against shows every ballot, and a yes cast by the clock may show a promise.
+- What a thief chooses to do. A computer's offers follow its values, so after `auto` they can show which jewels are your cheapest.
 
-That proof ends at the letters that a gang returns, and takes it that a connection has just one seat. It says nothing of how long a reply takes. It's also proved that the seed handed to each gang, and each token, come from separate random draws.
+That proof is about the words written for each seat, and not about delivering them, or how long a reply takes. It's also proved that each token is drawn apart from the random seed that decides a game's values, turns and stakes.
 
-**The computers.** They move by the game's own steps, so the rules above hold with them too.
+**The computers.** Each move that they make obeys the rules above. The code that gives them their turns is mostly just tested: no proof says that it plays each seat's own choice, sends nothing else, or leaves the clock alone.
 - What a computer chooses doesn't depend on the others' values, ballots or moods, on deals that aren't its own, or on later stakes. The moods and the game's seed come from separate random draws.
-- The news of each step that it takes keeps the same secrets as a person's, and no other seat is sent anything when two computers deal. Which step it chooses does depend on its own values and deals, as a person's does.
-- When the game is waiting for it to be ready, propose or vote, the game accepts the step that it chooses. The computers' moves after any change come to an end.
-- No offer that it signs, and none that it makes to sell its vote, promises its yes on another's proposal for less than a fifth of the remaining loot.
+- The news of its moves keeps the same secrets as a person's, and no other seat is sent anything when two computers deal.
+- When the game is waiting for it to be ready, propose or vote, the game accepts the move that it chooses. The computers never go on moving for ever. That they stop with no move still owed is checked at run time.
+- When it sells its yes on another's proposal, it gets at least a fifth of what the remaining loot is worth to it, in jewels and that deal's coins, if the vote falls due and the proposal passes. No limit is proved on what it pays or gives away as the author.
 - It votes as it promised. Unbound, it votes yes on its own proposal, and on another's only if by its own count that beats losing all the loot. The count is only tested.
 
 **Handing over.**
 - Any thief in a game can hand over their own seat, once. That changes nobody else's, and dropping their offers leaves the phase and the clock alone.
-- No command but `auto` asks for that, and only for the connection that typed it. No move, timeout, leaving or resuming hands a seat over, or back.
-- A computer takes steps only for a seat that was empty or handed over. A thief who has handed over can't offer, sign, drop, be ready, propose or vote.
+- Only `auto` hands a seat over, and only for the connection that typed it. No move, timeout, leaving or resuming hands a seat over, or back.
+- A computer moves only for a seat that was empty or handed over. A thief who has handed over can't offer, sign, drop, be ready, propose or vote.
 
 ## What's checked at run time
 - That the game isn't waiting for a computer, each time that they've moved.
 - That the order in which jewels are lost has each of the seven once, as each game starts.
 
 ## What's only tested
-- That letters and refusals reach the right connection, that a connection has one seat, that whispers and tokens stay private, and that a whisper to a thief who has gone is refused.
+- That news and refusals reach the right connection, that a connection has one seat, that whispers and tokens stay private, and that a whisper to a thief who has gone is refused.
 - That nothing but the roll call, a token and the opening is sent as a game starts, before any computer moves.
 - That the seed gives each game different values, turns and stakes, and that no two thieves have the same values.
 - That fair deals are accepted. Random games are checked against a plain model, with terms on up to three jewels. NOTES.md says which fair deals are still refused.
@@ -121,7 +123,7 @@ That proof ends at the letters that a gang returns, and takes it that a connecti
 - The limits on floods and on silence, and how long and how many deserted games are kept.
 - That computers move after every change, answer each offer at once with steps that the game accepts, and are quick with 160 offers.
 - That `auto` drops just its thief's open offers, tells the others of none but their own, and is quick with 200 deals. That a watcher is sent their seat's news, and can talk and resume.
-- The rest of the computers' judgment: what they sign, withdraw and offer, the limit of three offers, that people get the first chance, and that a proposal is the best one.
+- The rest of the computers' judgment: what they sign, withdraw and offer, that each makes a person at most three offers in a round, that they deal with each other only after the bargaining, and that they find the best split that's sure to pass. REVIEWS.md has cases where they play worse than this page says.
 
 ## The code
 All of it is in src/.
