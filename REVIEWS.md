@@ -45,3 +45,47 @@ I saw each of these. They may be deliberate, but could hurt a player.
 - **A computer that inherits a no on its own proposal can miss a sure win.** Three voters had each promised a yes for one jewel, which left it 80 points. It took a chance on 68 instead.
 - **Some fair deals are refused.** 15 coins if the fifth proposal passes, and 5 on each of four jewels, gets "That could make eve pay 35 coins", though that proposal has only three jewels.
 - **A computer's purse can be tied up for one coin.** It signs `i pay 30, you pay 29`, and then can't pay 2 for a yes.
+
+## 2027-01-07, second review, at ecf63ef
+The code is as it was for the review above, so I looked where that one didn't. I found four more bugs, again all in how a computer plays. I found none in refusing deals, the reckoning, the timers or the connections.
+
+### What I tried
+All of it was on the built server, over TCP.
+- 1,000 random games of five people, with 16,369 offers whose terms name up to two jewels. A separate script tried every ending to decide which offers and signings to refuse, and worked out the winners and who played both sides. It agreed on all of them, including 6,613 refusals, 2,863 lines under "Playing both sides" and 21 shared wins.
+- The timers, in real time: 10 minutes outside a gang and after a game, 30 in a hideout (with news arriving, or half a line sent), over 30 of silence in a game, and resuming a kept game at 4:57, at 5:03 and after leaving it twice.
+- 80 connections resuming one seat at once, 100 joining one hideout at once, piped input beyond the line rate, a client that stops reading, and resuming with 200 of the longest offers (357 KB).
+- 400 games run out by the clock together. 15,000 games of five computers, over which memory stayed at 5 MB.
+- The second row of README.md's table, over 2,000 games. The player won 3.5%, and 77.0% went past round 1, which is within chance of its figures.
+- Deals with a computer that are each fair alone, but meet another deal or its own plan.
+
+### Bugs
+Turns go ann, bob, cat, dan, eve. Each input gave the same result in 40 of 40 games.
+
+**1. A computer takes a bet that its own offers make it lose, and pays 28 coins for nothing.**
+- Input: in round 1, ann types `auto`. The computer offers bob its two cheapest jewels for a yes, of which one is the topaz. bob types `offer ann i pay 1, you pay 29 if yours passes, i pay 29 if you get topaz`, and then `sign ann 1`. cat types `sign ann 2`, and all are ready.
+- Right: bob's offer is dropped, and ann scores 98, as she does without it. README.md says "It takes no bets", and this deal brings it no vote.
+- Seen: it signs, and then gives bob the topaz. ann ends with 2 coins and scores 70, and bob ends with 58 coins.
+- A lone player can do it too, knowing only what the computer's offer shows. They ended round 1 with 58 coins in 24 of 100 games.
+
+**2. A computer that has sold its cheap jewels gives away its dearest, and keeps none.**
+- Input: in round 1, ann types `auto`. The ruby, sapphire and pearl are worth 4, 7 and 9 to her. bob types `offer ann i pay 5 if i get ruby, i pay 8 if i get sapphire, i pay 10 if i get pearl`. It signs, and all are ready.
+- Right: it keeps the jewels worth 16, 22 and 30, and scores 98 if that passes, as it does without the deal, which binds it to nothing. README.md says that it sells a jewel "unless it needs that jewel to buy a vote", and gives "two cheap jewels" to each unbound voter.
+- Seen: bob gets his three, dan gets those worth 12 and 16, eve those worth 22 and 30, and ann nothing. When that passes, ann scores 53, so an offer that only pays her has cost her 45 points.
+- A lone player who bid 8, 8 and 13 for jewels that a computer author had offered made it keep nothing in 13 of 100 games.
+
+**3. A computer sells its yes on the fourth proposal for 29 less than it's sure of in the fifth.**
+- Input: three proposals fail, and eve types `auto`. The diamond is at stake, and the other three jewels are worth 51 to her. ann types `offer eve i pay 30 if yours passes`, and it signs. dan types `offer eve i pay 1 if mine passes, you vote yes on mine if you get ruby opal pearl`, and proposes that.
+- Right: dan's offer is dropped. eve's no alone fails his proposal, and her yes alone passes her own, for a certain 111. README.md gives its price as "more than it could keep in the fifth", and says "If the vote would cost it coins under other deals, it adds those to the price."
+- Seen: it signs, and eve scores 82.
+
+**4. A computer's yes stays on sale at the old price after it's been paid to want the proposal to fail.**
+- Input: in round 1, eve types `auto`, and the computer offers ann its yes, here for a jewel worth 30 and 4 coins. bob types `offer eve i pay 30 unless ann's passes`, and it signs. ann types `sign eve 1`.
+- Right: that offer is no longer open. The yes now costs eve 30 coins under another deal, which README.md says that it adds to the price. When ann types the very same terms as an offer of her own, it drops them.
+- Seen: ann's `sign` succeeds, so the yes goes for a gain of 4, and bob's 30 coins haven't changed its price. Bug 4 of the review above also turns on an offer that was left open.
+
+### For the owner to decide
+I saw each of these. They may be deliberate, but could hurt a player.
+- **A computer refuses a free no from a voter whom it's offering 15 for that no.** It dropped eve's `offer bob i vote no on ann's`, and then paid cat 11 for the same vote.
+- **`quit`, `start` and `ready` ignore the words after them,** as `auto` does. With the `say` forgotten, `quit stalling, bob` hangs up, and `start when bob gets here` gives bob's seat to a computer.
+- **A paid-for vote can still turn out empty,** as NOTES.md allows. In round 1, cat signed dan's `you pay 10, i vote yes on yours if i get diamond`. The diamond was lost in round 2. dan was given every jewel that was left, voted no, and was paid the 10. Neither README.md nor `help deals` warns of this.
+- **Open offers lapse without a word,** even those about a later proposal. `help deals` gives the rule, but neither thief is told when it happens.
