@@ -817,3 +817,29 @@ test "an offer that's signed as its maker hands over is either signed or dropped
     expect send("bob", "deals").contains("Signed (cat 1): bob pays 3.") != is_dropped
   })
 }
+
+fn stray_words_error(verb: Str) -> Text {
+  "Error: {verb} takes no other words. To talk, begin with say.\n"
+}
+
+test "talk that begins with start, auto, quit or ready is refused, and nobody else hears of it"
+    with scenarios {
+  with_server(() => {
+    _ = receive("ann")
+    expect send("ann", "quit now") == stray_words_error("quit")
+    _ = send("ann", "join ann")
+    expect send("ann", "start when bob gets here") == stray_words_error("start")
+    for name in five[1..] { _ = send(name, "join {name}") }
+    expect receive("ann").contains("\nThe gang is complete")
+    skip_news()
+
+    expect send("ann", "AUTO off") == stray_words_error("auto")
+    expect send("ann", "quit stalling, bob") == stray_words_error("quit")
+    expect send("ann", "ready when you are") == stray_words_error("ready")
+    for name in five[1..] { expect receive(name) == "" }
+    expect send("ann", "ready   ") == "ann is ready.\n"
+
+    _ = send("ann", "auto")
+    expect send("ann", "auto off") == stray_words_error("auto")
+  })
+}
