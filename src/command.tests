@@ -65,3 +65,23 @@ test "in talk, each run of white space becomes one plain space, and the words ar
 test "white space alone isn't a message" {
   expect parse("{each("say", "tell bob")} {each(white_space.char_list())}") fails Mistake { .. }
 }
+
+test "a command that can't be undone is read only from a line with no other word" (seed: Int) {
+  var rng = random.new(seed)
+  (verb, meant) = each(
+    ("auto", Command.auto),
+    ("quit", Command.quit),
+    ("start", Command.start),
+    ("ready", Command.move(:act(:ready))),
+  )
+  words = rng.sample(["off", "Bob,", "say", verb, "1", "?", "é"], rng.below(4))
+  var line = " ".repeat(rng.below(3)) + if rng.chance(0.5) { verb.upper_ascii() } else { verb }
+  for word in words { line.add(" ".repeat(rng.between(1, 3)) + word) }
+  line.add(["", "  ", " \u{a0}"][rng.below(3)])
+
+  if words.is_empty() {
+    expect parse(line) == meant
+  } else {
+    expect parse(line) fails Mistake { .. }
+  }
+}
