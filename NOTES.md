@@ -17,6 +17,7 @@ None.
 11. Every rule above holds with computers too. A computer's values, ballots and deals are secret until the end.
 12. Nobody waits for a computer: it always has a legal move, and its dealing always ends, however many deals there are.
 13. A seat is handed to a computer only when its own thief asks, and is never handed back.
+14. A line with words after `auto`, `quit`, `start` or `ready` changes nothing in a hideout or a game.
 
 ## Other rules
 - Each thief has one vote, so a rejected author can't vote again. They can still deal, and be given jewels. A proposal needs more than half of the votes that are left, so a tie rejects it.
@@ -35,6 +36,7 @@ None.
 - Equal top scores share the win.
 - A name or a hideout is 1 to 12 letters, and a thief can't be named by a word that a command could mistake, such as "me", "if" or "ruby", or by "nobody", "nothing" or "the". The default hideout is "den", and a hideout is free again once its game starts.
 - In `say` and `tell`, each run of white space is sent as one plain space. That's all of Unicode's, including tabs and CRs. Otherwise, a line with a control character is refused.
+- Wherever it's typed, a line such as `AUTO off` gets "auto takes no other words. To talk, begin with say.", and likewise for `quit`, `start` and `ready`. Anything but white space counts as a word.
 - A thief who leaves keeps their seat and their deals, and the clock plays for them. A game with no computers is forgotten once all have left, and a finished game can't be resumed.
 - A game with computers is kept for five minutes after its last person leaves, even by `quit`, unless its clock ends it sooner. The five minutes start again each time that it's left. At most 1,000 are kept, and the one left longest is forgotten first.
 - The fifth to join isn't told about `start`, since no seat is empty. A computer that fills an empty seat has no token, so nobody can resume that seat, or whisper to it.

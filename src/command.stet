@@ -52,10 +52,17 @@ pub fn parse(line: [u8]) -> Command? fails Mistake {
   }
 
   if text.is_blank() { return none }
-  (verb, rest) = split_first_word(text)
+  (first, rest) = split_first_word(text)
+  verb = first.lower_ascii()
+
+  // These can't be undone, so talk that begins with one mustn't be taken for it.
+  if verb is "auto" | "quit" | "start" | "ready" and not unicode.words(rest).is_empty() {
+    fail Mistake { advice: "{verb} takes no other words. To talk, begin with say." }
+  }
+
   lowered = rest.lower_ascii()
   words = lowered.words().list()
-  match verb.lower_ascii() {
+  match verb {
     "help" => if lowered is "deals" | "offer" { :help_deals } else { :help }
     "quit" => :quit
     "join" => parse_join(words)
@@ -67,7 +74,7 @@ pub fn parse(line: [u8]) -> Command? fails Mistake {
     "look" => :move(:look)
     "deals" => :move(:list_deals)
     "offer" => :move(:act(parse_offer(lowered)))
-    "sign" | "drop" => :move(:act(parse_answer(verb.lower_ascii(), words)))
+    "sign" | "drop" => :move(:act(parse_answer(verb, words)))
     "ready" => :move(:act(:ready))
     "propose" => :move(:act(:propose(lowered)))
     "vote" => :move(:act(:vote(Vote.from_name(lowered) else fail usage("vote yes, or vote no"))))
