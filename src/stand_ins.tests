@@ -821,3 +821,36 @@ test "whenever people hand over, their deals stand, and nobody waits for a compu
   var rng = random.new(seed)
   for _ in 0..5 { hand_over_at_random(edit rng) }
 }
+
+// From the cheapest: topaz 4, ruby 7, sapphire 9, pearl 12, emerald 16, diamond 22 and opal 30.
+const opal_lover = Values { points: [22, 7, 16, 9, 30, 12, 4] }
+
+// A game of five people, in which these jewels have been lost, and then one thief has typed `auto`.
+fn Den.after_auto(name: Str, lost: [Jewel] = []) -> Den {
+  losses = lost + Jewel.all.filter(jewel => not lost.has(jewel))
+  var den = Den(five_people, values: [opal_lover; 5], losses: losses)
+  while den.view(name).lost != lost { den.time_out() }
+  den.all_send(name, "auto")
+  den
+}
+
+// Has the people end the bargaining, and returns what the computer whose turn it is proposes.
+fn Den.await_proposal(edit self) -> Split {
+  for seat in @view("ann").awaited { @all_send(@gang.names()[seat], "ready") }
+  :voting(split) = @view("ann").stage else panic("a computer proposes at once")
+  split
+}
+
+test "a computer that's offered a yes for all the loot that's left keeps some" {
+  (author, round, coins) = each(("cat", 2, 0), ("cat", 2, 10), ("dan", 3, 0))
+  for choice in 0..1 << 7 {
+    lost = Jewel.all.filter(jewel => ((choice >> Int(jewel)) & 1) == 1)
+    if lost.size != round { continue }
+    var den = Den.after_auto(author, lost)
+    left = cheapest_first(den.view(author)).map(jewel => jewel.name).join(" ")
+    consolation = if coins > 0 { ", i pay {coins} unless yours passes" } else { "" }
+    expect den.offer("eve", author, "i vote yes on yours if i get {left}{consolation}")
+    kept = den.await_proposal().share(round)
+    expect worth_to(den.view(author), kept) > coins
+  }
+}
