@@ -33,7 +33,7 @@ pub fn Computer.steps(self, task: Task) -> List<Step> uses nothing {
     (:withdraw_offers, :proposing) if is_among_computers => @withdrawals()
     (:buy_noes, :proposing) if is_among_computers => @bids_for_noes(@computers)
     (:sell_yes, :proposing) if is_among_computers => @sale()
-    (:propose, :proposing) if is_awaited => [:propose(Planner(@view, @signed()).proposal())]
+    (:propose, :proposing) if is_awaited => [:propose(@proposal())]
     (:vote, :voting(split)) if is_awaited => [:vote(@ballot(split))]
     (:begin_round, :bargaining) if is_awaited => @offers_to_people() + [:ready]
     else => []
@@ -55,6 +55,20 @@ pub proof fn has_a_legal_move(playing: Game, seat: Seat, player: Computer, task:
 
 fn Computer.unanswered(self) -> Deal? {
   @view.deals.first_where(deal => not deal.is_signed() and deal.offer.taker == @view.seat)
+}
+
+fn Computer.proposal(self) -> Split {
+  claim result.is_complete(@view.lost)
+
+  // It never proposes a split that gains it nothing, if another would gain it something.
+  claim every other: Split {
+    if other.is_complete(@view.lost)
+        and @score(Outcome { author: @view.seat, split: other }) > @score(Outcome {}) {
+      @score(Outcome { author: @view.seat, split: result }) > @score(Outcome {})
+    }
+  }
+
+  Planner(@view, @signed()).proposal()
 }
 
 fn Computer.ballot(self, split: Split) -> Vote {

@@ -1,5 +1,5 @@
 import random
-import ./loot { Values }
+import ./loot { Values, Vote }
 import ./payment { Condition, Payment }
 import ./promise { Promise }
 
@@ -68,6 +68,21 @@ fn random_backing(edit rng: random.Rng) -> Backing {
   }
 }
 
+fn all_splits(view: View) -> List<Split> {
+  left = 7 - view.lost.size
+  List.filled_by(5.pow(left), code => {
+    var split = Split {}
+    for at in 0..left { split.owners[at] = code / 5.pow(at) % 5 }
+    split
+  })
+}
+
+fn gain_by(view: View, ledger: Ledger, split: Split) -> Int {
+  split.share(view.seat).sum(jewel => view.values.of(jewel))
+    + ledger.net(Outcome { author: view.seat, split })
+    - ledger.net(Outcome {})
+}
+
 test "it finds the best split that's sure to pass, as trying every split would" (seed: Int) {
   var rng = random.new(seed)
   view = view_of(1)
@@ -78,16 +93,12 @@ test "it finds the best split that's sure to pass, as trying every split would" 
   }
 
   var gains = Map<Split, Int>()
-  for code in 0..5.pow(6) {
-    var split = Split {}
-    for at in 0..6 { split.owners[at] = code / 5.pow(at) % 5 }
+  for split in all_splits(view) {
     bound = seats.count(
       seat => ledger.votes.any(each => each.voter == seat and each.promise.is_due(1, split))
     )
     if bound < 2 { continue }
-    gains[split] = split.share(1).sum(jewel => view.values.of(jewel))
-      + ledger.net(Outcome { author: 1, split })
-      - ledger.net(Outcome {})
+    gains[split] = gain_by(view, ledger, split)
   }
 
   planner = Planner(view, ledger)
@@ -95,4 +106,43 @@ test "it finds the best split that's sure to pass, as trying every split would" 
   expect (found is none) == gains.is_empty()
   if found is some(split) { expect gains.get(split) == gains.values().max() }
   expect planner.proposal().is_complete(view.lost)
+}
+
+// A vote on this thief's proposal, whose condition mostly gives jewels to `owner`.
+fn random_vote(edit rng: random.Rng, view: View, vote: Vote, owner: Seat) -> Promise {
+  var gifts = Split {}
+  for jewel in rng.sample(Jewel.all[..7 - view.lost.size], rng.below(8)) {
+    gifts.owners[Int(jewel)] = if rng.chance(0.9) { owner } else { seats[rng.below(5)] }
+  }
+
+  Promise { author: view.seat, vote, gifts, is_unless: rng.chance(0.2) }
+}
+
+test "in any round, and whatever its deals, its proposal gains it something if any would" (
+  seed: Int,
+) {
+  var rng = random.new(seed)
+  for author in seats {
+    view = view_of(author)
+    var ledger = Ledger {
+      income: List.filled_by(rng.below(3), _ => random_payment(edit rng)),
+      debts: List.filled_by(rng.below(3), _ => random_payment(edit rng)),
+      own_votes: List.filled_by(rng.below(2), _ => random_vote(edit rng, view, :no, author)),
+    }
+
+    for voter in seats[author + 1..] {
+      if rng.chance(0.5) { continue }
+      ledger.votes.push(Backing { voter, promise: random_vote(edit rng, view, :yes, voter) })
+    }
+
+    // It's paid more and more if its proposal fails, until no split is worth passing.
+    var best = all_splits(view).map(split => gain_by(view, ledger, split)).max()
+      else panic("there's a split")
+    failing = Condition { question: :author, answer: author, is_unless: true }
+    while best > 0 {
+      expect gain_by(view, ledger, Planner(view, ledger).proposal()) > 0
+      ledger.income.push(Payment { coins: 3, condition: failing })
+      best -= 3
+    }
+  }
 }
