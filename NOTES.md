@@ -18,6 +18,7 @@ None.
 12. Nobody waits for a computer: it always has a legal move, and its dealing always ends, however many deals there are.
 13. A seat is handed to a computer only when its own thief asks, and is never handed back.
 14. A line with words after `auto`, `quit`, `start` or `ready` changes nothing in a hideout or a game.
+15. A computer never proposes a split that gains it nothing, if another would gain it something.
 
 ## Other rules
 - Each thief has one vote, so a rejected author can't vote again. They can still deal, and be given jewels. A proposal needs more than half of the votes that are left, so a tie rejects it.

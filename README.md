@@ -60,7 +60,7 @@ A computer has a person's coins, values and limits, and knows only what a person
 - **Buying.** As the author it pays up to 25% for a yes that it needs, in jewels and coins, or 40% once the bargaining is over. If its turn is next, it pays 11 to 15% for each no that it needs.
 - **Offering.** As a round begins, it offers its yes to a person who is the author, for its price and another 10% of the loot, so haggling pays. As the author, it offers each voting person a pair of its cheapest jewels for a yes. If its turn is next, it bids for noes.
 - **Among themselves.** When the bargaining ends on a computer's turn, the computers withdraw their open offers. The next to propose bids for the others' noes, and then each that's free offers the author its yes. On a person's turn they don't deal with each other.
-- **Proposing.** It finds the best split that its deals make sure of passing. It takes a chance instead if there's none, or if that looks far better, by giving two cheap jewels to each unbound voter that it needs.
+- **Proposing.** It finds the best split that its deals make sure of passing. It takes a chance instead if there's none, or if that looks far better, by giving two cheap jewels to each unbound voter that it needs. If any split would leave it better off than losing all the loot, it proposes one that does, even if that leaves those voters one jewel each, or none.
 - **Voting.** Unbound, it votes yes on its own proposal, and on another's only if that gains it its usual price for a yes, compared with losing all the loot.
 
 A computer that takes over a seat keeps its thief's deals, even those that it would have refused. If they promised a no on their own proposal, it looks for jewels that get it out of that, or else for one more voter, and may miss the best split.
@@ -70,7 +70,7 @@ Each row is 1,000 games of one player and four computers, in percent, with a sha
 
 | The player | Wins | Won by 1st to propose | 2nd | 3rd | 4th | 5th | Past round 1 |
 |-|-:|-:|-:|-:|-:|-:|-:|
-| Plain | 24.3 | 25.2 | 18.8 | 25.5 | 14.0 | 16.6 | 38.0 |
+| Plain | 24.3 | 25.2 | 18.8 | 25.4 | 14.1 | 16.6 | 38.0 |
 | No deals, and proposes to keep everything | 4.7 | 10.2 | 4.8 | 22.4 | 25.9 | 36.7 | 77.2 |
 | No deals, and gives two jewels to each voter needed | 11.7 | 12.6 | 5.5 | 25.8 | 23.6 | 32.5 | 74.8 |
 

@@ -9,7 +9,7 @@ import ./loot { Jewel, Outcome, Seat, Split, jewel_count, seats, thief_count }
 import ./promise { Promise }
 
 // How many jewels go to a voter who has promised nothing, but whose yes is needed.
-const sweetener = 2
+const full_sweetener = 2
 
 // Jewels that bind a voter to a yes, and the points that the author gives up for that.
 // `wanted` and `barred` have a bit for each jewel's owner, since there can be 960,000 pairs to try.
@@ -33,6 +33,7 @@ pub fn Planner.new(view: View, ledger: Ledger) -> Planner {
   bare = ledger.net(Outcome { author })
   var points = [[0; thief_count]; jewel_count], favorites = [author; jewel_count]
   for at, jewel in Jewel.all {
+    if view.lost.has(jewel) { continue }
     for owner in seats {
       points[at][owner] = ledger.net(Outcome { author, split: gifts_to(owner, [jewel]) }) - bare
     }
@@ -174,7 +175,7 @@ type Gamble { gifts: Split, expected: F64 }
 
 // Makes up a majority with voters who have promised nothing. Those whose own turns are furthest off
 // have the least reason to refuse, so they're the ones who get a sweetener.
-fn Planner.gamble(self, coalition: Coalition) -> Gamble {
+fn Planner.gamble(self, coalition: Coalition, sweetener: Size) -> Gamble {
   freed = @free_own_vote(coalition.gifts)
   missing = votes_needed(@author) - coalition.voters.size + if freed is none { 1 } else { 0 }
   unbound = seats[@author + 1..].filter(voter => not coalition.voters.has(voter))
@@ -198,9 +199,20 @@ fn Planner.gamble(self, coalition: Coalition) -> Gamble {
 pub fn Planner.proposal(self) -> Split {
   claim result.is_complete(@lost)
 
-  gambles = @coalitions().map(coalition => @gamble(coalition))
-  best = gambles.max_by(gamble => gamble.expected) else panic("a coalition may be empty")
-  @complete(best.gifts)
+  @complete(@best_gifts())
+}
+
+// If the sweeteners would leave the author nothing to gain, it makes them smaller, or gives none.
+fn Planner.best_gifts(self) -> Split {
+  coalitions = @coalitions()
+  can_gain = @gain(Split {}) > 0
+  for sweetener in reverse 1..=full_sweetener {
+    gambles = coalitions.map(coalition => @gamble(coalition, sweetener))
+    best = gambles.max_by(gamble => gamble.expected) else panic("a coalition may be empty")
+    if @gain(best.gifts) > 0 or not can_gain { return best.gifts }
+  }
+
+  Split {}
 }
 
 // What the author gains by passing, if each vote that's still missing costs the going rate.

@@ -47,6 +47,13 @@ test "it takes a chance rather than give everything away" {
   expect first_proposal(votes) == [0, 0, 0, 0, 4, 4, 1]
 }
 
+test "it gives an unbound voter fewer jewels, if two would leave it nothing to gain" {
+  (coins, share) = each((51, 2), (52, 1), (67, 1), (68, 0))
+  failing = Condition { question: :author, answer: 3, is_unless: true }
+  ledger = Ledger { income: List.filled(coins, Payment { coins: 1, condition: failing }) }
+  expect Planner(view_of(3), ledger).proposal().share(4).size == share
+}
+
 fn random_payment(edit rng: random.Rng) -> Payment {
   question: payment.Question = if rng.chance(0.2) {
     :author

@@ -622,7 +622,7 @@ test "over 1,000 games, the computers give a plain player a good game" {
 
   // README.md has these rows, so change it too.
   expect [plain.line(), miser.line(), sharer.line()] == [
-    "24.3 | 25.2 | 18.8 | 25.5 | 14.0 | 16.6 | 38.0",
+    "24.3 | 25.2 | 18.8 | 25.4 | 14.1 | 16.6 | 38.0",
     "4.7 | 10.2 | 4.8 | 22.4 | 25.9 | 36.7 | 77.2",
     "11.7 | 12.6 | 5.5 | 25.8 | 23.6 | 32.5 | 74.8",
   ]
