@@ -854,3 +854,11 @@ test "a computer that's offered a yes for all the loot that's left keeps some" {
     expect worth_to(den.view(author), kept) > coins
   }
 }
+
+test "a computer's limit for a yes covers a price that's split in two" {
+  var den = Den.after_auto("ann")
+  yes = "if yours passes, i vote yes on yours"
+  expect not den.offer("bob", "ann", "you pay 15, you pay 15 {yes} if i get sapphire")
+  expect not den.offer("bob", "ann", "you pay 13, you pay 13 {yes}")
+  expect den.offer("bob", "ann", "you pay 12, you pay 13 {yes}")
+}
