@@ -862,3 +862,45 @@ test "a computer's limit for a yes covers a price that's split in two" {
   expect not den.offer("bob", "ann", "you pay 13, you pay 13 {yes}")
   expect den.offer("bob", "ann", "you pay 12, you pay 13 {yes}")
 }
+
+test "however the price of a yes is split, a computer pays it just if it's within its limit" (
+  seed: Int,
+) {
+  var rng = random.new(seed)
+  for round, author in ["ann", "bob", "cat", "dan"] {
+    var den = Den.after_auto(author, rng.sample(Jewel.all, round))
+    is_late = rng.chance(0.5)
+    left = cheapest_first(den.view(author))
+    limit = (worth_to(den.view(author), left) * if is_late { 40 } else { 25 }).ceil_div(100)
+    for _ in 0..10 {
+      jewels = rng.sample(left, rng.below(3))
+      conditions = ["", "if yours passes", "unless mine passes"].map(each => "{each}")
+        + jewels.map(jewel => "if i get {jewel.name}")
+      wanted = if jewels.is_empty() {
+        ""
+      } else {
+        "if i get {jewels.map(each => each.name).join(" ")}"
+      }
+
+      var terms = "i vote yes on yours {wanted}", coins = 0
+      for _ in 0..rng.between(1, 3) {
+        amount = rng.between(4, 10)
+        terms.add(", you pay {amount} {conditions[rng.below(conditions.size)]}")
+        coins += amount
+      }
+
+      if rng.chance(0.3) {
+        terms.add(", i pay 3")
+        coins -= 3
+      }
+
+      // Only another computer can make it an offer after the bargaining, so this asks it directly.
+      var gang = copy den.gang
+      _ = gang.play(4, :act(:offer(author, terms)), Clock.monotonic())
+      var buyer = gang.computer_in(round)
+      if is_late { buyer.view.stage = :proposing }
+      is_signed = buyer.steps(:answer_offer).last() is some(:sign(_, _))
+      expect is_signed == (worth_to(buyer.view, jewels) + coins <= limit)
+    }
+  }
+}
