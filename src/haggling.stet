@@ -82,8 +82,16 @@ fn Computer.sure_gain(self, promise: Promise, terms: Ledger) -> Int {
     }
   }
 
-  known = if promise.is_unless { Split {} } else { promise.gifts }
-  @worth_of_share(known) + terms.least(Outcome { author: promise.author, split: known })
+  known = passing_with(promise)
+  @worth_of_share(known.split) + terms.least(known)
+}
+
+// All that's known of the ending, if this vote falls due and the proposal passes.
+fn passing_with(promise: Promise) -> Outcome {
+  Outcome {
+    author: promise.author,
+    split: if promise.is_unless { Split {} } else { promise.gifts },
+  }
 }
 
 // It risks no more coins than the votes that it gets are worth, so it can't be lured into a bet.
@@ -95,7 +103,10 @@ fn Computer.would_pay(self, terms: Ledger) -> Bool {
 
   before = @prospect(Ledger {})
   worth = @prospect(Ledger { votes: terms.votes }) - before
-  @endings()[1..].all(ending => terms.least(ending) + worth >= 0) and @prospect(terms) >= before
+  yeses = terms.votes.filter(each => each.promise.author == @view.seat)
+  (yeses.map(each => passing_with(each.promise)) + @endings()[1..]).all(
+    ending => terms.least(ending) + worth >= 0
+  ) and @prospect(terms) + terms.net(Outcome {}) >= before
 }
 
 // What it expects of its own proposal, with these terms signed too.
