@@ -904,3 +904,31 @@ test "however the price of a yes is split, a computer pays it just if it's withi
     }
   }
 }
+
+test "a computer takes no bet on its own proposal, even with a yes that it would never use" {
+  var den = Den.after_auto("ann")
+  expect not den.offer(
+    "bob",
+    "ann",
+    "i pay 1, you pay 29 if yours passes, i pay 29 if you get topaz",
+  )
+  bet = "you pay 20 if yours passes, i pay 20 if you get topaz"
+  expect not den.offer("bob", "ann", "{bet}, i vote yes on yours if i get {everything}")
+}
+
+test "a computer pays nothing for a yes on a proposal that can't pass, or can't gain it anything" {
+  var den = Den(five_people)
+  while den.view("dan").author < 3 { den.time_out() }
+  (terms, is_usable) = each(
+    ("i pay 1", true),
+    ("you vote no on yours", false),
+    ("i pay 30 unless yours passes", false),
+  )
+  for name in ["ann", "bob", "cat"] {
+    den.all_send(name, "offer dan {terms}")
+    den.all_send("dan", "sign {name} 1")
+  }
+
+  den.all_send("dan", "auto")
+  expect den.offer("eve", "dan", "you pay 1, i vote yes on yours") == is_usable
+}
