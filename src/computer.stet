@@ -23,6 +23,19 @@ pub data Computer { view: View, mood: Mood, computers: List<Seat> }
 
 // The steps that a task calls for now, which are often none.
 pub fn Computer.steps(self, task: Task) -> List<Step> uses nothing {
+  // It agrees to a deal by offering it or by signing it.
+  claim every step in result {
+    if step is :offer(_, given, asked) { @risks_only_its_price(given, asked) }
+  }
+
+  claim every step in result {
+    if step is :sign(maker, number) and maker != @view.seat {
+      @unanswered() is some(deal)
+        and (deal.offer.maker, deal.number) == (maker, number)
+        and @risks_only_its_price(deal.offer.asked, deal.offer.given)
+    }
+  }
+
   is_awaited = @view.awaited.has(@view.seat)
 
   // A person who is the author can deal until they propose, so the computers leave the votes to

@@ -7,6 +7,7 @@ fn Computer.answer(self, deal: Deal) -> List<Step> {
   claim result == [:drop(deal.offer.maker, deal.number)] or result.last() == signing
   claim if result.last() == signing and deal.offer.maker != @view.seat {
     @is_paid_for_yeses(deal.offer.asked, deal.offer.given)
+      and @risks_only_its_price(deal.offer.asked, deal.offer.given)
   }
 
   Deal { offer, number, .. } = deal
@@ -26,6 +27,26 @@ spec fn Computer.is_paid_for_yeses(self, own: Pledge, theirs: Pledge) -> Bool {
       5 * (@points(split) + coins) >= @points_left()
     }
   }
+}
+
+// However the game ends, this deal loses it no more coins than its price for the votes that it
+// gets, rounded up to a whole coin.
+spec fn Computer.risks_only_its_price(self, own: Pledge, theirs: Pledge) -> Bool {
+  every outcome: Outcome {
+    if outcome == Outcome {} or (outcome.author is some(author) and author >= @view.author) {
+      100 * (own.cost(outcome) - theirs.cost(outcome) - 1) < @price_in_hundredths(theirs.promises)
+    }
+  }
+}
+
+spec fn Computer.price_in_hundredths(self, votes: [Promise]) -> Int {
+  has_yes = any each in votes { each.author == @view.author and each.vote == :yes }
+  if @view.seat == @view.author and has_yes {
+    return if @view.stage is :bargaining { 25 * @points_left() } else { 40 * @points_left() }
+  }
+
+  has_no = votes.has(Promise { author: @view.author, vote: :no })
+  if @view.seat == @view.author + 1 and has_no { 15 * @points_left() } else { 0 }
 }
 
 spec fn Computer.points(self, split: Split) -> Int {

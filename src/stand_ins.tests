@@ -4,6 +4,7 @@ import ./deals { Deal, Pledge }
 import ./game { View }
 import ./loot { Jewel, Outcome, Split, Values }
 import ./payment { Condition, Payment, Question }
+import ./plan
 import ./promise { Promise }
 import ./reckoning { Ending }
 
@@ -931,4 +932,42 @@ test "a computer pays nothing for a yes on a proposal that can't pass, or can't 
 
   den.all_send("dan", "auto")
   expect den.offer("eve", "dan", "you pay 1, i vote yes on yours") == is_usable
+}
+
+// A payment that's certain, or else depends on the topaz, or on ann's or bob's proposal.
+fn random_stake(edit rng: random.Rng) -> Payment {
+  question: Question = if rng.chance(0.5) { :author } else { :owner(:topaz) }
+  condition = Condition { question, answer: rng.below(2), is_unless: rng.chance(0.3) }
+  Payment { coins: rng.between(1, 15), condition: if rng.chance(0.8) { condition } else { none } }
+}
+
+test "with no vote that it can use, a computer signs nothing that could lose it a coin" (
+  seed: Int,
+) {
+  var rng = random.new(seed)
+  den = Den.after_auto("ann")
+  useless = [
+    Promise {
+      author: 0,
+      vote: :yes,
+      gifts: plan.gifts_to(1, [:diamond, Jewel.all[rng.between(1, 6)]]),
+    },
+    Promise { author: 1, vote: :yes },
+    Promise { author: 1, vote: :no },
+  ]
+  endings = [Outcome {}] + seats.flat_map(author => {
+    seats.map(owner => Outcome { author, split: plan.gifts_to(owner, [:topaz]) })
+  })
+
+  for _ in 0..50 {
+    payments = List.filled_by(2, _ => random_stake(edit rng))
+    given = Pledge { payments, promises: rng.sample(useless, rng.below(2)) }
+    asked = Pledge { payments: [random_stake(edit rng)] }
+    var trial = copy den
+    letters = trial.gang.take_step(1, :offer(0, given, asked), Clock.monotonic())
+    trial.follow_up(letters)
+    expect if trial.view("bob").deals.any(deal => deal.is_signed()) {
+      endings.all(ending => given.cost(ending) >= asked.cost(ending))
+    }
+  }
 }
