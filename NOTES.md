@@ -19,6 +19,7 @@ None.
 13. A seat is handed to a computer only when its own thief asks, and is never handed back.
 14. A line with words after `auto`, `quit`, `start` or `ready` changes nothing in a hideout or a game.
 15. A computer never proposes a split that gains it nothing, if another would gain it something.
+16. However the game ends, no deal that a computer itself agreed to loses it more coins than its price for the votes that the deal brings it.
 
 ## Other rules
 - Each thief has one vote, so a rejected author can't vote again. They can still deal, and be given jewels. A proposal needs more than half of the votes that are left, so a tie rejects it.

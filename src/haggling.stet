@@ -119,21 +119,31 @@ fn passing_with(promise: Promise) -> Outcome {
 fn Computer.would_pay(self, terms: Ledger) -> Bool {
   if not @is_author() {
     worth = if terms.votes.any(each => @would_buy_no(each)) { @bid_for_no() } else { 0 }
-    return @endings().all(ending => terms.least(ending) + worth >= 0)
+    return terms.loses_at_most(worth, @endings())
   }
 
-  before = @prospect(Ledger {})
-  worth = @prospect(Ledger { votes: terms.votes }) - before
-  yeses = terms.votes.filter(each => each.promise.author == @view.seat)
-  (yeses.map(each => passing_with(each.promise)) + @endings()[1..]).all(
-    ending => terms.least(ending) + worth >= 0
-  ) and @prospect(terms) + terms.net(Outcome {}) >= before
+  terms.loses_at_most(0, @endings())
+    or (terms.loses_at_most(@limit_for_yes(), @endings()) and @would_buy_yes(terms))
 }
 
-// What it expects of its own proposal, with these terms signed too.
-fn Computer.prospect(self, terms: Ledger) -> Int {
-  going_rate = @share_of_loot(if @view.stage is :bargaining { 25 } else { 40 })
-  Planner(@view, @signed().plus(terms)).prospect(going_rate)
+// The coins have to fit in what a yes is worth after its jewels, both when it falls due and when
+// the proposal fails.
+fn Computer.would_buy_yes(self, terms: Ledger) -> Bool {
+  yeses =
+    terms.votes.filter(each => each.promise.author == @view.seat and each.promise.vote == :yes)
+  if yeses.is_empty() { return false }
+  worth = @prospect(yeses) - @prospect([])
+  endings = yeses.map(each => passing_with(each.promise)) + @endings()[1..]
+  worth > 0 and terms.loses_at_most(worth, endings)
+}
+
+fn Computer.limit_for_yes(self) -> Int {
+  @share_of_loot(if @view.stage is :bargaining { 25 } else { 40 })
+}
+
+// What it expects of its own proposal, with these votes promised too.
+fn Computer.prospect(self, votes: [Backing]) -> Int {
+  Planner(@view, @signed().plus(Ledger { votes })).prospect(@limit_for_yes())
 }
 
 // The least gain for which it backs this thief's proposal.

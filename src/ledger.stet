@@ -60,3 +60,8 @@ pub fn Ledger.least(self, known: Outcome) -> Int {
   @income.sum(each => if each.is_settled_by(known) { each.cost(known) } else { 0 })
     - @debts.sum(each => if each.is_settled_by(known) { each.cost(known) } else { each.coins })
 }
+
+// The jewels that an ending leaves out may go to anyone.
+pub fn Ledger.loses_at_most(self, coins: Int, endings: [Outcome]) -> Bool {
+  endings.all(ending => @least(ending) + coins >= 0)
+}

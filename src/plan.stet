@@ -215,9 +215,11 @@ fn Planner.best_gifts(self) -> Split {
   Split {}
 }
 
-// What the author gains by passing, if each vote that's still missing costs the going rate.
+// What the author gains by passing, if each vote that's still missing costs the going rate. Votes
+// are no use if the proposal couldn't pass with them, or would gain nothing.
 pub fn Planner.prospect(self, going_rate: Int) -> Int {
   @coalitions()
+      .filter(each => each.voters.is_empty() or @gamble(each, sweetener: 0).expected > 0.0)
       .map(each => @gain(each.gifts) - going_rate * (votes_needed(@author) - each.voters.size))
       .max()
     else panic("a coalition may be empty")

@@ -915,6 +915,11 @@ test "a computer takes no bet on its own proposal, even with a yes that it would
   )
   bet = "you pay 20 if yours passes, i pay 20 if you get topaz"
   expect not den.offer("bob", "ann", "{bet}, i vote yes on yours if i get {everything}")
+  expect not den.offer("bob", "ann", "{bet}, i vote yes on yours if i get diamond")
+
+  // This costs only 14 if bob gets the topaz, but 30 if it passes without him.
+  rebate = "you pay 30 if yours passes, i pay 20 if i get topaz"
+  expect not den.offer("bob", "ann", "{rebate}, i vote yes on yours if i get topaz")
 }
 
 test "a computer pays nothing for a yes on a proposal that can't pass, or can't gain it anything" {
