@@ -976,3 +976,20 @@ test "with no vote that it can use, a computer signs nothing that could lose it 
     }
   }
 }
+
+test "a computer that has sold its cheap jewels still uses them for votes, and keeps its dearest" {
+  var den = Den.after_auto("ann")
+  expect den.offer(
+    "bob",
+    "ann",
+    "i pay 5 if i get topaz, i pay 8 if i get ruby, i pay 10 if i get sapphire",
+  )
+  expect den.await_proposal().share(0) == [:diamond, :emerald, :opal]
+}
+
+test "a computer doesn't use a jewel for a vote if it's paid far more for it" {
+  var den = Den.after_auto("ann")
+  expect den.offer("bob", "ann", "i pay 30 if i get topaz")
+  split = den.await_proposal()
+  expect split.share(1) == [:topaz] and split.share(0) == [:diamond, :opal]
+}
