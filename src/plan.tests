@@ -153,3 +153,18 @@ test "in any round, and whatever its deals, its proposal gains it something if a
     }
   }
 }
+
+test "it gives unbound voters the jewels that cost it least, as trying every split would" (
+  seed: Int,
+) {
+  var rng = random.new(seed)
+  (author, courted) = each((1, seats[3..]), (2, seats[4..]), (3, seats[4..]))
+  view = view_of(author)
+  ledger = Ledger { income: List.filled_by(rng.below(12), _ => random_payment(edit rng)) }
+  choices = all_splits(view).filter(split => courted.all(voter => split.share(voter).size >= 2))
+  best = choices.map(split => gain_by(view, ledger, split)).max() else panic("there's a split")
+  proposal = Planner(view, ledger).proposal()
+  expect if best > 0 {
+    choices.has(proposal) and gain_by(view, ledger, proposal) == best
+  }
+}
