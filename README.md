@@ -60,7 +60,7 @@ A computer has a person's coins, values and limits, and knows only what a person
 - **Buying.** As the author it pays up to 25% for a yes that it needs, or 40% once the bargaining is over. Where a deal makes it pay coins for a yes, that limit covers the jewels and all the net coins together. It signs a yes that asks only for jewels, however many, since it needn't give them. If its turn is next, it pays 11 to 15% for each no that it needs.
 - **Offering.** As a round begins, it offers its yes to a person who is the author, for its price and another 10% of the loot, so haggling pays. As the author, it offers each voting person a pair of its cheapest jewels for a yes. If its turn is next, it bids for noes.
 - **Among themselves.** When the bargaining ends on a computer's turn, the computers withdraw their open offers. The next to propose bids for the others' noes, and then each that's free offers the author its yes. On a person's turn they don't deal with each other.
-- **Proposing.** It finds the best split that its deals make sure of passing. It takes a chance instead if there's none, or if that looks far better, by giving two cheap jewels to each unbound voter that it needs. If any split would leave it better off than losing all the loot, it proposes one that does, even if that leaves those voters one jewel each, or none.
+- **Proposing.** It finds the best split that its deals make sure of passing. It takes a chance instead if there's none, or if that looks far better, by giving two jewels to each unbound voter that it needs. It picks those that cost it least, counting the coins that it would forgo. If any split would leave it better off than losing all the loot, it proposes one that does, even if that leaves the unbound voters one jewel each, or none.
 - **Voting.** Unbound, it votes yes on its own proposal, and on another's only if that gains it its usual price for a yes, compared with losing all the loot.
 
 A computer that takes over a seat keeps its thief's deals, even those that it would have refused. If they promised a no on their own proposal, it looks for jewels that get it out of that, or else for one more voter, and may miss the best split.

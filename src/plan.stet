@@ -179,21 +179,27 @@ fn Planner.gamble(self, coalition: Coalition, sweetener: Size) -> Gamble {
   freed = @free_own_vote(coalition.gifts)
   missing = votes_needed(@author) - coalition.voters.size + if freed is none { 1 } else { 0 }
   unbound = seats[@author + 1..].filter(voter => not coalition.voters.has(voter))
-  var gifts = freed else coalition.gifts
+  var choices: List<Split> = [freed else coalition.gifts]
   var chance = if missing <= unbound.size { 1.0 } else { 0.0 }
   for voter in unbound.last_items(missing) {
-    split = @complete(gifts)
-    spare = split.share(@author)
-      .filter(jewel => gifts.owner(jewel) is none)
-      .sorted_by(jewel => @cost(gifts_to(voter, [jewel])))
-    for jewel in (split.share(voter) + spare).first_items(sweetener) {
-      gifts.owners[Int(jewel)] = voter
+    for count in 1..=sweetener {
+      choices = choices.flat_map(gifts => @ways_to_top_up(gifts, voter, count))
     }
 
     chance *= if voter == @author + 1 { 0.05 } else { 0.25 }
   }
 
+  // The sweeteners are chosen together, since one voter may be paying for the other's cheapest.
+  gifts = choices.max_by(choice => @gain(choice)) else panic("there's always a choice")
   Gamble { gifts, expected: chance * F64(@gain(gifts)) }
+}
+
+// Each way to give the voter one more jewel, cheapest first, unless they already have `count` or
+// there's none to spare.
+fn Planner.ways_to_top_up(self, gifts: Split, voter: Seat, count: Int) -> List<Split> {
+  spare = Jewel.all.filter(jewel => gifts.owner(jewel) is none and not @lost.has(jewel))
+  if spare.is_empty() or gifts.share(voter).size >= count { return [gifts] }
+  spare.map(jewel => merge(gifts, gifts_to(voter, [jewel]))).sorted_by(way => @cost(way))
 }
 
 pub fn Planner.proposal(self) -> Split {

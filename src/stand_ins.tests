@@ -180,9 +180,19 @@ test "a computer's no can be bought" {
 }
 
 test "a jewel in a computer's proposal can be bought, for more than it's worth" {
-  var den = Den("crow ann jay magpie raven", any_moods())
-  expect den.offer("ann", "crow", "i pay {each(5, 30)} if i get opal")
-  expect den.send("ann", "ready").contains("\n  ann: opal (worth")
+  var den = Den("crow ann bob cat raven", any_moods())
+  den.all_send("bob cat", "offer crow i vote yes on yours")
+  coins = each(4, 5, 30)
+  expect den.offer("ann", "crow", "i pay {coins} if i get opal")
+  expect den.await_proposal().owner(:opal) == if coins > 4 { 1 } else { 0 }
+}
+
+test "a jewel that's bought cheaply goes to an unbound voter instead, if one is needed" {
+  (mood, voter) = each((u8(0), "raven"), (u8(255), "magpie"))
+  var den = Den("crow ann jay magpie raven", [mood; mood_count])
+  (coins, line) = each((5, "{voter}: opal, pearl\n"), (30, "ann: opal (worth"))
+  expect den.offer("ann", "crow", "i pay {coins} if i get opal")
+  expect den.send("ann", "ready").contains("\n  {line}")
 }
 
 test "a computer pays for a yes on its own proposal, but not too much, and not twice" {
