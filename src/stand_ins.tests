@@ -1003,3 +1003,15 @@ test "a computer doesn't use a jewel for a vote if it's paid far more for it" {
   split = den.await_proposal()
   expect split.share(1) == [:topaz] and split.share(0) == [:diamond, :opal]
 }
+
+const no_such_offer = "Error: There's no such offer open to you. Type deals to list them.\n"
+
+test "a computer that's offered a no for less than its bid withdraws the bid, and signs" {
+  var den = Den.after_auto("bob")
+  den.skip_news()
+  price = each("you pay 5 unless ann's passes, ", "")
+  heard = den.send("eve", "offer bob {price}i vote no on ann's")
+  expect heard.contains("\nDropped by bob (bob 1).\nSigned (bob 2): ")
+  expect den.send("eve", "sign bob 1") == no_such_offer
+  expect den.send("dan", "sign bob 1").starts_with("Signed (bob 1): ")
+}
