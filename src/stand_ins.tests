@@ -1015,3 +1015,29 @@ test "a computer that's offered a no for less than its bid withdraws the bid, an
   expect den.send("eve", "sign bob 1") == no_such_offer
   expect den.send("dan", "sign bob 1").starts_with("Signed (bob 1): ")
 }
+
+test "a computer signs a no at any price up to its open bid, and never pays for it twice" (
+  seed: Int,
+) {
+  var rng = random.new(seed)
+  (round, order, author) =
+    each((0, "ann crow bob cat dan", "ann"), (1, "ann bob crow cat dan", "bob"))
+  var den = Den(order, rng.bytes(mood_count))
+  while den.view("ann").author < round { den.time_out() }
+  no = Promise { author: round, vote: :no }
+  for name in rng.sample(den.gang.names()[round + 2..], 3) {
+    bid = den.view(name).deals.first_where(deal => not deal.is_signed())
+    coins = rng.between(-2, 15)
+    condition = if rng.chance(0.5) { "unless {author}'s passes" } else { "" }
+    var terms = "i vote no on {author}'s"
+    if coins < 0 { terms.add(", i pay {-coins}") }
+    if coins > 0 { terms.add(", you pay {coins} {condition}") }
+    is_signed = den.offer(name, "crow", terms)
+    if bid is some(deal) {
+      expect is_signed == (coins <= deal.offer.given.cost(Outcome {}))
+      expect (den.send(name, "sign crow {deal.number}") == no_such_offer) == is_signed
+      expect den.view(name).deals.count(each => pledge_by(den.seat(name), each).promises.has(no))
+        == 1
+    }
+  }
+}
