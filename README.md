@@ -57,7 +57,7 @@ A computer has a person's coins, values and limits, and knows only what a person
 | A jewel in its proposal | More than the jewel is worth to it, as in `offer crow i pay 10 if i get opal`, unless it needs that jewel to buy a vote |
 
 - **Signing.** It signs any offer that only pays it. For a vote, it counts just the jewels that the vote's condition gives it and the payments that are certain, less any that it might have to make. If the vote would cost it coins under other deals, it adds those to the price. It takes no bets: it drops any deal that could lose it coins and brings no vote that it can use. It signs nothing with a no on its own proposal.
-- **Buying.** As the author it pays up to 25% for a yes that it needs, or 40% once the bargaining is over. Where a deal makes it pay coins for a yes, that limit covers the jewels and all the net coins together. It signs a yes that asks only for jewels, however many, since it needn't give them. If its turn is next, it pays 11 to 15% for each no that it needs.
+- **Buying.** As the author it pays up to 25% for a yes that it needs, or 40% once the bargaining is over. Where a deal makes it pay coins for a yes, that limit covers the jewels and all the net coins together. It signs a yes that asks only for jewels, however many, since it needn't give them. If its turn is next, it pays 11 to 15% for each no that it needs. Offered a no that it's bidding for, at that price or less, it withdraws the bid and signs.
 - **Offering.** As a round begins, it offers its yes to a person who is the author, for its price and another 10% of the loot, so haggling pays. As the author, it offers each voting person a pair of its cheapest jewels for a yes. If its turn is next, it bids for noes.
 - **Among themselves.** When the bargaining ends on a computer's turn, the computers withdraw their open offers. The next to propose bids for the others' noes, and then each that's free offers the author its yes. On a person's turn they don't deal with each other.
 - **Proposing.** It finds the best split that its deals make sure of passing. It takes a chance instead if there's none, or if that looks far better, by giving two jewels to each unbound voter that it needs. It picks those that cost it least, counting the coins that it would forgo. If any split would leave it better off than losing all the loot, it proposes one that does, even if that leaves the unbound voters one jewel each, or none.

@@ -13,9 +13,14 @@ fn Computer.answer(self, deal: Deal) -> List<Step> {
   Deal { offer, number, .. } = deal
   if not @wants(offer) { return [:drop(offer.maker, number)] }
   outlook = Outlook { lost: @view.lost, at_stake: @view.at_stake }
-  blockers =
-    deals.offers_blocking(offer, @view.deals, outlook) else return [:drop(offer.maker, number)]
-  blockers.map(own => Step.drop(own.offer.taker, own.number)) + [:sign(offer.maker, number)]
+
+  // A voter who still had its bid could sign that too, and be paid twice.
+  sells_no = offer.given.promises.has(@plain_no())
+  bids = if sells_no { @open_bids_to(offer.maker) } else { [] }
+  rest = @view.deals.filter(each => not bids.has(each))
+  blockers = deals.offers_blocking(offer, rest, outlook) else return [:drop(offer.maker, number)]
+  (bids + blockers).map(own => Step.drop(own.offer.taker, own.number))
+    + [:sign(offer.maker, number)]
 }
 
 // If one of its yeses falls due on another's proposal, and that passes, its jewels and this deal's
@@ -175,12 +180,18 @@ fn Computer.interest_in(self, author: Seat) -> Int {
 fn Computer.bid_for_no(self) -> Int { @share_of_loot(@by_mood(11, 15)) }
 
 fn Computer.would_buy_no(self, vote: Backing) -> Bool {
-  // A voter who still has its bid could sign that too, and be paid twice.
-  has_bid = @view.deals.any(deal => not deal.is_signed() and deal.offer.taker == vote.voter)
-  vote.promise == @plain_no()
-    and @noes_wanted() > 0
-    and @undecided().has(vote.voter)
-    and not has_bid
+  if vote.promise != @plain_no() or @view.seat != @view.author + 1 { return false }
+
+  // Even if it has enough noes by now, refusing would only send the voter to its bid.
+  not @open_bids_to(vote.voter).is_empty() or (@noes_wanted() > 0 and @undecided().has(vote.voter))
+}
+
+fn Computer.open_bids_to(self, voter: Seat) -> List<Deal> {
+  @view.deals.filter(deal => {
+    not deal.is_signed()
+      and deal.offer.taker == voter
+      and deal.offer.asked.promises.has(@plain_no())
+  })
 }
 
 fn Computer.plain_no(self) -> Promise { Promise { author: @view.author, vote: :no } }

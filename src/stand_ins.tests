@@ -264,7 +264,7 @@ test "a computer frees its coins for a cheaper no, and doesn't pay one voter twi
   expect not den.offer("bob", "crow", "you pay 5, i vote no on ann's")
 
   // Its own bid for cat's no is still open.
-  expect not den.offer("cat", "crow", "you pay 5, i vote no on ann's")
+  expect not den.offer("cat", "crow", "you pay 16, i vote no on ann's")
   expect den.send("cat", "sign crow 1").starts_with("Signed (crow 1): crow pays 15 ")
 }
 
