@@ -112,7 +112,11 @@ fn Computer.worth_of_share(self, split: Split) -> Int {
   split.share(@view.seat).sum(jewel => @view.values.of(jewel))
 }
 
-fn Computer.worth_of_loot(self) -> Int { @loot().sum(jewel => @view.values.of(jewel)) }
+fn Computer.worth_of_loot(self) -> Int {
+  claim result == @points_left()
+
+  @loot().sum(jewel => @view.values.of(jewel))
+}
 
 fn Computer.is_author(self) -> Bool { @view.seat == @view.author }
 

@@ -5,6 +5,10 @@ part of computer
 fn Computer.answer(self, deal: Deal) -> List<Step> {
   spec signing = Step.sign(deal.offer.maker, deal.number)
   claim result == [:drop(deal.offer.maker, deal.number)] or result.last() == signing
+  claim every step in result {
+    step is :drop(_, _) or (step == signing and result.last() == signing)
+  }
+
   claim if result.last() == signing and deal.offer.maker != @view.seat {
     @is_paid_for_yeses(deal.offer.asked, deal.offer.given)
       and @risks_only_its_price(deal.offer.asked, deal.offer.given)
@@ -38,13 +42,19 @@ spec fn Computer.is_paid_for_yeses(self, own: Pledge, theirs: Pledge) -> Bool {
 // gets, rounded up to a whole coin.
 spec fn Computer.risks_only_its_price(self, own: Pledge, theirs: Pledge) -> Bool {
   every outcome: Outcome {
-    if outcome == Outcome {} or (outcome.author is some(author) and author >= @view.author) {
+    if @may_end_in(outcome) {
       100 * (own.cost(outcome) - theirs.cost(outcome) - 1) < @price_in_hundredths(theirs.promises)
     }
   }
 }
 
+spec fn Computer.may_end_in(self, outcome: Outcome) -> Bool {
+  outcome == Outcome {} or (outcome.author is some(author) and author >= @view.author)
+}
+
 spec fn Computer.price_in_hundredths(self, votes: [Promise]) -> Int {
+  claim result >= 0
+
   has_yes = any each in votes { each.author == @view.author and each.vote == :yes }
   if @view.seat == @view.author and has_yes {
     return if @view.stage is :bargaining { 25 * @points_left() } else { 40 * @points_left() }
@@ -64,6 +74,7 @@ spec fn Computer.points_left(self) -> Int {
 
 fn Computer.wants(self, offer: Offer) -> Bool {
   claim if result and offer.maker != @view.seat { @is_paid_for_yeses(offer.asked, offer.given) }
+  claim if result and offer.maker != @view.seat { @risks_only_its_price(offer.asked, offer.given) }
 
   terms = ledger.of_offer(offer, @view.seat)
   promises = offer.asked.promises
@@ -84,6 +95,11 @@ fn Computer.gets_anything(self, terms: Ledger) -> Bool {
 
 // Each proposal that may yet pass, with its split unknown, and the loss of all the loot.
 fn Computer.endings(self) -> List<Outcome> {
+  claim result.has(Outcome {})
+  claim every author: Seat {
+    if author >= @view.author { result.has(Outcome { author }) }
+  }
+
   seats[@view.author..].map(author => Outcome { author }) + [Outcome {}]
 }
 
@@ -122,6 +138,12 @@ fn passing_with(promise: Promise) -> Outcome {
 
 // It risks no more coins than the votes that it gets are worth, so it can't be lured into a bet.
 fn Computer.would_pay(self, terms: Ledger) -> Bool {
+  claim every outcome: Outcome {
+    if result and @may_end_in(outcome) {
+      100 * (-terms.net(outcome) - 1) < @price_in_hundredths(terms.votes.map(each => each.promise))
+    }
+  }
+
   if not @is_author() {
     worth = if terms.votes.any(each => @would_buy_no(each)) { @bid_for_no() } else { 0 }
     return terms.loses_at_most(worth, @endings())
@@ -134,6 +156,12 @@ fn Computer.would_pay(self, terms: Ledger) -> Bool {
 // The coins have to fit in what a yes is worth after its jewels, both when it falls due and when
 // the proposal fails.
 fn Computer.would_buy_yes(self, terms: Ledger) -> Bool {
+  claim if result {
+    any each in terms.votes {
+      each.promise.author == @view.seat and each.promise.vote == :yes
+    }
+  }
+
   yeses =
     terms.votes.filter(each => each.promise.author == @view.seat and each.promise.vote == :yes)
   if yeses.is_empty() { return false }
@@ -177,7 +205,11 @@ fn Computer.interest_in(self, author: Seat) -> Int {
   signed.least(Outcome { author }) - signed.net(Outcome {})
 }
 
-fn Computer.bid_for_no(self) -> Int { @share_of_loot(@by_mood(11, 15)) }
+fn Computer.bid_for_no(self) -> Int {
+  claim 100 * (result - 1) < 15 * @points_left()
+
+  @share_of_loot(@by_mood(11, 15))
+}
 
 fn Computer.would_buy_no(self, vote: Backing) -> Bool {
   if vote.promise != @plain_no() or @view.seat != @view.author + 1 { return false }

@@ -63,5 +63,10 @@ pub fn Ledger.least(self, known: Outcome) -> Int {
 
 // The jewels that an ending leaves out may go to anyone.
 pub fn Ledger.loses_at_most(self, coins: Int, endings: [Outcome]) -> Bool {
+  claim if result and endings.has(Outcome {}) { @net(Outcome {}) + coins >= 0 }
+  claim every author: Seat, split: Split {
+    if result and endings.has(Outcome { author }) { @net(Outcome { author, split }) + coins >= 0 }
+  }
+
   endings.all(ending => @least(ending) + coins >= 0)
 }

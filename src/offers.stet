@@ -6,6 +6,10 @@ const most_coins_asked = 10
 
 // Each person gets two offers at most, as the round begins.
 fn Computer.offers_to_people(self) -> List<Step> {
+  claim every step in result {
+    step is :offer(_, given, asked) and @risks_only_its_price(given, asked)
+  }
+
   people = seats[@view.author..].filter(seat => not @computers.has(seat))
   if @is_author() { return people.flat_map(person => @bids_for_yes(person)) }
   (if people.has(@view.author) { @sale() } else { [] }) + @bids_for_noes(people)
@@ -14,7 +18,9 @@ fn Computer.offers_to_people(self) -> List<Step> {
 // Offers the author its yes, for a little more than it would take.
 fn Computer.sale(self) -> List<Step> {
   claim every step in result {
-    step is :offer(_, given, asked) and @is_paid_for_yeses(given, asked)
+    step is :offer(_, given, asked)
+      and @is_paid_for_yeses(given, asked)
+      and given.payments.is_empty()
   }
 
   if @view.seat <= @view.author { return [] }
@@ -50,6 +56,10 @@ fn bundles(jewels: [Jewel]) -> List<List<Jewel>> {
 
 // It has a pair of its cheapest jewels for each vote that it needs, and lets the voter choose.
 fn Computer.bids_for_yes(self, voter: Seat) -> List<Step> {
+  claim every step in result {
+    step is :offer(_, given, asked) and @risks_only_its_price(given, asked)
+  }
+
   cheapest_first = @loot().sorted_by(jewel => @view.values.of(jewel))
   cheapest_first[..2 * plan.votes_needed(@view.author)].chunks(2)
     .map(pair => Step.offer(voter, Pledge {}, @yes_for(plan.gifts_to(voter, pair))))
@@ -61,6 +71,10 @@ fn Computer.yes_for(self, gifts: Split) -> Pledge {
 
 // If its turn is next, it may pay to have this round's proposal fail.
 fn Computer.bids_for_noes(self, among: [Seat]) -> List<Step> {
+  claim every step in result {
+    step is :offer(_, given, asked) and @risks_only_its_price(given, asked)
+  }
+
   condition = Condition { question: :author, answer: @view.author, is_unless: true }
   given = Pledge { payments: [Payment { coins: @bid_for_no(), condition }] }
   @undecided()
