@@ -47,6 +47,22 @@ pub fn Ledger.net(self, outcome: Outcome) -> Int {
   @income.sum(each => each.cost(outcome)) - @debts.sum(each => each.cost(outcome))
 }
 
+// What it adds to `net`, if the jewel has this owner.
+pub spec fn Ledger.net_of_owner(self, jewel: Jewel, owner: Seat?) -> Int {
+  claim if owner is none { result == 0 }
+
+  payment.cost_of_owner(@income, jewel, owner) - payment.cost_of_owner(@debts, jewel, owner)
+}
+
+pub proof fn net_by_jewel(ledger: Ledger, author: Seat, split: Split) {
+  claim ledger.net(Outcome { author, split })
+    == ledger.net(Outcome { author })
+      + Jewel.all.sum(jewel => ledger.net_of_owner(jewel, split.owner(jewel)))
+
+  payment.costs_by_jewel(ledger.income, author, split)
+  payment.costs_by_jewel(ledger.debts, author, split)
+}
+
 // The least that `net` can be, if the jewels that `known` leaves out may go to anyone.
 pub fn Ledger.least(self, known: Outcome) -> Int {
   claim every author: Seat, split: Split {

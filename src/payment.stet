@@ -1,5 +1,5 @@
 // Promised payments, and the most that they could come to.
-import ./loot { Jewel, Outcome, Outlook, Seat, Vote, seats }
+import ./loot { Jewel, Outcome, Outlook, Seat, Split, Vote, seats }
 
 // What each thief starts with. A coin is worth one point.
 pub const purse = 30
@@ -156,4 +156,21 @@ proof fn costs_by_question(payments: [Payment], outcome: Outcome) {
     == questions.sum(question => cost_of_answer(payments, question, answer_to(question, outcome)))
 
   if payments.size > 0 { costs_by_question(payments[..payments.size - 1], outcome) }
+}
+
+// How much more these payments cost if the jewel has this owner than if it has none.
+pub spec fn cost_of_owner(payments: [Payment], jewel: Jewel, owner: Seat?) -> Int {
+  payments.sum(payment => {
+    if payment.question() != :owner(jewel) { return 0 }
+    (if payment.is_due_given(owner) { payment.coins } else { 0 })
+      - (if payment.is_due_given(none) { payment.coins } else { 0 })
+  })
+}
+
+pub proof fn costs_by_jewel(payments: [Payment], author: Seat, split: Split) {
+  claim payments.sum(payment => payment.cost(Outcome { author, split }))
+    == payments.sum(payment => payment.cost(Outcome { author }))
+      + Jewel.all.sum(jewel => cost_of_owner(payments, jewel, split.owner(jewel)))
+
+  if payments.size > 0 { costs_by_jewel(payments[..payments.size - 1], author, split) }
 }

@@ -4,7 +4,7 @@
 // itself. And a majority needs two other votes at most. So it's enough to try pairs of promises,
 // and not every split.
 import ./game { View }
-import ./ledger { Backing, Ledger }
+import ./ledger { Backing, Ledger, net_by_jewel }
 import ./loot { Jewel, Outcome, Seat, Split, jewel_count, seats, thief_count }
 import ./promise { Promise }
 
@@ -25,29 +25,84 @@ pub type Planner {
   own_noes: List<Promise>,
   bribes: List<Bribe> = [],  // cheapest first
 }
+  claim every jewel: Jewel, owner: Seat {
+    @points[Int(jewel)][owner] <= @points[Int(jewel)][@favorites[Int(jewel)]]
+      and if @lost.has(jewel) { @points[Int(jewel)][owner] == 0 }
+  }
 
 pub fn Planner.new(view: View, ledger: Ledger) -> Planner {
   claim result.lost == view.lost
+
+  // Its sums are the author's real score.
+  claim every split: Split {
+    if split.is_complete(view.lost) {
+      result.gain_by(split)
+        == Jewel.all.sum(jewel => if split.owner(jewel) == view.seat {
+          view.values.of(jewel)
+        } else {
+          0
+        })
+          + ledger.net(Outcome { author: view.seat, split })
+          - ledger.net(Outcome {})
+    }
+  } by {
+    net_by_jewel(ledger, view.seat, split)
+  }
 
   author = view.seat
   bare = ledger.net(Outcome { author })
   var points = [[0; thief_count]; jewel_count], favorites = [author; jewel_count]
   for at, jewel in Jewel.all {
-    if view.lost.has(jewel) { continue }
-    for owner in seats {
-      points[at][owner] = ledger.net(Outcome { author, split: gifts_to(owner, [jewel]) }) - bare
+    invariant every other: Jewel, owner: Seat {
+      points[Int(other)][owner] <= points[Int(other)][favorites[Int(other)]]
+        and points[Int(other)][owner]
+          == if Int(other) >= at or view.lost.has(other) {
+            0
+          } else {
+            points_for(view, ledger, other, owner)
+          }
     }
 
-    points[at][author] += view.values.of(jewel)
-    for owner in seats {
-      if points[at][owner] > points[at][favorites[at]] { favorites[at] = owner }
-    }
+    if view.lost.has(jewel) { continue }
+    points[at] = points_by_owner(view, ledger, jewel, bare)
+    favorites[at] = favorite(points[at], author)
   }
 
   coins = bare - ledger.net(Outcome {})
   own_noes = ledger.own_votes.filter(promise => promise.author == author and promise.vote == :no)
   planner = Planner { author, lost: view.lost, coins, points, favorites, own_noes }
   Planner { ..planner, bribes: planner.bribes_for(ledger.votes) }
+}
+
+spec fn points_for(view: View, ledger: Ledger, jewel: Jewel, owner: Seat) -> Int {
+  ledger.net_of_owner(jewel, owner) + if owner == view.seat { view.values.of(jewel) } else { 0 }
+}
+
+fn points_by_owner(view: View, ledger: Ledger, jewel: Jewel, bare: Int) -> [Int; thief_count] {
+  proved require bare == ledger.net(Outcome { author: view.seat })
+  claim every owner: Seat { result[owner] == points_for(view, ledger, jewel, owner) }
+
+  var points = [0; thief_count]
+  for owner in seats {
+    split = gifts_to(owner, [jewel])
+    proof net_by_jewel(ledger, view.seat, split)
+    points[owner] = ledger.net(Outcome { author: view.seat, split }) - bare
+  }
+
+  points[view.seat] += view.values.of(jewel)
+  points
+}
+
+// In a tie, the author keeps the jewel.
+fn favorite(points: [Int; thief_count], author: Seat) -> Seat {
+  claim every owner: Seat { points[owner] <= points[result] }
+
+  var best = author
+  for owner in seats {
+    if points[owner] > points[best] { best = owner }
+  }
+
+  best
 }
 
 fn split_by(owner_of: fn(Jewel) -> Seat?) -> Split {
@@ -58,6 +113,7 @@ fn split_by(owner_of: fn(Jewel) -> Seat?) -> Split {
 
 pub fn gifts_to(owner: Seat, jewels: [Jewel]) -> Split {
   claim every jewel: Jewel { (result.owner(jewel) == owner) == jewels.has(jewel) }
+  claim every jewel: Jewel { (result.owner(jewel) is none) != jewels.has(jewel) }
 
   split_by(jewel => if jewels.has(jewel) { some(owner) } else { none })
 }
@@ -109,6 +165,15 @@ fn ways_to_break(condition: Split) -> List<Split> {
 fn Planner.gain(self, gifts: Split) -> Int {
   @coins
     + Jewel.all.sum(jewel => @points[Int(jewel)][gifts.owner(jewel) else @favorites[Int(jewel)]])
+}
+
+// The same, for a whole split.
+pub spec fn Planner.gain_by(self, split: Split) -> Int {
+  @coins + Jewel.all.sum(jewel => if split.owner(jewel) is some(owner) {
+    @points[Int(jewel)][owner]
+  } else {
+    0
+  })
 }
 
 fn Planner.cost(self, gifts: Split) -> Int { @gain(Split {}) - @gain(gifts) }
@@ -202,23 +267,22 @@ fn Planner.ways_to_top_up(self, gifts: Split, voter: Seat, count: Int) -> List<S
   spare.map(jewel => merge(gifts, gifts_to(voter, [jewel]))).sorted_by(way => @cost(way))
 }
 
+// If the sweeteners would leave the author nothing to gain, it makes them smaller, or gives none.
 pub fn Planner.proposal(self) -> Split {
   claim result.is_complete(@lost)
+  claim every other: Split {
+    if other.is_complete(@lost) and @gain_by(other) > 0 { @gain_by(result) > 0 }
+  }
 
-  @complete(@best_gifts())
-}
-
-// If the sweeteners would leave the author nothing to gain, it makes them smaller, or gives none.
-fn Planner.best_gifts(self) -> Split {
   coalitions = @coalitions()
   can_gain = @gain(Split {}) > 0
   for sweetener in reverse 1..=full_sweetener {
     gambles = coalitions.map(coalition => @gamble(coalition, sweetener))
     best = gambles.max_by(gamble => gamble.expected) else panic("a coalition may be empty")
-    if @gain(best.gifts) > 0 or not can_gain { return best.gifts }
+    if @gain(best.gifts) > 0 or not can_gain { return @complete(best.gifts) }
   }
 
-  Split {}
+  @complete(Split {})
 }
 
 // What the author gains by passing, if each vote that's still missing costs the going rate. Votes
