@@ -5,7 +5,7 @@ A bargaining game for five players, who sign private side deals that the server 
     stet build
     tmp/main --listen 127.0.0.1:9000
 
-Then each player runs `nc 127.0.0.1 9000` and types `join NAME`. Friends can keep a game to themselves with `join NAME HIDEOUT`. The game starts when five have joined, and `help` lists the commands.
+Then each player runs `nc 127.0.0.1 9000` and types `join NAME`. Friends can keep a game to themselves with `join NAME HIDEOUT`. The game starts when five have joined, and `help` lists the commands. `auto`, `quit`, `start` and `ready` are refused if any word follows, in case it's talk with the `say` forgotten.
 
 **To play alone,** or with fewer than five, join and then type `start`. Computers fill the empty seats. If you're cut off, such a game is kept for five minutes, and `resume TOKEN` gets you back in.
 
@@ -48,7 +48,7 @@ This goes by the terms of the deals, and not by the ballots. For each proposal t
 The reckoning lists, in turn order, all of that thief's partners in deals for, and then all in deals against, so a partner may be in both lists.
 
 ## The computers
-A computer has a person's coins, values and limits, and knows only what a person in its seat would. It never talks, and it moves at once. Its only chance is a secret mood, drawn for each round, that places its prices in the ranges below. Percentages are of what the remaining loot is worth to it, so in round 1 they're points.
+A computer has a person's coins, values and limits, and knows only what a person in its seat would. It never talks, and it moves at once. Its only chance is a secret mood, drawn for each round, that places its prices in the ranges below. Percentages are of what the remaining loot is worth to it, rounded up, so in round 1 they're points.
 
 | | Its price |
 |-|-|
@@ -100,8 +100,10 @@ That proof is about the words written for each seat, and not about delivering th
 - What a computer chooses doesn't depend on the others' values, ballots or moods, on deals that aren't its own, or on later stakes. The moods and the game's seed come from separate random draws.
 - The news of its moves keeps the same secrets as a person's, and no other seat is sent anything when two computers deal.
 - When the game is waiting for it to be ready, propose or vote, the game accepts the move that it chooses. The computers never go on moving for ever. That they stop with no move still owed is checked at run time.
-- When it sells its yes on another's proposal, it gets at least a fifth of what the remaining loot is worth to it, in jewels and that deal's coins, if the vote falls due and the proposal passes. No limit is proved on what it pays or gives away as the author.
+- When it sells its yes on another's proposal, it gets at least a fifth of what the remaining loot is worth to it, in jewels and that deal's coins, if the vote falls due and the proposal passes.
+- However the game ends, no deal that it offers or signs loses it more coins than its top price for that deal's votes. That's 25% for a yes on its own turn, or 40% after the bargaining, 15% for a no when its turn is next, and otherwise nothing. It's only tested that it can use the vote, that the jewels count toward the limit, and that a no costs no more than its own bid.
 - It votes as it promised. Unbound, it votes yes on its own proposal, and on another's only if by its own count that beats losing all the loot. The count is only tested.
+- By that same count, it never proposes a split that gains it nothing, if another would gain it something. That doesn't say that the gain is large, or that the proposal passes.
 
 **Handing over.**
 - Any thief in a game can hand over their own seat, once. That changes nobody else's, and dropping their offers leaves the phase and the clock alone.
@@ -118,12 +120,12 @@ That proof is about the words written for each seat, and not about delivering th
 - That the seed gives each game different values, turns and stakes, and that no two thieves have the same values.
 - That fair deals are accepted. Random games are checked against a plain model, with terms on up to three jewels. NOTES.md says which fair deals are still refused.
 - What a thief's jewels are worth, the scores and the winners, and that a thief who played both sides is named only once for each proposal.
-- Reading commands, the white space in talk, the reserved names, and that the words of the news and the reveal match the game.
+- Reading commands, refusing words after `auto`, `quit`, `start` and `ready`, the white space in talk, the reserved names, and that the words of the news and the reveal match the game.
 - That the server notices each deadline, and the hideouts, resuming a seat, and players who act at the same time.
 - The limits on floods and on silence, and how long and how many deserted games are kept.
 - That computers move after every change, answer each offer at once with steps that the game accepts, and are quick with 160 offers.
 - That `auto` drops just its thief's open offers, tells the others of none but their own, and is quick with 200 deals. That a watcher is sent their seat's news, and can talk and resume.
-- The rest of the computers' judgment: what they sign, withdraw and offer, that each makes a person at most three offers in a round, that they deal with each other only after the bargaining, and that they find the best split that's sure to pass. REVIEWS.md has cases where they play worse than this page says.
+- The rest of the computers' judgment: what they sign, withdraw and offer, that each makes a person at most three offers in a round, that they deal with each other only after the bargaining, that they find the best split that's sure to pass, and that they give unbound voters the jewels that cost least. Bugs 3 and 4 of each review in REVIEWS.md are cases where they still play worse than this page says.
 
 ## The code
 All of it is in src/.
