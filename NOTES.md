@@ -46,7 +46,7 @@
 - After `auto`, the game counts as one with computers, and a thief who stays to watch hasn't left it. Once computers play all five seats, the game is played to its end at once.
 - A watcher's `offer`, `sign`, `drop`, `ready`, `propose`, `vote` or `auto` gets "A computer is playing your seat.", but a line that isn't a whole command, such as `vote maybe`, gets the usual advice.
 - The least that a computer takes for a yes is a fifth of the loot that's left when it promises, even for a later proposal. Each deal has to reach that alone. It keeps a deal that its thief signed before `auto`, whatever the price.
-- A yes is of no use to a computer if it's on a later proposal, if the votes that it has or could buy are no dearer, or if its proposal couldn't pass or gain it anything with that yes. A deal with several yeses is priced by the one whose jewels cost least.
+- A yes is of no use to a computer if it's on a later proposal, if its jewels alone reach the limit, if it improves on none of the votes that already make its majority, or if its proposal couldn't pass or gain it anything with that yes. A yes's jewels count for what giving them would add to its costs, under its other deals. A deal with several yeses is priced by the one whose jewels cost least.
 - To tell whether a deal could lose it coins, a computer supposes that it makes every payment that depends on a jewel, and receives none. So it drops some deals whose payments would cancel out.
 - What a computer chooses to offer, sign, withdraw or propose can hint at its values and deals, as a person's choices can.
 - A thief who is cut off misses the talk, and the reckoning too if the game ends meanwhile. A whisper to them is refused until they resume, and so is one to a thief who is too far behind to be sent it. One can still be lost on a connection that has died without the server knowing.
