@@ -1,8 +1,5 @@
 # Notes
 
-## Open questions about the spec
-- A computer's bid for a no stays open after it has bought enough noes from others. If that voter then offers the no for less, should it sign? It does, and withdraws the bid, though it no longer needs the vote. Refusing would leave the voter free to sign the dearer bid.
-
 ## Rules that must always hold
 1. Each jewel goes whole to one thief, or is lost for good.
 2. My deals never force me to vote both ways.
@@ -48,6 +45,7 @@
 - The least that a computer takes for a yes is a fifth of the loot that's left when it promises, even for a later proposal. Each deal has to reach that alone. It keeps a deal that its thief signed before `auto`, whatever the price.
 - A yes is of no use to a computer if it's on a later proposal, if its jewels alone reach the limit, if it improves on none of the votes that already make its majority, or if its proposal couldn't pass or gain it anything with that yes. A yes's jewels count for what giving them would add to its costs, under its other deals. A deal with several yeses is priced by the one whose jewels cost least.
 - To tell whether a deal could lose it coins, a computer supposes that it makes every payment that depends on a jewel, and receives none. So it drops some deals whose payments would cancel out.
+- A computer's bid for a no stays open after it has bought enough noes. If that voter then offers the no for less, it still withdraws the bid and signs, since they could otherwise sign the dearer bid.
 - What a computer chooses to offer, sign, withdraw or propose can hint at its values and deals, as a person's choices can.
 - A thief who is cut off misses the talk, and the reckoning too if the game ends meanwhile. A whisper to them is refused until they resume, and so is one to a thief who is too far behind to be sent it. One can still be lost on a connection that has died without the server knowing.
 - Resuming a seat closes its other connection. A wrong token closes the connection that sent it.
