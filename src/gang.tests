@@ -24,8 +24,10 @@ fn by_seat(letters: [Letter]) -> List<Text> {
   )
 }
 
+fn Gang.reply_to(edit self, seat: Seat, line: Str) -> Text { @type_line(seat, line)[seat] }
+
 fn Gang.tries(edit self, seat: Seat, line: Str) -> Bool {
-  not @type_line(seat, line)[seat].starts_with("Error")
+  not @reply_to(seat, line).starts_with("Error")
 }
 
 // A plain model of one term, which shares nothing with the real ones.
@@ -359,6 +361,52 @@ fn accusations(reckoning: Str) -> Text {
   if reckoning.contains("\nNobody played both sides.\n") { return "nobody" }
   section = reckoning.cut_text("Playing both sides:\n  ").1 else panic("the game is over")
   section.cut_text("\n\n").0
+}
+
+test "a deal is between two thieves, binds nobody else, and pays at most a purse" {
+  var gang = with_pearl_at_stake()
+  (line, advice) = each(
+    ("offer ann i pay 1", "A deal takes two thieves."),
+    ("offer bob i pay 31", "A payment is 1 to 30 coins, to the other signer."),
+    ("offer bob cat pays 1", "A deal can only bind its two signers."),
+  )
+  expect gang.reply_to(0, line) == "Error: {advice}"
+}
+
+test "a move that's repeated, or made in the wrong phase, is refused" {
+  var gang = with_pearl_at_stake()
+  expect gang.reply_to(0, "vote yes") == "Error: There's no proposal to vote on yet."
+  expect gang.tries(0, "ready")
+  expect gang.reply_to(0, "ready") == "Error: You're ready already."
+  for seat in seats[1..] { expect gang.tries(seat, "ready") }
+  expect gang.reply_to(0, "ready") == "Error: This round's bargaining is over."
+
+  proposal = "propose me diamond ruby emerald sapphire opal pearl topaz"
+  expect gang.tries(0, proposal)
+  expect gang.reply_to(0, proposal) == "Error: You've made your proposal."
+  expect gang.reply_to(0, "offer bob i pay 1") == "Error: No deals can be made during a vote."
+  expect gang.tries(0, "vote no")
+  expect gang.reply_to(0, "vote no") == "Error: You've voted already."
+}
+
+test "a payment can't depend on a lost jewel, or on a failed proposal" {
+  var rng = random.new(1)
+  values = loot.draw_values(edit rng)
+  var gang = Gang { ..new_gang(edit rng), game: Game.start(values, Jewel.all.reversed()) }
+  _ = gang.hold_vote("no no no no no")
+  expect gang.reply_to(2, "offer bob i pay 1 if i get topaz") == "Error: The topaz is already lost."
+  expect gang.reply_to(2, "offer bob i pay 1 if ann's passes")
+    == "Error: ann's proposal has already failed."
+}
+
+test "a thief can make 40 deals, and an offer that was dropped doesn't count" {
+  var gang = with_pearl_at_stake()
+  line = "offer dan you pay 1"
+  for _ in 0..40 { expect gang.tries(2, line) }
+  expect gang.reply_to(2, line)
+    == "Error: You can make at most 40 deals, counting your open offers."
+  expect gang.tries(3, "drop cat 1")
+  expect gang.reply_to(2, line) == "You offer (dan 41): dan pays 1."
 }
 
 test "a thief who is paid on both results is named, though the partners vote alike" {

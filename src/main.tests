@@ -43,6 +43,34 @@ fn all_send(names: [Text], line: Str) {
 const everything = "diamond ruby emerald sapphire opal pearl topaz"
 const hint = "Type start to fill the empty seats with computers.\n"
 
+test "a flag that's missing or out of range is an error, with exit code 2" with scenarios {
+  (arguments, complaint) = each(
+    ("", "--listen is needed"),
+    ("--listen 127.0.0.1:8090 --move-time 0s", "--move-time must be 1s to 24h"),
+    ("--listen 127.0.0.1:8090 --bargain-time 25h", "--bargain-time must be 1s to 24h"),
+  )
+  scenarios.run(main, autostart: false, () => {
+    ended = scenarios.run_command(arguments)
+    expect ended.exit_code == 2 and ended.stderr == "error: {complaint}\n"
+  })
+}
+
+test "a newcomer gets the page of help that they ask for, and advice on mistakes" with scenarios {
+  with_server(() => {
+    _ = receive("ann")
+    for line in ["help deals", "HELP offer"] {
+      expect send("ann", line).starts_with("A deal is private to its two signers")
+    }
+
+    expect send("ann", "help me").starts_with("Commands:")
+    _ = send("ann", "join ann")
+    expect send("ann", "deals") == "Error: The game begins when there are five of you.\n"
+    expect send("ann", "tell zed hi") == "Error: Nobody here has that name.\n"
+    expect send("ann", "sign bob") == "Error: Type it like this: sign NAME NUMBER\n"
+    expect send("ann", "quit") == "Goodbye.\n"
+  })
+}
+
 test "players gather in a hideout, talk and leave" with scenarios {
   with_server(() => {
     expect receive("a").starts_with("FIVE THIEVES, SEVEN JEWELS\n")

@@ -932,6 +932,12 @@ test "a computer takes no bet on its own proposal, even with a yes that it would
   expect not den.offer("bob", "ann", "{rebate}, i vote yes on yours if i get topaz")
 }
 
+test "a computer counts the coins that it's paid outright, but none that depend on a jewel" {
+  var den = Den.after_auto("ann")
+  expect den.offer("bob", "ann", "i pay 10, you pay 5 if yours passes")
+  expect not den.offer("cat", "ann", "i pay 6 if i get ruby, you pay 5 if i get ruby")
+}
+
 test "a computer pays nothing for a yes on a proposal that can't pass, or can't gain it anything" {
   var den = Den(five_people)
   while den.view("dan").author < 3 { den.time_out() }
@@ -1014,6 +1020,14 @@ test "a computer that's offered a no for less than its bid withdraws the bid, an
   expect heard.contains("\nDropped by bob (bob 1).\nSigned (bob 2): ")
   expect den.send("eve", "sign bob 1") == no_such_offer
   expect den.send("dan", "sign bob 1").starts_with("Signed (bob 1): ")
+}
+
+test "a computer that has enough noes still signs one that undercuts its open bid" {
+  var den = Den.after_auto("cat", lost: [:topaz])
+  expect den.receive("eve").contains("; eve votes no on bob's proposal. Type sign cat 1,")
+  expect den.offer("dan", "cat", "i vote no on bob's")
+  expect den.send("eve", "offer cat you pay 1, i vote no on bob's")
+    .contains("\nDropped by cat (cat 1).\nSigned (cat 2): ")
 }
 
 test "a computer signs a no at any price up to its open bid, and never pays for it twice" (
