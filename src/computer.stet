@@ -1,5 +1,5 @@
 // How a computer plays. It's given only its own seat's `View`, so it has nothing to cheat with.
-part haggling, offers
+part computer/prices, computer/answers, computer/offers, computer/noes, computer/specs
 
 import ./deals { Deal, Offer, Pledge }
 import ./game { Game, Step, View }
@@ -121,7 +121,3 @@ fn Computer.worth_of_loot(self) -> Int {
 fn Computer.is_author(self) -> Bool { @view.seat == @view.author }
 
 fn Computer.loot(self) -> List<Jewel> { Jewel.all.filter(jewel => not @view.lost.has(jewel)) }
-
-fn Computer.share_of_loot(self, percent: Int) -> Int { (@worth_of_loot() * percent).ceil_div(100) }
-
-fn Computer.by_mood(self, least: Int, most: Int) -> Int { least + (most - least + 1) * @mood / 256 }

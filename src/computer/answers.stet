@@ -1,4 +1,4 @@
-// What a computer's vote costs, and which offers it signs.
+// Which offers a computer signs, and why it drops the others.
 part of computer
 
 // Signs the offer, once it has withdrawn any of its own that are in the way, or else drops it.
@@ -25,51 +25,6 @@ fn Computer.answer(self, deal: Deal) -> List<Step> {
   blockers = deals.offers_blocking(offer, rest, outlook) else return [:drop(offer.maker, number)]
   (bids + blockers).map(own => Step.drop(own.offer.taker, own.number))
     + [:sign(offer.maker, number)]
-}
-
-// If one of its yeses falls due on another's proposal, and that passes, its jewels and this deal's
-// coins come to a fifth of the loot or more.
-spec fn Computer.is_paid_for_yeses(self, own: Pledge, theirs: Pledge) -> Bool {
-  every author: Seat, split: Split {
-    if author != @view.seat and own.calls_for(:yes, author, split) {
-      coins = theirs.cost(Outcome { author, split }) - own.cost(Outcome { author, split })
-      5 * (@points(split) + coins) >= @points_left()
-    }
-  }
-}
-
-// However the game ends, this deal loses it no more coins than its price for the votes that it
-// gets, rounded up to a whole coin.
-spec fn Computer.risks_only_its_price(self, own: Pledge, theirs: Pledge) -> Bool {
-  every outcome: Outcome {
-    if @may_end_in(outcome) {
-      100 * (own.cost(outcome) - theirs.cost(outcome) - 1) < @price_in_hundredths(theirs.promises)
-    }
-  }
-}
-
-spec fn Computer.may_end_in(self, outcome: Outcome) -> Bool {
-  outcome == Outcome {} or (outcome.author is some(author) and author >= @view.author)
-}
-
-spec fn Computer.price_in_hundredths(self, votes: [Promise]) -> Int {
-  claim result >= 0
-
-  has_yes = any each in votes { each.author == @view.author and each.vote == :yes }
-  if @view.seat == @view.author and has_yes {
-    return if @view.stage is :bargaining { 25 * @points_left() } else { 40 * @points_left() }
-  }
-
-  has_no = votes.has(Promise { author: @view.author, vote: :no })
-  if @view.seat == @view.author + 1 and has_no { 15 * @points_left() } else { 0 }
-}
-
-spec fn Computer.points(self, split: Split) -> Int {
-  Jewel.all.sum(jewel => if split.owner(jewel) == @view.seat { @view.values.of(jewel) } else { 0 })
-}
-
-spec fn Computer.points_left(self) -> Int {
-  Jewel.all.sum(jewel => if @view.lost.has(jewel) { 0 } else { @view.values.of(jewel) })
 }
 
 fn Computer.wants(self, offer: Offer) -> Bool {
@@ -170,72 +125,7 @@ fn Computer.would_buy_yes(self, terms: Ledger) -> Bool {
   worth > 0 and terms.loses_at_most(worth, endings)
 }
 
-fn Computer.limit_for_yes(self) -> Int {
-  @share_of_loot(if @view.stage is :bargaining { 25 } else { 40 })
-}
-
 // What it expects of its own proposal, with these votes promised too.
 fn Computer.prospect(self, votes: [Backing]) -> Int {
   Planner(@view, @signed().plus(Ledger { votes })).prospect(@limit_for_yes())
-}
-
-// The least gain for which it backs this thief's proposal.
-fn Computer.expectation(self, author: Seat) -> Int {
-  // The last thief decides alone, so has only one more jewel to lose by waiting.
-  if author == thief_count - 2 {
-    return @worth_of_loot() - @view.values.of(@view.at_stake) + 1
-  }
-
-  @share_of_loot(if @view.seat == author + 1 { @by_mood(40, 60) } else { @by_mood(20, 50) })
-}
-
-fn Computer.yes_price(self, author: Seat) -> Int {
-  claim 5 * result >= @points_left()
-
-  max(@expectation(author), @share_of_loot(20)) + max(-@interest_in(author), 0)
-}
-
-fn Computer.no_price(self) -> Int {
-  @share_of_loot(@by_mood(5, 15)) + max(@interest_in(@view.author), 0)
-}
-
-// The coins that its signed deals make it gain if this proposal passes, or lose.
-fn Computer.interest_in(self, author: Seat) -> Int {
-  signed = @signed()
-  signed.least(Outcome { author }) - signed.net(Outcome {})
-}
-
-fn Computer.bid_for_no(self) -> Int {
-  claim 100 * (result - 1) < 15 * @points_left()
-
-  @share_of_loot(@by_mood(11, 15))
-}
-
-fn Computer.would_buy_no(self, vote: Backing) -> Bool {
-  if vote.promise != @plain_no() or @view.seat != @view.author + 1 { return false }
-
-  // Even if it has enough noes by now, refusing would only send the voter to its bid.
-  not @open_bids_to(vote.voter).is_empty() or (@noes_wanted() > 0 and @undecided().has(vote.voter))
-}
-
-fn Computer.open_bids_to(self, voter: Seat) -> List<Deal> {
-  @view.deals.filter(deal => {
-    not deal.is_signed()
-      and deal.offer.taker == voter
-      and deal.offer.asked.promises.has(@plain_no())
-  })
-}
-
-fn Computer.plain_no(self) -> Promise { Promise { author: @view.author, vote: :no } }
-
-// The voters after it who haven't promised it a no on this round's proposal.
-fn Computer.undecided(self) -> List<Seat> {
-  votes = @signed().votes
-  seats[@view.seat + 1..].filter(voter => not votes.has(Backing { voter, promise: @plain_no() }))
-}
-
-// How many more noes, besides its own, would make sure that it proposes next.
-fn Computer.noes_wanted(self) -> Size {
-  if @view.seat != @view.author + 1 { return 0 }
-  max(@undecided().size - plan.votes_needed(@view.author) + 1, 0)
 }

@@ -69,20 +69,6 @@ fn Computer.yes_for(self, gifts: Split) -> Pledge {
   Pledge { promises: [Promise { author: @view.author, vote: :yes, gifts }] }
 }
 
-// If its turn is next, it may pay to have this round's proposal fail.
-fn Computer.bids_for_noes(self, among: [Seat]) -> List<Step> {
-  claim every step in result {
-    step is :offer(_, given, asked) and @risks_only_its_price(given, asked)
-  }
-
-  condition = Condition { question: :author, answer: @view.author, is_unless: true }
-  given = Pledge { payments: [Payment { coins: @bid_for_no(), condition }] }
-  @undecided()
-    .filter(voter => among.has(voter))
-    .last_items(@noes_wanted())
-    .map(voter => Step.offer(voter, given, Pledge { promises: [@plain_no()] }))
-}
-
 fn Computer.withdrawals(self) -> List<Step> {
   @view.deals
     .filter(deal => not deal.is_signed() and deal.offer.maker == @view.seat)
