@@ -100,7 +100,7 @@ fn Computer.would_pay(self, terms: Ledger) -> Bool {
   }
 
   if not @is_author() {
-    worth = if terms.votes.any(each => @would_buy_no(each)) { @bid_for_no() } else { 0 }
+    worth = if terms.votes.any(each => @would_buy_no(each)) { @limit_for_no() } else { 0 }
     return terms.loses_at_most(worth, @endings())
   }
 

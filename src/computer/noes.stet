@@ -7,7 +7,7 @@ fn Computer.bids_for_noes(self, among: [Seat]) -> List<Step> {
   }
 
   condition = Condition { question: :author, answer: @view.author, is_unless: true }
-  given = Pledge { payments: [Payment { coins: @bid_for_no(), condition }] }
+  given = Pledge { payments: [Payment { coins: @limit_for_no(), condition }] }
   @undecided()
     .filter(voter => among.has(voter))
     .last_items(@noes_wanted())

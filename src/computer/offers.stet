@@ -24,7 +24,7 @@ fn Computer.sale(self) -> List<Step> {
   }
 
   if @view.seat <= @view.author { return [] }
-  price = @yes_price(@view.author) + @share_of_loot(10)
+  price = @asking_price()
   gifts = @jewels_for(price)
   shortfall = price - @worth_of_share(gifts)
   condition = Condition { question: :author, answer: @view.author }
