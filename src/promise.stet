@@ -5,6 +5,11 @@ import ./loot { Jewel, Outlook, Seat, Split, Vote }
 // to the thief named there, so it's always due if `gifts` is empty. `is_unless` turns that around.
 pub data Promise { author: Seat, vote: Vote, gifts: Split = Split {}, is_unless: Bool = false }
 
+// Whether it's this vote on that proposal, whatever its condition.
+pub fn Promise.is_vote(self, vote: Vote, author: Seat) -> Bool {
+  @vote == vote and @author == author
+}
+
 pub fn Promise.is_due(self, author: Seat, proposal: Split) -> Bool {
   spec is_met = every jewel: Jewel {
     if @gifts.owner(jewel) is some(thief) { proposal.owner(jewel) == thief }

@@ -21,6 +21,11 @@ fn Computer.would_buy_no(self, vote: Backing) -> Bool {
   not @open_bids_to(vote.voter).is_empty() or (@noes_wanted() > 0 and @undecided().has(vote.voter))
 }
 
+// A voter who sold their no and still had its bid could sign that too, and be paid twice.
+fn Computer.bids_replaced_by(self, offer: Offer) -> List<Deal> {
+  if offer.given.promises.has(@plain_no()) { @open_bids_to(offer.maker) } else { [] }
+}
+
 fn Computer.open_bids_to(self, voter: Seat) -> List<Deal> {
   @view.deals.filter(deal => {
     not deal.is_signed()

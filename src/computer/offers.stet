@@ -72,5 +72,7 @@ fn Computer.yes_for(self, gifts: Split) -> Pledge {
 fn Computer.withdrawals(self) -> List<Step> {
   @view.deals
     .filter(deal => not deal.is_signed() and deal.offer.maker == @view.seat)
-    .map(deal => Step.drop(deal.offer.taker, deal.number))
+    .map(withdrawal)
 }
+
+fn withdrawal(own: Deal) -> Step { :drop(own.offer.taker, own.number) }
