@@ -4,7 +4,9 @@ part computer/prices, computer/answers, computer/offers, computer/noes, computer
 import ./deals { Deal, Offer, Pledge }
 import ./game { Game, Step, View }
 import ./ledger { Backing, Ledger }
-import ./loot { Jewel, Outcome, Outlook, Seat, Split, Vote, seats, thief_count }
+import ./loot {
+  Jewel, Outcome, Outlook, Seat, Split, Vote, gifts_to, seats, thief_count, votes_needed,
+}
 import ./payment { Condition, Payment, purse }
 import ./plan { Planner }
 import ./promise { Promise }

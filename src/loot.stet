@@ -9,6 +9,9 @@ pub const jewel_count = 7
 pub type Seat = Int where 0 <= it < thief_count
 pub const seats: [Seat; thief_count] = [0, 1, 2, 3, 4]
 
+// How many must vote yes besides the author.
+pub fn votes_needed(author: Seat) -> Int { (thief_count - author) / 2 }
+
 pub type Jewel = diamond | ruby | emerald | sapphire | opal | pearl | topaz
 pub type Vote = yes | no
 pub type Ballots = [Vote?; thief_count]
@@ -36,10 +39,35 @@ pub fn draw_values(edit rng: random.Rng) -> [Values; thief_count] {
 // Who gets each jewel. A jewel has one owner or none, so it can't be shared or given twice.
 pub data Split { owners: [Seat?; jewel_count] = [none; jewel_count] }
 
+pub fn split_by(owner_of: fn(Jewel) -> Seat?) -> Split {
+  var split = Split {}
+  for jewel in Jewel.all { split.owners[Int(jewel)] = owner_of(jewel) }
+  split
+}
+
+pub fn gifts_to(owner: Seat, jewels: [Jewel]) -> Split {
+  claim every jewel: Jewel { (result.owner(jewel) == owner) == jewels.has(jewel) }
+  claim every jewel: Jewel { (result.owner(jewel) is none) != jewels.has(jewel) }
+
+  split_by(jewel => if jewels.has(jewel) { some(owner) } else { none })
+}
+
 pub fn Split.owner(self, jewel: Jewel) -> Seat? { @owners[Int(jewel)] }
 
 pub fn Split.share(self, seat: Seat) -> List<Jewel> {
   Jewel.all.filter(jewel => @owner(jewel) == seat)
+}
+
+// Whether no jewel goes to one thief here, and to another there.
+pub fn Split.agrees_with(self, other: Split) -> Bool {
+  Jewel.all.all(jewel => {
+    @owner(jewel) is none or other.owner(jewel) is none or @owner(jewel) == other.owner(jewel)
+  })
+}
+
+// Adds the other's gifts of the jewels that this leaves out.
+pub fn Split.plus(self, other: Split) -> Split {
+  split_by(jewel => @owner(jewel) else other.owner(jewel))
 }
 
 // Whether this gives out all of the jewels that are left, and no others.

@@ -5,7 +5,9 @@
 // and not every split.
 import ./game { View }
 import ./ledger { Backing, Ledger, net_by_jewel }
-import ./loot { Jewel, Outcome, Seat, Split, jewel_count, seats, thief_count }
+import ./loot {
+  Jewel, Outcome, Seat, Split, gifts_to, jewel_count, seats, split_by, thief_count, votes_needed,
+}
 import ./promise { Promise }
 
 // How many jewels go to a voter who has promised nothing, but whose yes is needed.
@@ -69,7 +71,7 @@ pub fn Planner.new(view: View, ledger: Ledger) -> Planner {
   }
 
   coins = bare - ledger.net(Outcome {})
-  own_noes = ledger.own_votes.filter(promise => promise.author == author and promise.vote == :no)
+  own_noes = ledger.own_votes.filter(promise => promise.is_vote(:no, author))
   planner = Planner { author, lost: view.lost, coins, points, favorites, own_noes }
   Planner { ..planner, bribes: planner.bribes_for(ledger.votes) }
 }
@@ -105,38 +107,14 @@ fn favorite(points: [Int; thief_count], author: Seat) -> Seat {
   best
 }
 
-fn split_by(owner_of: fn(Jewel) -> Seat?) -> Split {
-  var split = Split {}
-  for jewel in Jewel.all { split.owners[Int(jewel)] = owner_of(jewel) }
-  split
-}
-
-pub fn gifts_to(owner: Seat, jewels: [Jewel]) -> Split {
-  claim every jewel: Jewel { (result.owner(jewel) == owner) == jewels.has(jewel) }
-  claim every jewel: Jewel { (result.owner(jewel) is none) != jewels.has(jewel) }
-
-  split_by(jewel => if jewels.has(jewel) { some(owner) } else { none })
-}
-
 fn Planner.bribes_for(self, votes: [Backing]) -> List<Bribe> {
   var found = Set<(Seat, Split)>()
   for Backing { voter, promise } in votes {
-    if promise.author != @author or promise.vote != :yes { continue }
-    for gifts in @ways_to_trigger(promise) { found.add((voter, gifts)) }
+    if not promise.is_vote(:yes, @author) { continue }
+    for gifts in promise.ways_to_trigger(@lost) { found.add((voter, gifts)) }
   }
 
   found.map(((voter, gifts)) => @bribe(voter, gifts)).sorted_by(bribe => bribe.cost)
-}
-
-// Each of these gifts is enough to make the vote fall due.
-fn Planner.ways_to_trigger(self, promise: Promise) -> List<Split> {
-  names_lost_jewel = @lost.any(jewel => promise.gifts.owner(jewel) is not none)
-  match (promise.is_unless, names_lost_jewel) {
-    (false, false) => [promise.gifts]
-    (false, true) => []
-    (true, false) => ways_to_break(promise.gifts)
-    (true, true) => [Split {}]
-  }
 }
 
 fn Planner.bribe(self, voter: Seat, gifts: Split) -> Bribe {
@@ -150,14 +128,6 @@ fn Planner.bribe(self, voter: Seat, gifts: Split) -> Bribe {
   }
 
   Bribe { voter, gifts, cost: @cost(gifts), wanted, barred }
-}
-
-// A condition isn't met if any one of its jewels goes to someone else.
-fn ways_to_break(condition: Split) -> List<Split> {
-  Jewel.all.flat_map(jewel => {
-    named = condition.owner(jewel) else return []
-    seats.filter(seat => seat != named).map(seat => gifts_to(seat, [jewel]))
-  })
 }
 
 // How much better the author does than by losing everything, if the best split with these gifts
@@ -186,9 +156,6 @@ fn Planner.complete(self, gifts: Split) -> Split {
   })
 }
 
-// How many must vote yes besides the author.
-pub fn votes_needed(author: Seat) -> Int { (thief_count - author) / 2 }
-
 // Voters who are all bound to a yes by these gifts.
 type Coalition { voters: List<Seat> = [], gifts: Split = Split {} }
 
@@ -208,7 +175,7 @@ fn Planner.cheapest_pair(self) -> Coalition? {
     for other in @bribes[..at] {
       if other.voter == one.voter or (other.wanted & one.barred) != 0 { continue }
       if (other.wanted & one.wanted) == 0 and one.cost + other.cost >= least { continue }
-      gifts = merge(one.gifts, other.gifts)
+      gifts = one.gifts.plus(other.gifts)
       if @cost(gifts) >= least { continue }
       least = @cost(gifts)
       best = Coalition { voters: [one.voter, other.voter], gifts }
@@ -218,17 +185,14 @@ fn Planner.cheapest_pair(self) -> Coalition? {
   best
 }
 
-fn merge(one: Split, other: Split) -> Split {
-  split_by(jewel => one.owner(jewel) else other.owner(jewel))
-}
-
 // Adds the cheapest way out of each of the author's own noes in turn. It's none if one has no way.
 fn Planner.free_own_vote(self, given: Split) -> Split? {
   var gifts = given
   for no in @own_noes {
-    gifts = try @ways_to_trigger(Promise { ..no, is_unless: not no.is_unless })
-      .filter(way => merge(gifts, way) == merge(way, gifts))
-      .map(way => merge(gifts, way))
+    ways_out = Promise { ..no, is_unless: not no.is_unless }.ways_to_trigger(@lost)
+    gifts = try ways_out
+      .filter(way => way.agrees_with(gifts))  // Each gift so far secures a vote, so it has to stay.
+      .map(way => gifts.plus(way))
       .min_by(merged => @cost(merged))
   }
 
@@ -264,7 +228,7 @@ fn Planner.gamble(self, coalition: Coalition, sweetener: Size) -> Gamble {
 fn Planner.ways_to_top_up(self, gifts: Split, voter: Seat, count: Int) -> List<Split> {
   spare = Jewel.all.filter(jewel => gifts.owner(jewel) is none and not @lost.has(jewel))
   if spare.is_empty() or gifts.share(voter).size >= count { return [gifts] }
-  spare.map(jewel => merge(gifts, gifts_to(voter, [jewel]))).sorted_by(way => @cost(way))
+  spare.map(jewel => gifts.plus(gifts_to(voter, [jewel]))).sorted_by(way => @cost(way))
 }
 
 // If the sweeteners would leave the author nothing to gain, it makes them smaller, or gives none.

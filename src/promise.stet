@@ -1,5 +1,5 @@
 // Promised votes, and whether two of them could pull a thief both ways.
-import ./loot { Jewel, Outlook, Seat, Split, Vote }
+import ./loot { Jewel, Outlook, Seat, Split, Vote, gifts_to, seats }
 
 // A vote on the proposal by `author`. It's due if that proposal gives each jewel that's in `gifts`
 // to the thief named there, so it's always due if `gifts` is empty. `is_unless` turns that around.
@@ -28,6 +28,25 @@ fn includes(whole: Split, some_of: Split) -> Bool {
   Jewel.all.all(jewel => some_of.owner(jewel) is none or some_of.owner(jewel) == whole.owner(jewel))
 }
 
+// Each of these gifts is enough to make the vote fall due.
+pub fn Promise.ways_to_trigger(self, lost: [Jewel]) -> List<Split> {
+  names_lost_jewel = lost.any(jewel => @gifts.owner(jewel) is not none)
+  match (@is_unless, names_lost_jewel) {
+    (false, false) => [@gifts]
+    (false, true) => []
+    (true, false) => ways_to_break(@gifts)
+    (true, true) => [Split {}]
+  }
+}
+
+// A condition isn't met if any one of its jewels goes to someone else.
+fn ways_to_break(condition: Split) -> List<Split> {
+  Jewel.all.flat_map(jewel => {
+    named = condition.owner(jewel) else return []
+    seats.filter(seat => seat != named).map(seat => gifts_to(seat, [jewel]))
+  })
+}
+
 // For all that the thieves know, its proposal will have every jewel that the condition names.
 pub spec fn Promise.can_be_met(self, outlook: Outlook) -> Bool {
   Jewel.all.count(jewel => @gifts.owner(jewel) is not none) <= [7, 6, 5, 4, 3][@author]
@@ -49,7 +68,7 @@ pub fn can_clash(a: Promise, b: Promise, lost: [Jewel]) -> Bool {
   if a.author != b.author or a.vote == b.vote { return false }
   if not a.can_be_due(lost) or not b.can_be_due(lost) { return false }
   match (a.is_unless, b.is_unless) {
-    (false, false) => Jewel.all.all(jewel => can_agree(a.gifts.owner(jewel), b.gifts.owner(jewel)))
+    (false, false) => a.gifts.agrees_with(b.gifts)
     (false, true) => not includes(a.gifts, b.gifts)
     (true, false) => not includes(b.gifts, a.gifts)
     (true, true) => true  // With five thieves, a jewel can always go to one whom neither names.
@@ -60,5 +79,3 @@ fn Promise.can_be_due(self, lost: [Jewel]) -> Bool {
   if @is_unless { return @gifts != Split {} }
   lost.all(jewel => @gifts.owner(jewel) is none)
 }
-
-fn can_agree(a: Seat?, b: Seat?) -> Bool { a is none or b is none or a == b }

@@ -2,9 +2,8 @@
 import tasks
 import ./deals { Deal, Pledge }
 import ./game { View }
-import ./loot { Jewel, Outcome, Split, Values }
+import ./loot { Jewel, Outcome, Split, Values, gifts_to }
 import ./payment { Condition, Payment, Question }
-import ./plan
 import ./promise { Promise }
 import ./reckoning { Ending }
 
@@ -968,16 +967,12 @@ test "with no vote that it can use, a computer signs nothing that could lose it 
   var rng = random.new(seed)
   den = Den.after_auto("ann")
   useless = [
-    Promise {
-      author: 0,
-      vote: :yes,
-      gifts: plan.gifts_to(1, [:diamond, Jewel.all[rng.between(1, 6)]]),
-    },
+    Promise { author: 0, vote: :yes, gifts: gifts_to(1, [:diamond, Jewel.all[rng.between(1, 6)]]) },
     Promise { author: 1, vote: :yes },
     Promise { author: 1, vote: :no },
   ]
   endings = [Outcome {}] + seats.flat_map(author => {
-    seats.map(owner => Outcome { author, split: plan.gifts_to(owner, [:topaz]) })
+    seats.map(owner => Outcome { author, split: gifts_to(owner, [:topaz]) })
   })
 
   for _ in 0..50 {

@@ -45,5 +45,5 @@ fn Computer.undecided(self) -> List<Seat> {
 // How many more noes, besides its own, would make sure that it proposes next.
 fn Computer.noes_wanted(self) -> Size {
   if @view.seat != @view.author + 1 { return 0 }
-  max(@undecided().size - plan.votes_needed(@view.author) + 1, 0)
+  max(@undecided().size - votes_needed(@view.author) + 1, 0)
 }

@@ -41,10 +41,10 @@ fn Computer.jewels_for(self, price: Int) -> Split {
   claim @points(result) + most_coins_asked >= price or @points(result) == @points_left()
 
   bundles(@loot())
-      .map(bundle => plan.gifts_to(@view.seat, bundle))
+      .map(bundle => gifts_to(@view.seat, bundle))
       .filter(gifts => @worth_of_share(gifts) + most_coins_asked >= price)
       .min_by(gifts => (gifts.share(@view.seat).size, (@worth_of_share(gifts) - price).abs()))
-    else plan.gifts_to(@view.seat, @loot())
+    else gifts_to(@view.seat, @loot())
 }
 
 // Every choice of some of these jewels.
@@ -61,8 +61,8 @@ fn Computer.bids_for_yes(self, voter: Seat) -> List<Step> {
   }
 
   cheapest_first = @loot().sorted_by(jewel => @view.values.of(jewel))
-  cheapest_first[..2 * plan.votes_needed(@view.author)].chunks(2)
-    .map(pair => Step.offer(voter, Pledge {}, @yes_for(plan.gifts_to(voter, pair))))
+  cheapest_first[..2 * votes_needed(@view.author)].chunks(2)
+    .map(pair => Step.offer(voter, Pledge {}, @yes_for(gifts_to(voter, pair))))
 }
 
 fn Computer.yes_for(self, gifts: Split) -> Pledge {
