@@ -13,6 +13,10 @@ import ./promise { Promise }
 // How many jewels go to a voter who has promised nothing, but whose yes is needed.
 const full_sweetener = 2
 
+// How likely it thinks such a voter is to vote yes. The next to propose has most reason to refuse.
+const chance_of_yes = 0.25
+const chance_of_yes_if_next = 0.05
+
 // Jewels that bind a voter to a yes, and the points that the author gives up for that.
 // `wanted` and `barred` have a bit for each jewel's owner, since there can be 960,000 pairs to try.
 type Bribe { voter: Seat, gifts: Split, cost: Int, wanted: u64, barred: u64 }
@@ -159,7 +163,8 @@ fn Planner.complete(self, gifts: Split) -> Split {
 // Voters who are all bound to a yes by these gifts.
 type Coalition { voters: List<Seat> = [], gifts: Split = Split {} }
 
-// The cheapest coalition of each size that the promises allow, up to a majority.
+// The cheapest coalition of each size that the promises allow, up to a majority. The first has no
+// voters and needs no promise, so there's always at least one.
 fn Planner.coalitions(self) -> List<Coalition> {
   var found: List<Coalition> = [Coalition {}]
   cheapest = @bribes.first() else return found
@@ -185,6 +190,25 @@ fn Planner.cheapest_pair(self) -> Coalition? {
   best
 }
 
+// What it takes to make a coalition up to a majority.
+type Campaign {
+  gifts: Split,         // the coalition's, and any that free the author's own vote
+  courted: List<Seat>,  // the unbound voters who have to vote yes too
+  can_pass: Bool,       // false if there are too few of those
+}
+
+// It courts the voters whose own turns are furthest off, since they have least reason to refuse.
+fn Planner.campaign(self, coalition: Coalition) -> Campaign {
+  freed = @free_own_vote(coalition.gifts)
+  missing = votes_needed(@author) - coalition.voters.size + if freed is none { 1 } else { 0 }
+  unbound = seats[@author + 1..].filter(voter => not coalition.voters.has(voter))
+  Campaign {
+    gifts: freed else coalition.gifts,
+    courted: unbound.last_items(missing),
+    can_pass: missing <= unbound.size,
+  }
+}
+
 // Adds the cheapest way out of each of the author's own noes in turn. It's none if one has no way.
 fn Planner.free_own_vote(self, given: Split) -> Split? {
   var gifts = given
@@ -199,28 +223,27 @@ fn Planner.free_own_vote(self, given: Split) -> Split? {
   gifts
 }
 
-// Gifts that might win a majority, and what the author expects to gain by them.
-type Gamble { gifts: Split, expected: F64 }
+fn Planner.chance_of_passing(self, campaign: Campaign) -> F64 {
+  if not campaign.can_pass { return 0.0 }
+  var chance = 1.0
+  for voter in campaign.courted {
+    chance *= if voter == @author + 1 { chance_of_yes_if_next } else { chance_of_yes }
+  }
 
-// Makes up a majority with voters who have promised nothing. Those whose own turns are furthest off
-// have the least reason to refuse, so they're the ones who get a sweetener.
-fn Planner.gamble(self, coalition: Coalition, sweetener: Size) -> Gamble {
-  freed = @free_own_vote(coalition.gifts)
-  missing = votes_needed(@author) - coalition.voters.size + if freed is none { 1 } else { 0 }
-  unbound = seats[@author + 1..].filter(voter => not coalition.voters.has(voter))
-  var choices: List<Split> = [freed else coalition.gifts]
-  var chance = if missing <= unbound.size { 1.0 } else { 0.0 }
-  for voter in unbound.last_items(missing) {
+  chance
+}
+
+// The cheapest way to bring each courted voter's share up to `sweetener` jewels. They're chosen
+// together, since one voter may be paying for the other's cheapest.
+fn Planner.sweeten(self, campaign: Campaign, sweetener: Size) -> Split {
+  var choices: List<Split> = [campaign.gifts]
+  for voter in campaign.courted {
     for count in 1..=sweetener {
       choices = choices.flat_map(gifts => @ways_to_top_up(gifts, voter, count))
     }
-
-    chance *= if voter == @author + 1 { 0.05 } else { 0.25 }
   }
 
-  // The sweeteners are chosen together, since one voter may be paying for the other's cheapest.
-  gifts = choices.max_by(choice => @gain(choice)) else panic("there's always a choice")
-  Gamble { gifts, expected: chance * F64(@gain(gifts)) }
+  choices.max_by(choice => @gain(choice)) else panic("there's always a way to top up")
 }
 
 // Each way to give the voter one more jewel, cheapest first, unless they already have `count` or
@@ -231,6 +254,14 @@ fn Planner.ways_to_top_up(self, gifts: Split, voter: Seat, count: Int) -> List<S
   spare.map(jewel => gifts.plus(gifts_to(voter, [jewel]))).sorted_by(way => @cost(way))
 }
 
+// Gifts that might win a majority, and what the author expects to gain by them.
+type Gamble { gifts: Split, expected: F64 }
+
+fn Planner.gamble(self, campaign: Campaign, sweetener: Size) -> Gamble {
+  gifts = @sweeten(campaign, sweetener)
+  Gamble { gifts, expected: @chance_of_passing(campaign) * F64(@gain(gifts)) }
+}
+
 // If the sweeteners would leave the author nothing to gain, it makes them smaller, or gives none.
 pub fn Planner.proposal(self) -> Split {
   claim result.is_complete(@lost)
@@ -238,11 +269,12 @@ pub fn Planner.proposal(self) -> Split {
     if other.is_complete(@lost) and @gain_by(other) > 0 { @gain_by(result) > 0 }
   }
 
-  coalitions = @coalitions()
+  campaigns = @coalitions().map(coalition => @campaign(coalition))
   can_gain = @gain(Split {}) > 0
   for sweetener in reverse 1..=full_sweetener {
-    gambles = coalitions.map(coalition => @gamble(coalition, sweetener))
-    best = gambles.max_by(gamble => gamble.expected) else panic("a coalition may be empty")
+    gambles = campaigns.map(campaign => @gamble(campaign, sweetener))
+    best = gambles.max_by(gamble => gamble.expected)
+      else panic("there's always the coalition of no voters")
     if @gain(best.gifts) > 0 or not can_gain { return @complete(best.gifts) }
   }
 
@@ -253,8 +285,12 @@ pub fn Planner.proposal(self) -> Split {
 // are no use if the proposal couldn't pass with them, or would gain nothing.
 pub fn Planner.prospect(self, going_rate: Int) -> Int {
   @coalitions()
-      .filter(each => each.voters.is_empty() or @gamble(each, sweetener: 0).expected > 0.0)
+      .filter(each => each.voters.is_empty() or @could_pay_off(@campaign(each)))
       .map(each => @gain(each.gifts) - going_rate * (votes_needed(@author) - each.voters.size))
       .max()
-    else panic("a coalition may be empty")
+    else panic("there's always the coalition of no voters")
+}
+
+fn Planner.could_pay_off(self, campaign: Campaign) -> Bool {
+  campaign.can_pass and @gain(campaign.gifts) > 0
 }
