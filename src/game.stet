@@ -157,6 +157,7 @@ fn Game.outlook(self) -> Outlook { Outlook { lost: @lost(), at_stake: @loss_orde
 // Those before the author have had their own proposals rejected.
 fn Game.has_vote(self, seat: Seat) -> Bool { seat >= @author }
 
+// This is checked against its model, `Game.after` in secrecy/moves.stet. Keep the two apart.
 pub fn Game.take_step(edit self, actor: Seat, step: Step) -> List<Event> fails Refusal | Objection {
   match step {
     :offer(taker, given, asked) => [@offer(Offer { maker: actor, taker, given, asked })]

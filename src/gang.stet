@@ -1,6 +1,6 @@
 // The players who share a hideout, and then a game. A change returns the letters that tell them
 // about it.
-part stand_ins, deadlines, handover, secrecy/letters, secrecy/computers
+part stand_ins, lemmas/deadlines, lemmas/handover, secrecy/letters, secrecy/computers
 
 import random
 import ./command { Action, Mistake, Move }
@@ -149,6 +149,7 @@ fn Gang.check_can_act(self, seat: Seat) {
   if @members[seat].has_handed_over { fail Mistake { advice: "A computer is playing your seat." } }
 }
 
+// This is checked against its model, `Gang.step_for` in secrecy/letters.stet. Keep the two apart.
 fn Gang.read_action(self, seat: Seat, action: Action) -> Step {
   @check_can_act(seat)
   speaker = Speaker { names: @names(), seat }

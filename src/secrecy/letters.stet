@@ -191,6 +191,9 @@ pub proof fn resuming_tells_nothing(
 }
 
 // The step that an action asks of the game, or none if its words can't be read.
+//
+// It's a model of `Gang.read_action`, and `acting_takes_a_step` proves that they agree. Don't merge
+// them, or a slip in that function would change the claims that check it too.
 fn Gang.step_for(self, seat: Seat, action: Action) -> game.Step? {
   speaker = Speaker { names: @names(), seat }
   match action {

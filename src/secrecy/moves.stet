@@ -34,6 +34,9 @@ pub type Response = events(List<Event>) | refusal(Refusal) | objection(Objection
 pub data Turn { game: Game, response: Response }
 
 // A claim can't make a call that edits, so this takes the step on a copy.
+//
+// It's a model of `Game.take_step`, and `a_step_is_reported` proves that they agree. Don't merge
+// them, or a slip in that function would change the claims that check it too.
 pub fn Game.after(self, actor: Seat, step: Step) -> Turn {
   var game = copy self
   events: List<Event> = match step {
