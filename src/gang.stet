@@ -1,6 +1,6 @@
 // The players who share a hideout, and then a game. A change returns the letters that tell them
 // about it.
-part stand_ins, lemmas/deadlines, lemmas/handover, secrecy/letters, secrecy/computers
+part players, stand_ins, lemmas/deadlines, lemmas/handover, secrecy/letters, secrecy/computers
 
 import random
 import ./command { Action, Mistake, Move }
@@ -11,13 +11,6 @@ import ./loot { Seat, seats, thief_count }
 import ./phrase { Speaker }
 import ./post { ClientId, Letter }
 import ./story { Narrator }
-
-// `client` is none if the player's connection ended during the game. `token` is the secret that
-// lets them back in. A computer that filled an empty seat has neither.
-pub data Member { name: Text, token: Text?, client: ClientId?, has_handed_over: Bool = false }
-
-// Whether a computer plays this seat, which may still be a person's.
-fn Member.is_computer(self) -> Bool { @token is none or @has_handed_over }
 
 // How long a round's bargaining may take, and how long its proposal and its vote may each take.
 pub data Pace { bargain_time: Duration, move_time: Duration }
@@ -39,13 +32,14 @@ pub fn Gang.is_full(self) -> Bool { @members.size == thief_count }
 
 pub fn Gang.clients(self) -> List<ClientId> { @members.filter_map(member => member.client) }
 
-pub fn Gang.tokens(self) -> List<Text> { @members.filter_map(member => member.token) }
+pub fn Gang.tokens(self) -> List<Text> { @members.filter_map(member => member.token()) }
 
 pub fn Gang.is_deserted(self) -> Bool { @clients().is_empty() }
 
 // A game with computers goes on when it's deserted, so that a lone player can come back to it.
 pub fn Gang.is_finished(self) -> Bool {
-  @game?.is_over() == true or (@is_deserted() and not @members.any(member => member.is_computer()))
+  @game?.is_over() == true
+    or (@is_deserted() and not @members.any(member => member.is_played_by_computer()))
 }
 
 // The fifth to join starts the game, and `seed` then decides the seats, the values and the losses.
@@ -80,7 +74,7 @@ fn Gang.briefing_for(self, seat: Seat, now: MonotonicTime) -> List<Letter> {
   claim every letter in result { letter.client == @members[seat].client }
 
   client = @members[seat].client else return []
-  token = @members[seat].token else panic("only a person has a connection")
+  token = @members[seat].token() else panic("only a person has a connection")
   greet(client, token, @narrator(seat, now))
 }
 
@@ -123,7 +117,7 @@ pub fn Gang.play(edit self, client: ClientId, move: Move, now: MonotonicTime) ->
     :say(message) => @to_all("{name} says: {message}")
     :tell(other, message) => {
       listener = @seat_named(other)
-      if @members[listener].token is none {
+      if @members[listener].player is :computer {
         fail Mistake { advice: "{other} only listens to offers." }
       }
 
@@ -142,11 +136,6 @@ pub fn Gang.play(edit self, client: ClientId, move: Move, now: MonotonicTime) ->
       }
     }
   }
-}
-
-fn Gang.check_can_act(self, seat: Seat) {
-  if @game is none { fail not_begun() }
-  if @members[seat].has_handed_over { fail Mistake { advice: "A computer is playing your seat." } }
 }
 
 // This is checked against its model, `Gang.step_for` in secrecy/letters.stet. Keep the two apart.
@@ -236,7 +225,7 @@ pub fn Gang.seat_of(self, client: ClientId) -> Seat {
 }
 
 pub fn Gang.seat_for(self, token: Str) -> Seat {
-  @members.find_where(member => member.token == token) else panic("the token is a member's")
+  @members.find_where(member => member.token() == token) else panic("the token is a member's")
 }
 
 fn Gang.seat_named(self, name: Str) -> Seat {

@@ -7,7 +7,11 @@ const seated: List<Text> = ["ann", "bob", "cat", "dan", "eve"]
 fn new_gang(edit rng: random.Rng) -> Gang {
   Gang {
     ..Gang.new("den", Pace { bargain_time: 3m, move_time: 1m }, Clock.monotonic()),
-    members: seats.map(seat => Member { name: seated[seat], token: "{seat}", client: seat }),
+    members: seats.map(seat => Member {
+      name: seated[seat],
+      player: :person("{seat}"),
+      client: seat,
+    }),
     game: Game.new(edit rng),
   }
 }
@@ -635,7 +639,7 @@ fn letters_on_joining(seed: u64) -> List<Letter> {
   now = Clock.monotonic()
   var gang = Gang.new("den", Pace { bargain_time: 3m, move_time: 1m }, now)
   seats.flat_map(
-    seat => gang.join(Member { name: seated[seat], token: "", client: seat }, seed, now)
+    seat => gang.join(Member { name: seated[seat], player: :person(""), client: seat }, seed, now)
   )
 }
 
@@ -652,7 +656,8 @@ test "a game starts with just the roll call and the briefing, which is proved to
   var gang = Gang.new("den", Pace { bargain_time: 3m, move_time: 1m }, now)
   var letters = List<Letter>()
   for seat in seats {
-    letters = gang.join(Member { name: seated[seat], token: "{seat}", client: seat }, seed, now)
+    letters =
+      gang.join(Member { name: seated[seat], player: :person("{seat}"), client: seat }, seed, now)
   }
 
   text = "eve slips into the den. Here: ann, bob, cat, dan, eve (5 of 5)."

@@ -24,8 +24,8 @@ fn Den.new(
   names = order.words().list()
   members = seats.map(seat => {
     name = names[seat]
-    if computer_names.has(name) { return Member { name, token: none, client: none } }
-    Member { name, token: name, client: seat }
+    if computer_names.has(name) { return Member { name, player: :computer, client: none } }
+    Member { name, player: :person(name), client: seat }
   })
 
   now = Clock.monotonic()
@@ -524,7 +524,7 @@ type Style = plain | miser | sharer
 fn play_alone(edit rng: random.Rng, style: Style) -> (Seat, Ending) {
   now = Clock.monotonic()
   var den = Den { gang: Gang.new("den", Pace { bargain_time: 3m, move_time: 1m }, now) }
-  _ = den.gang.join(Member { name: "ann", token: "ann", client: none }, 0, now)
+  _ = den.gang.join(Member { name: "ann", player: :person("ann"), client: none }, 0, now)
   letters = den.gang.start(rng.next(), rng.bytes(mood_count), now)
   den.follow_up(letters)
   seat = den.seat("ann")

@@ -113,7 +113,9 @@ fn State.join(edit self, edit tx: Tx, client: ClientId, name: Str, hideout: Str)
   // A game's seed and a seat's token are random, and the token doesn't give the seed away.
   claim before Gang.join(_, joiner, seed, _) {
     (any Random.bytes(size) returned drawn { size == 8 and drawn.le64(0) == seed })
-      and any Random.bytes(size) returned drawn { size == 16 and joiner.token == codec.hex(drawn) }
+      and any Random.bytes(size) returned drawn {
+        size == 16 and joiner.player == :person(codec.hex(drawn))
+      }
   }
 
   @check_is_free(client)
@@ -127,7 +129,7 @@ fn State.join(edit self, edit tx: Tx, client: ClientId, name: Str, hideout: Str)
 
   id = @gathering.at(hideout)
   @gang_of.put(client, id)
-  member = Member { name, token: codec.hex(Random.bytes(16)), client }
+  member = Member { name, player: :person(codec.hex(Random.bytes(16))), client }
   letters = @gangs.at_to_edit(id).join(member, seed: Random.bytes(8).load_le64(0), now: now)
   @follow_up(edit tx, id, letters)
   if @gangs.at(id).is_full() { @stop_gathering(id) }

@@ -21,13 +21,13 @@ pub proof fn auto_hands_over_own_seat(
 ) {
   require gang.has_seated(typist, seat)
   claim if gang.after_hand_over(typist, moods, now) returns x {
-    if gang.game is none or gang.members[seat].has_handed_over {
-      x.reply is :refused(_) and x.gang == gang
-    } else {
+    if gang.game is not none and gang.members[seat].player is :person(token) {
+      watcher = Member { ..gang.members[seat], player: :handed_over(token) }
       x.reply is :sent(_)
-        and x.gang.members
-          == gang.members.with_item_at(seat, Member { ..gang.members[seat], has_handed_over: true })
+        and x.gang.members == gang.members.with_item_at(seat, watcher)
         and x.gang.has_clock_of(gang)
+    } else {
+      x.reply is :refused(_) and x.gang == gang
     }
   }
 }
@@ -39,10 +39,8 @@ spec fn Gang.has_clock_of(self, other: Gang) -> Bool {
 }
 
 spec fn Gang.has_players_of(self, other: Gang) -> Bool {
-  @members.size == other.members.size and every at, member in @members {
-    member.token == other.members[at].token
-      and member.has_handed_over == other.members[at].has_handed_over
-  }
+  @members.size == other.members.size
+    and every at, member in @members { member.player == other.members[at].player }
 }
 
 pub proof fn nothing_else_changes_who_plays(
@@ -66,7 +64,7 @@ pub proof fn a_watcher_changes_nothing(
   move: Move,
   now: MonotonicTime,
 ) {
-  require gang.has_seated(typist, seat), gang.members[seat].has_handed_over
+  require gang.has_seated(typist, seat), gang.members[seat].player is :handed_over(_)
   claim if gang.after_play(typist, move, now) returns x {
     x.gang == gang and if move is :act(_) { x.reply is :refused(_) }
   }
