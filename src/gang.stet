@@ -15,6 +15,8 @@ import ./story { Narrator }
 // How long a round's bargaining may take, and how long its proposal and its vote may each take.
 pub data Pace { bargain_time: Duration, move_time: Duration }
 
+pub type GangId = Int
+
 pub type Gang {
   pub readonly hideout: Text,
   pace: Pace,

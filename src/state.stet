@@ -2,10 +2,11 @@
 // so if it fails or panics, the state stays as it was and nothing is sent.
 import codec
 import rate_limit { Bucket, BucketLimit, Decision }
-import shared_state { KeyQueue, SharedState, Table, Tx, Visitor }
+import shared_state { SharedState, Table, Tx, Visitor }
 import tasks
 import ./command { Command, Mistake, Move }
-import ./gang { Gang, Member, Pace, mood_count }
+import ./deserted { DesertedGames }
+import ./gang { Gang, GangId, Member, Pace, mood_count }
 import ./help
 import ./loot { Seat, thief_count }
 import ./post { ClientId, Letter, Post }
@@ -17,12 +18,6 @@ pub shared port Shared = SharedState<State>
 // a new connection costs nothing.
 pub const line_rate: BucketLimit = BucketLimit { n: 10, per: 1s, burst: 50 }
 
-// How long a game with computers is kept after its last person leaves, and how many are.
-const max_deserted_time = 5m
-const max_deserted_games = 1000
-
-type GangId = Int
-
 pub type State {
   pace: Pace,
   pub post: Post = Post.new(),
@@ -31,8 +26,7 @@ pub type State {
   gang_of: Table<ClientId, GangId> = Table(),
   gathering: Table<Text, GangId> = Table(),  // the gang in each hideout that still has room
   tokens: Table<Text, GangId> = Table(),     // for each seat in a game that has begun
-  deserted: KeyQueue<GangId> = KeyQueue(),   // in the order that they were left
-  deserted_at: Table<GangId, MonotonicTime> = Table(),
+  deserted: DesertedGames = DesertedGames.new(),
   next_gang: GangId = 0,
 }
 
@@ -43,8 +37,7 @@ fn State.visit_tables(edit self, edit visitor: Visitor) {
   @gang_of.visit(edit visitor)
   @gathering.visit(edit visitor)
   @tokens.visit(edit visitor)
-  @deserted.visit(edit visitor)
-  @deserted_at.visit(edit visitor)
+  @deserted.visit_tables(edit visitor)
 }
 
 pub fn new(pace: Pace) -> SharedState<State> {
@@ -228,47 +221,42 @@ fn State.time_out(edit self, edit tx: Tx, id: GangId) {
   @follow_up(edit tx, id, letters)
 }
 
-// Every change to a gang ends here. Its letters are sent, its computers move, and if it has
-// finished, it's forgotten.
+// Every change to a gang ends here.
 fn State.follow_up(edit self, edit tx: Tx, id: GangId, letters: [Letter]) {
   @post.deliver(edit tx, letters)
-  @post.deliver(edit tx, @gangs.at_to_edit(id).move_computers(Clock.monotonic()))
-  changed = @gangs.at(id)
-  if changed.is_finished() {
-    for client in changed.clients() {
-      @gang_of.remove(client)
-      @post.send(edit tx, client, "To play again, type join NAME.")
-    }
-
-    @forget(id)
-  } else if not changed.is_deserted() {
-    @clear_desertion(id)
-  } else if not @deserted.has(id) {
-    @deserted.push_back(id)
-    @deserted_at.put(id, Clock.monotonic())
-    @forget_deserted()
-  }
+  @move_computers(edit tx, id)
+  if @gangs.at(id).is_finished() { @disband(edit tx, id) } else { @track_desertion(id) }
 }
 
-fn State.clear_desertion(edit self, id: GangId) {
-  @deserted.remove(id)
-  @deserted_at.remove(id)
+fn State.move_computers(edit self, edit tx: Tx, id: GangId) {
+  @post.deliver(edit tx, @gangs.at_to_edit(id).move_computers(Clock.monotonic()))
+}
+
+fn State.disband(edit self, edit tx: Tx, id: GangId) {
+  for client in @gangs.at(id).clients() {
+    @gang_of.remove(client)
+    @post.send(edit tx, client, "To play again, type join NAME.")
+  }
+
+  @forget(id)
+}
+
+fn State.track_desertion(edit self, id: GangId) {
+  if not @gangs.at(id).is_deserted() { return @deserted.remove(id) }
+  @deserted.add(id, Clock.monotonic())
+  @forget_deserted()
 }
 
 // Forgets the games that were left longest, until the rest are within the limits.
 fn State.forget_deserted(edit self) {
-  while @deserted.first() is some(id) {
-    is_recent = Clock.monotonic() - @deserted_at.at(id) < max_deserted_time
-    if is_recent and @deserted.size() <= max_deserted_games { return }
-    @forget(id)
-  }
+  while @deserted.next_to_forget(Clock.monotonic()) is some(id) { @forget(id) }
 }
 
 fn State.forget(edit self, id: GangId) {
   forgotten = @gangs.at(id)
   for token in forgotten.tokens() { @tokens.remove(token) }
   if @gathering.get(forgotten.hideout) == id { @gathering.remove(forgotten.hideout) }
-  @clear_desertion(id)
+  @deserted.remove(id)
   @allowances.remove(id)
   @gangs.remove(id)
 }

@@ -67,5 +67,5 @@ test "at most 1,000 deserted games are kept, and the one left longest is forgott
   _ = tasks.sleep(5m)
   state.forget_deserted()
   expect state.gangs.is_empty() and state.tokens.is_empty() and state.allowances.is_empty()
-  expect state.deserted.is_empty() and state.deserted_at.is_empty()
+  expect deserted.holds_nothing(state.deserted)
 }
