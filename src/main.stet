@@ -7,8 +7,8 @@ import net
 import tasks
 import server/listener
 import ./gang { Pace }
+import ./session
 import ./state { Shared }
-import ./talk
 
 type TimeLimit = Duration where 1s <= it <= 24h
 
@@ -25,10 +25,10 @@ fn main() {
     has_listened = listener.serve(
       address.host,
       address.port,
-      talk.options,
+      session.options,
       port => Console.line("listening on {address.line_with_port(port)}"),
-      connection => talk.handle_connection(edit connection),
-      talk.send_goodbye,
+      connection => session.handle_connection(edit connection),
+      session.send_goodbye,
       background: state.keep_time,
     )
     if not has_listened { tasks.quit(1) }
