@@ -6,11 +6,10 @@ import tasks
 import server/listener
 import ./command { Mistake }
 import ./post { ClientId }
+import ./silence { Silence, max_silence }
 import ./state { Shared, line_rate }
 
 const max_line_size = 512
-const max_silence = 10m
-const max_silence_in_hideout = 30m
 
 pub const options: listener.Options = listener.Options {
   read_timeout: max_silence,
@@ -27,70 +26,70 @@ fn disconnect(client: ClientId) {
   shared_state.change(Shared, (state, tx) => state.disconnect(edit tx, client))
 }
 
+type Session {
+  client: ClientId,
+  allowance: Bucket,  // of lines
+  silence: Silence,
+  is_too_long: Bool = false,  // whether the start of the line that's arriving was thrown away
+}
+
+fn Session.new(client: ClientId, now: MonotonicTime) -> Session {
+  Session { client, allowance: Bucket.full(line_rate, now), silence: Silence(now) }
+}
+
 pub fn handle_connection(edit connection: listener.Connection) {
   visit = Visit { client: shared_state.change(Shared, (state, tx) => state.connect(edit tx)) }
-  client = visit.client
-  var allowance = Bucket.full(line_rate, Clock.monotonic())
-  var heard_at = Clock.monotonic(), in_gang_until = heard_at, is_in_gang = false
-  var is_too_long = false  // whether the start of the line that's arriving was thrown away
-  loop {
-    outbox = shared_state.change(Shared, (state, _) => state.post.collect(client))
-    connection.send(outbox.text)
-    if outbox.is_last { return }
-
-    if allowance.remaining(line_rate, Clock.monotonic()) == 0 {
-      connection.flush()
-      if tasks.sleep(allowance.time_until_refill(line_rate, Clock.monotonic())) is not :woke {
-        return
-      }
-
-      continue
-    }
-
-    // `max_silence` doesn't count time in a gang. The listener counts from the last input, so that
-    // time is added to its timeout.
-    if is_in_gang { in_gang_until = Clock.monotonic() }
-    whereabouts = shared_state.read(Shared, state => state.whereabouts(client))
-    is_in_gang = whereabouts != :outside
-    excused = max(in_gang_until - heard_at, 0s)
-    connection.idle_timeout = if is_in_gang { forever } else { max_silence + excused }
-    connection.read_timeout = connection.idle_timeout  // This one applies partway through a line.
-    connection.mark_idle()
-
-    // A hideout has its own deadline, since only a whole line keeps a place there.
-    time_left = if whereabouts is :waiting {
-      heard_at + max_silence_in_hideout - Clock.monotonic()
+  var session = Session(visit.client, Clock.monotonic())
+  while session.send_mail(edit connection) {
+    if session.line_rate_delay() is some(delay) {
+      if not pause(edit connection, delay) { return }
     } else {
-      forever
+      time_left = session.limit_silence(edit connection)
+      line = session.next_line(edit connection, time_left) else continue
+      session.handle_line(edit connection, line)
     }
-
-    if time_left <= 0s { fail listener.EndReason.idle }
-    line = next_line(edit connection, client, time_left) catch :too_long {
-      // With `skip_line`, the news would have to wait for a line that may never end.
-      connection.skip(connection.buffered().find_or_end('\n'))
-      is_too_long = true
-      continue
-    }
-
-    // People type these lines, so a mistake doesn't close the connection.
-    typed = line else continue
-    heard_at = Clock.monotonic()
-    _ = allowance.try_take(line_rate, heard_at)
-    if is_too_long {
-      is_too_long = false
-      complain(client, "A line can have at most {max_line_size} bytes.")
-      continue
-    }
-
-    run_line(edit connection, client, typed) catch Mistake(e) { complain(client, "{e}") }
   }
 }
 
-// Returns none if mail comes first, or `time_left` runs out. The game may have begun at that very
-// moment, so the caller has to look again.
-fn next_line(
+// Returns false if that was the client's last mail.
+fn Session.send_mail(self, edit connection: listener.Connection) -> Bool {
+  outbox = shared_state.change(Shared, (state, _) => state.post.collect(@client))
+  connection.send(outbox.text)
+  not outbox.is_last
+}
+
+// How long the client's next line has to wait, if it does.
+fn Session.line_rate_delay(self) -> Duration? {
+  now = Clock.monotonic()
+  if @allowance.remaining(line_rate, now) > 0 { return none }
+  @allowance.time_until_refill(line_rate, now)
+}
+
+// Returns false if the task was canceled meanwhile.
+fn pause(edit connection: listener.Connection, delay: Duration) -> Bool {
+  connection.flush()
+  tasks.sleep(delay) is :woke
+}
+
+// Sets the listener's timeouts, and returns how long the client has to finish its next line.
+fn Session.limit_silence(edit self, edit connection: listener.Connection) -> Duration {
+  now = Clock.monotonic()
+  whereabouts = shared_state.read(Shared, state => state.whereabouts(@client))
+  @silence.note_whereabouts(whereabouts, now)
+  connection.idle_timeout = @silence.idle_timeout()
+  connection.read_timeout = connection.idle_timeout  // This one applies partway through a line.
+  connection.mark_idle()
+
+  time_left = @silence.time_left_for_line(now)
+  if time_left <= 0s { fail listener.EndReason.idle }
+  time_left
+}
+
+// Returns none if mail comes first, `time_left` runs out, or part of a long line is thrown away.
+// The game may have begun just as the time ran out, so the caller has to look again.
+fn Session.next_line(
+  edit self,
   edit connection: listener.Connection,
-  client: ClientId,
   time_left: Duration,
 ) -> List<u8>? {
   began = Clock.monotonic()
@@ -98,28 +97,53 @@ fn next_line(
     time_left,
     () => connection.read_line_or(
       max_line_size,
-      post.doorbell(client),
-      () => shared_state.read(Shared, state => state.post.has_mail(client)),
+      post.doorbell(@client),
+      () => shared_state.read(Shared, state => state.post.has_mail(@client)),
     ),
-  ) catch :idle {
-    // If it's early, it was one of the listener's own timeouts.
-    if Clock.monotonic() - began < time_left { fail listener.EndReason.idle }
+  ) catch reason {
+    match reason {
+      :too_long => @skip_long_line(edit connection)
+      // If it's any earlier, it was one of the listener's own timeouts.
+      :idle if Clock.monotonic() - began >= time_left => {}
+      else => fail reason
+    }
+
     none
   }
 }
 
-fn run_line(edit connection: listener.Connection, client: ClientId, line: [u8]) {
+// Skips as much as has arrived. With `skip_line`, the news would have to wait for a line that may
+// never end.
+fn Session.skip_long_line(edit self, edit connection: listener.Connection) {
+  connection.skip(connection.buffered().find_or_end('\n'))
+  @is_too_long = true
+}
+
+// People type these lines, so a mistake doesn't close the connection.
+fn Session.handle_line(edit self, edit connection: listener.Connection, line: [u8]) {
+  now = Clock.monotonic()
+  @silence.note_line(now)
+  _ = @allowance.try_take(line_rate, now)
+  if @is_too_long {
+    @is_too_long = false
+    return @complain("A line can have at most {max_line_size} bytes.")
+  }
+
+  @run_line(edit connection, line) catch Mistake(e) { @complain("{e}") }
+}
+
+// Its seat has a line rate too, so the command may have to wait.
+fn Session.run_line(self, edit connection: listener.Connection, line: [u8]) {
   parsed = command.parse(line) else return
   loop {
-    decision = shared_state.change(Shared, (state, tx) => state.try_run(edit tx, client, parsed))
+    decision = shared_state.change(Shared, (state, tx) => state.try_run(edit tx, @client, parsed))
     :wait(delay) = decision else return
-    connection.flush()
-    if tasks.sleep(delay) is not :woke { return }
+    if not pause(edit connection, delay) { return }
   }
 }
 
-fn complain(client: ClientId, reason: Str) {
-  shared_state.change(Shared, (state, tx) => state.post.send(edit tx, client, "Error: {reason}"))
+fn Session.complain(self, reason: Str) {
+  shared_state.change(Shared, (state, tx) => state.post.send(edit tx, @client, "Error: {reason}"))
 }
 
 // The listener calls this whenever a connection ends, unless handle_connection returned normally.
