@@ -23,14 +23,28 @@ fn between(text: Str, before: Str, after: Str) -> Text {
   (text.cut_text(before).1 else panic("no \"{before}\" in: {text}")).cut_text(after).0
 }
 
-// Starts a game, and returns the names in the order of their turns. Each has a connection of the
-// same name, with nothing left to read.
-fn start_game() -> List<Text> {
-  for name in five { _ = send(name, "join {name}") }
-  order = between(receive("ann"), "in this order: ", ".")
-  skip_news()
-  order.split_text(", ").map(name => name)
+fn token_in(news: Str) -> Text { between(news, "type: resume ", "\n") }
+
+// How a game of five people began.
+type Opening {
+  order: List<Text>,  // their names, in the order of their turns
+  news: List<Text>,   // all that each was sent, in the order of `five`
 }
+
+// Each of the five has a connection of their own name, with nothing left to read.
+fn start_game() -> Opening {
+  replies = five.map(name => send(name, "join {name}"))
+  news = List.filled_by(5, at => replies[at] + receive(five[at]))
+  order = between(news[0], "in this order: ", ".").split_text(", ").map(name => "{name}")
+  Opening { order, news }
+}
+
+fn Opening.token_of(self, name: Str) -> Text {
+  token_in(@news[five.find(name) else panic("they're one of the five")])
+}
+
+// Returns ann's token.
+fn start_alone() -> Text { token_in(send("ann", "join ann\nstart")) }
 
 fn skip_news() {
   for name in five { _ = receive(name) }
@@ -146,7 +160,7 @@ test "a shutdown doesn't wait for an idle player" with scenarios {
 
 test "a proposal fails, the next one passes, and the players can start again" with scenarios {
   with_server(() => {
-    order = start_game()
+    order = start_game().order
     [first, second, third, ..] = order else panic("there are five")
     at_stake = between(send(first, "look"), "loses their vote, and the ", " ")
     expect send(first, "propose me {everything}") == "Error: Wait until everyone is ready.\n"
@@ -171,7 +185,7 @@ test "a proposal fails, the next one passes, and the players can start again" wi
 
 test "votes that arrive at once are each counted once" with scenarios {
   with_server(() => {
-    order = start_game()
+    order = start_game().order
     all_send(order, "ready")
     all_send([order[0]], "propose me {everything}")
     heard = simulate(only: [], () => tasks.map(five, name => send(name, "vote yes\nvote no")))
@@ -181,7 +195,7 @@ test "votes that arrive at once are each counted once" with scenarios {
 
 test "each phase has its own time, which moves within it don't extend" with scenarios {
   with_server(() => {
-    order = start_game()
+    order = start_game().order
     wait(170s)
     all_send(order[1..], "ready")
     expect not receive(order[0]).contains("Time is up")
@@ -211,7 +225,7 @@ test "a game ends even if four leave and the fifth is silent" with scenarios {
 
 test "in each round, the jewel that's announced as at stake is the one that's lost" with scenarios {
   with_server(() => {
-    order = start_game()
+    order = start_game().order
     for author in order[..4] {
       before = send("ann", "look")
       at_stake = between(before, "If it fails, {author} loses their vote, and the ", " ")
@@ -355,7 +369,7 @@ test "silence counts from a client's last line or the end of its game, whichever
 test "two thieves sign a deal that nobody else hears of, and it's enforced and settled"
     with scenarios {
   with_server(() => {
-    order = start_game()
+    order = start_game().order
     [buyer, seller, rival, ..] = order else panic("there are five")
     terms = "{buyer} pays 5; {seller} votes yes on {buyer}'s proposal"
     expect send(buyer, "offer {seller} i pay 5, you vote yes on mine")
@@ -405,15 +419,9 @@ test "an offer that's signed and withdrawn at once ends one way, for both thieve
   })
 }
 
-// Starts a game, and returns the first player's token.
-fn start_game_for_token() -> Text {
-  for name in five { _ = send(name, "join {name}") }
-  between(receive("ann"), "type: resume ", "\n")
-}
-
 test "a player who was cut off gets their seat and their offers back" with scenarios {
   with_server(() => {
-    token = start_game_for_token()
+    token = start_game().token_of("ann")
     close("ann")
     expect send("bob", "offer ann i pay 5").contains("ann has gone, but their deals stand.\n")
     expect write_bytes("guess", "resume {"0".repeat(32)}\n", 1s).is_closed()
@@ -428,7 +436,7 @@ test "a player who was cut off gets their seat and their offers back" with scena
 test "a whisper to a thief who has gone is refused, until they're back" with scenarios {
   has_quit = each(false, true)
   with_server(() => {
-    token = between(openings()[2], "type: resume ", "\n")
+    token = start_game().token_of("cat")
     if has_quit { _ = send("cat", "quit") } else { close("cat") }
     expect receive("ann") == "cat has gone, but their deals stand.\n"
     expect send("ann", "tell cat hello") == "Error: cat has gone, and can't hear you.\n"
@@ -452,7 +460,7 @@ test "a whisper that crosses its listener's quit is either heard or refused" wit
 
 test "talking, dealing, leaving and resuming don't buy time" with scenarios {
   with_server(() => {
-    token = start_game_for_token()
+    token = start_game().token_of("ann")
     wait(170s)
     all_send(["ann"], "say wait\ntell bob wait\nlook\noffer bob i pay 1\noffer bob i pay 2")
     all_send(["bob"], "sign ann 1\ndrop ann 2")
@@ -480,7 +488,7 @@ test "the flags set each phase's time, and waiting for a gang uses none of it" w
 
 test "when several resume one seat at once, only one keeps it" with scenarios {
   with_server(() => {
-    token = start_game_for_token()
+    token = start_game().token_of("ann")
     heard = simulate(only: [], () => tasks.map_index(3, i => send("new-{i}", "resume {token}")))
     expect heard.count(text => text.ends_with("resumed on another connection.\n")) == 2
     expect receive("ann") == "Your seat was resumed on another connection.\n"
@@ -490,7 +498,7 @@ test "when several resume one seat at once, only one keeps it" with scenarios {
 
 test "a game that everyone has left is forgotten" with scenarios {
   with_server(() => {
-    token = start_game_for_token()
+    token = start_game().token_of("ann")
     for name in five { close(name) }
     wait(1s)
     expect send("again", "resume {token}")
@@ -517,7 +525,7 @@ test "a game that ends doesn't scatter those who are gathering in its hideout" w
 
 test "two games with the same names have their own values, news and clocks" with scenarios {
   with_server(() => {
-    values = openings().map(text => values_shown(text))
+    values = start_game().news.map(text => values_shown(text))
     wait(1m)
     for name in five { _ = send("other-{name}", "join {name}") }
     expect five.any(name => not values.has(values_shown(send("other-{name}", "look"))))
@@ -547,7 +555,7 @@ test "a flood of lines is slowed down, and none is lost" with scenarios {
 
 test "a thief who keeps reconnecting can't flood a slow reader out of the game" with scenarios {
   with_server(() => {
-    token = start_game_for_token()
+    token = start_game().token_of("ann")
     burst = "say {"x".repeat(500)}\n".repeat(49)
     _ = tasks.map_index(30, at => {
       wait(50ms * at)
@@ -565,7 +573,7 @@ test "however a thief comes and goes, the others hear from them at no more than 
   is_talkative: Bool,
 ) with scenarios {
   with_server(() => {
-    arrival: Text = if has_begun { "resume {start_game_for_token()}" } else { "join ann" }
+    arrival: Text = if has_begun { "resume {start_game().token_of("ann")}" } else { "join ann" }
     _ = send("bob", if has_begun { "look" } else { "join bob" })
 
     var rng = random.new(seed)
@@ -610,20 +618,14 @@ fn values_revealed(reckoning: Str, name: Str) -> List<Text> {
   row.words().map(cell => cell.trim_prefix("*"))
 }
 
-// Starts a game, and returns all that each of the five has been sent.
-fn openings() -> List<Text> {
-  replies = five.map(name => send(name, "join {name}"))
-  List.filled_by(5, at => replies[at] + receive(five[at]))
-}
-
 test "each thief is shown the values that are revealed as theirs, and has their own token"
     with scenarios {
   with_server(() => {
-    heard = openings()
-    author = between(heard[0], "in this order: ", ",")
+    opening = start_game()
+    heard = opening.news
     for at, name in five {
       values = values_shown(heard[at])
-      token = between(heard[at], "type: resume ", "\n")
+      token = token_in(heard[at])
       expect heard.count(text => values_shown(text) == values) == 1
       expect token.size == 32 and heard.count(text => text.contains(token)) == 1
       expect values_shown(send(name, "look")) == values
@@ -635,7 +637,7 @@ test "each thief is shown the values that are revealed as theirs, and has their 
     }
 
     all_send(five, "ready")
-    all_send([author], "propose me {everything}")
+    all_send([opening.order[0]], "propose me {everything}")
     all_send(five, "vote yes")
     reckoning = receive("ann")
     for at, name in five {
@@ -659,7 +661,7 @@ test "start fills the empty seats with computers, who take the first free names"
       If you're cut off, connect again and type: resume
       """
     for text in heard {
-      token = between(text, "type: resume ", "\n")
+      token = token_in(text)
       expect text.starts_with("{arrivals} {token}\nThe gang is complete")
       expect heard.count(other => other.contains(token)) == 1
     }
@@ -675,7 +677,7 @@ test "start fills the empty seats with computers, who take the first free names"
 
 test "a game of five people has no computers, and can't be started again" with scenarios {
   with_server(() => {
-    heard = openings()
+    heard = start_game().news
     expect heard.map(text => text.count(hint)) == [1, 1, 1, 1, 0]
     expect not (heard.join("") + send("ann", "look")).contains("Computers:")
     expect send("ann", "start") == "Error: The game has already begun.\n"
@@ -694,11 +696,6 @@ test "when two start as a fifth joins, one game begins" with scenarios {
     seen = receive("cat")
     expect seen.count("The gang is complete") == 1 and seen.contains("Computers: crow.") != has_eve
   })
-}
-
-// Returns ann's token.
-fn start_alone() -> Text {
-  between(send("ann", "join ann\nstart"), "type: resume ", "\n")
 }
 
 const wrong_token = "Error: That token is wrong, or its game has ended.\n"
@@ -788,7 +785,7 @@ const seat_is_taken = "Error: A computer is playing your seat.\n"
 
 test "a thief who has handed over can talk, leave and come back, but not play" with scenarios {
   with_server(() => {
-    token = between(openings()[1], "type: resume ", "\n")
+    token = start_game().token_of("bob")
     expect send("bob", "auto").starts_with("bob hands their seat to a computer.\n")
     for line in ["ready", "offer cat i pay 1", "auto"] { expect send("bob", line) == seat_is_taken }
 
@@ -810,7 +807,7 @@ test "a thief who has handed over can talk, leave and come back, but not play" w
 test "after auto, a game that began with five people is kept when they've all left" with scenarios {
   is_in_time = each(true, false)
   scenarios.run(main, settings: ["--listen", "127.0.0.1:8090", "--bargain-time", "1h"], () => {
-    token = between(openings()[0], "type: resume ", "\n")
+    token = start_game().token_of("ann")
     _ = send("bob", "auto")
     for name in five { close(name) }
     wait(if is_in_time { 4m } else { 6m })
