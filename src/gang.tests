@@ -1,20 +1,32 @@
 // These tests type whole games, many of them at random. Each client's id is its seat.
 import tasks
-import ./loot { Jewel }
+import ./loot { Jewel, Values }
 
 const seated: List<Text> = ["ann", "bob", "cat", "dan", "eve"]
 
-fn new_gang(edit rng: random.Rng) -> Gang {
-  Gang {
-    ..Gang.new("den", Pace { bargain_time: 3m, move_time: 1m }, Clock.monotonic()),
-    members: seats.map(seat => Member {
-      name: seated[seat],
-      player: :person("{seat}"),
-      client: seat,
-    }),
-    game: Game.new(edit rng),
-  }
+fn empty_gang() -> Gang {
+  Gang.new("den", Pace { bargain_time: 3m, move_time: 1m }, Clock.monotonic())
 }
+
+fn gang_playing(game: Game) -> Gang {
+  members =
+    seats.map(seat => Member { name: seated[seat], player: :person("{seat}"), client: seat })
+  Gang { ..empty_gang(), members, game }
+}
+
+fn new_gang(edit rng: random.Rng) -> Gang { gang_playing(Game.new(edit rng)) }
+
+// A new game that loses these jewels first, and then the others from the diamond on.
+fn game_losing(first: [Jewel], values: [Values; 5]) -> Game {
+  Game.start(values, first + Jewel.all.filter(jewel => not first.has(jewel)))
+}
+
+fn gang_losing(first: [Jewel]) -> Gang {
+  var rng = random.new(1)
+  gang_playing(game_losing(first, loot.draw_values(edit rng)))
+}
+
+fn with_pearl_at_stake() -> Gang { gang_losing([:pearl, :emerald, :sapphire]) }
 
 // Returns what each seat hears. As in the server, a mistake goes only to whoever made it.
 fn Gang.type_line(edit self, seat: Seat, line: Str) -> List<Text> {
@@ -32,6 +44,18 @@ fn Gang.reply_to(edit self, seat: Seat, line: Str) -> Text { @type_line(seat, li
 
 fn Gang.tries(edit self, seat: Seat, line: Str) -> Bool {
   not @reply_to(seat, line).starts_with("Error")
+}
+
+// Returns the offer's number, or none if it's refused.
+fn Gang.try_offer(edit self, maker: Seat, taker: Seat, terms: Str) -> Int? {
+  reply = @reply_to(maker, "offer {seated[taker]} {terms}")
+  rest = try reply.strip_prefix("You offer ({seated[taker]} ")
+  rest.cut(')').0.to_int() else panic("no number in: {reply}")
+}
+
+fn Gang.strike_deal(edit self, maker: Str, taker: Str, terms: Str) {
+  number = @try_offer(@seat_named(maker), @seat_named(taker), terms) else panic("refused: {terms}")
+  expect @tries(@seat_named(taker), "sign {maker} {number}")
 }
 
 // A plain model of one term, which shares nothing with the real ones.
@@ -85,8 +109,7 @@ fn Gang.deal_at_random(edit self, edit rng: random.Rng, among: [Seat]) -> List<T
   for _ in 0..rng.below(12) {
     [maker, taker] = rng.sample(among, 2) else panic("there are two")
     terms: List<Term> = [random_term(edit rng, maker, taker), random_term(edit rng, taker, maker)]
-    reply = @type_line(maker, "offer {seated[taker]} {terms[0].words()}, {terms[1].words()}")[maker]
-    number = (reply.strip_prefix("You offer ({seated[taker]} ") else continue).cut(')').0
+    number = @try_offer(maker, taker, "{terms[0].words()}, {terms[1].words()}") else continue
     if rng.chance(0.8) and @tries(taker, "sign {seated[maker]} {number}") { signed.append(terms) }
   }
 
@@ -161,7 +184,7 @@ test "in a whole game, exactly the signed terms are enforced, and show who playe
 
       vote = (if rng.chance(0.35) { allowed.first() } else { allowed.last() })
         else panic("bound both ways")
-      last_news = gang.type_line(voter, "vote {vote}")[voter]
+      last_news = gang.reply_to(voter, "vote {vote}")
       expect not last_news.starts_with("Error")
       if vote == "yes" { in_favor += 1 }
     }
@@ -242,14 +265,13 @@ test "in every round, a deal is refused just when a term is stale or might not b
     for _ in 0..3 {
       [maker, taker] = rng.sample(seats[2..], 2) else panic("there are two")
       (given, asked) = (random_term(edit rng, maker, taker), random_term(edit rng, taker, maker))
-      reply = gang.type_line(maker, "offer {seated[taker]} {given.words()}, {asked.words()}")[maker]
-      rest = reply.strip_prefix("You offer ({seated[taker]} ")
-      expect (rest is not none)
+      number = gang.try_offer(maker, taker, "{given.words()}, {asked.words()}")
+      expect (number is not none)
         == (not given.is_stale(lost, at_stake)
           and not asked.is_stale(lost, at_stake)
           and can_keep(held.filter(term => term.bound == maker) + [given], lost, at_stake))
 
-      label = "{seated[maker]} {(rest else continue).cut(')').0}"
+      label = "{seated[maker]} {number else continue}"
       is_fair = can_keep(held.filter(term => term.bound == taker) + [asked], lost, at_stake)
       expect gang.tries(taker, "sign {label}") == is_fair
       expect gang.tries(taker, "drop {label}") != is_fair
@@ -269,18 +291,8 @@ test "a thief can hedge with terms that no ending makes due together" {
   )
 
   // The diamond is at stake, so nobody gets it unless ann's proposal passes.
-  var rng = random.new(1)
-  values = loot.draw_values(edit rng)
-  var gang = Gang { ..new_gang(edit rng), game: Game.start(values, Jewel.all[..]) }
-  expect gang.type_line(2, "offer dan {terms}")[2].starts_with("You offer")
-}
-
-// A new game, in which the pearl is at stake, and then the emerald.
-fn with_pearl_at_stake() -> Gang {
-  var rng = random.new(1)
-  values = loot.draw_values(edit rng)
-  losses: List<Jewel> = [:pearl, :emerald, :sapphire, :diamond, :ruby, :opal, :topaz]
-  Gang { ..new_gang(edit rng), game: Game.start(values, losses) }
+  var gang = gang_losing([:diamond])
+  expect gang.reply_to(2, "offer dan {terms}").starts_with("You offer")
 }
 
 test "a vote that was sold on a jewel can be sold again once that jewel is at stake before it" {
@@ -299,7 +311,7 @@ test "a vote on a later proposal can't depend on the jewel at stake" {
     == ["", "", "Error: The pearl will be lost before bob's proposal.", "", ""]
 
   line = "offer bob i vote yes on ann's if i get pearl, you pay 5 if i get pearl"
-  expect gang.type_line(2, line)[2].starts_with("You offer (bob 1)")
+  expect gang.reply_to(2, line).starts_with("You offer (bob 1)")
 }
 
 test "a vote can't depend on more jewels than its proposal will have" {
@@ -307,7 +319,7 @@ test "a vote can't depend on more jewels than its proposal will have" {
   line = "offer bob i vote yes on mine {each("if", "unless")} you get ruby opal topaz"
   expect gang.type_line(4, "{line} diamond")
     == ["", "", "", "", "Error: eve's proposal will have only 3 jewels."]
-  expect gang.type_line(4, line)[4].starts_with("You offer (bob 1)")
+  expect gang.reply_to(4, line).starts_with("You offer (bob 1)")
 }
 
 test "in every round, a vote is offered just when its proposal might have the jewels that it names" (
@@ -333,18 +345,11 @@ test "in every round, a vote is offered just when its proposal might have the je
       joint = if rng.chance(0.5) { "if" } else { "unless" }
       [maker, taker] = rng.sample(seats[3..], 2) else panic("there are two")
       line = "offer {seated[taker]} eve votes yes on {seated[author]} {joint} {gifts}"
-      expect gang.type_line(maker, line)[maker].cut_text(" (").0 == expected
+      expect gang.reply_to(maker, line).cut_text(" (").0 == expected
     }
 
     _ = gang.time_out(Clock.monotonic())
   }
-}
-
-fn Gang.strike_deal(edit self, maker: Str, taker: Str, terms: Str) {
-  seat = @seat_named(maker)
-  reply = @type_line(seat, "offer {taker} {terms}")[seat]
-  number = (reply.strip_prefix("You offer ({taker} ") else panic("{reply}")).cut(')').0
-  expect @tries(@seat_named(taker), "sign {maker} {number}")
 }
 
 // The author asks for everything. `votes` has a word for each thief who can vote. Returns the news
@@ -394,9 +399,7 @@ test "a move that's repeated, or made in the wrong phase, is refused" {
 }
 
 test "a payment can't depend on a lost jewel, or on a failed proposal" {
-  var rng = random.new(1)
-  values = loot.draw_values(edit rng)
-  var gang = Gang { ..new_gang(edit rng), game: Game.start(values, Jewel.all.reversed()) }
+  var gang = gang_losing([:topaz])
   _ = gang.hold_vote("no no no no no")
   expect gang.reply_to(2, "offer bob i pay 1 if i get topaz") == "Error: The topaz is already lost."
   expect gang.reply_to(2, "offer bob i pay 1 if ann's passes")
@@ -490,11 +493,11 @@ test "whoever comes and goes, a whisper is reported as sent just when its listen
 fn Gang.pry(edit self, seed: Int) -> List<Text> {
   var rng = random.new(seed), heard = List<Text>()
   for line in ["look", "deals", "sign ann 1", "sign bob 1", "drop cat 1", "drop cat 2"] {
-    heard.push(@type_line(4, line)[4])
+    heard.push(@reply_to(4, line))
   }
 
   for other in seats[..4].flat_map(seat => [seat; 4]) {
-    heard.push(@type_line(4, "offer {seated[other]} {random_term(edit rng, other, 4).words()}")[4])
+    heard.push(@reply_to(4, "offer {seated[other]} {random_term(edit rng, other, 4).words()}"))
   }
 
   heard
@@ -519,7 +522,7 @@ fn Twins.new(edit rng: random.Rng, watcher: Seat) -> Twins {
   for _ in 0..2 {
     var values = loot.draw_values(edit rng)
     values[watcher] = own
-    gangs.push(Gang { ..new_gang(edit rng), game: Game.start(values, Jewel.all[..]) })
+    gangs.push(gang_playing(game_losing(Jewel.all, values)))
   }
 
   Twins { watcher, gangs }
@@ -637,7 +640,7 @@ test "until the end, nothing that a thief is sent depends on others' values, dea
 // All that five thieves are sent as they join a game with this seed.
 fn letters_on_joining(seed: u64) -> List<Letter> {
   now = Clock.monotonic()
-  var gang = Gang.new("den", Pace { bargain_time: 3m, move_time: 1m }, now)
+  var gang = empty_gang()
   seats.flat_map(
     seat => gang.join(Member { name: seated[seat], player: :person(""), client: seat }, seed, now)
   )
@@ -653,7 +656,7 @@ test "a game starts with just the roll call and the briefing, which is proved to
   seed: u64,
 ) {
   now = Clock.monotonic()
-  var gang = Gang.new("den", Pace { bargain_time: 3m, move_time: 1m }, now)
+  var gang = empty_gang()
   var letters = List<Letter>()
   for seat in seats {
     letters =
