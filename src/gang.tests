@@ -4,20 +4,27 @@ import ./loot { Jewel, Values }
 
 const seated: List<Text> = ["ann", "bob", "cat", "dan", "eve"]
 
-fn empty_gang() -> Gang {
+pub fn empty_gang() -> Gang {
   Gang.new("den", Pace { bargain_time: 3m, move_time: 1m }, Clock.monotonic())
 }
 
-fn gang_playing(game: Game) -> Gang {
-  members =
-    seats.map(seat => Member { name: seated[seat], player: :person("{seat}"), client: seat })
-  Gang { ..empty_gang(), members, game }
+// Those who have the names of birds are computers.
+pub fn gang_playing(game: Game, names: [Text] = seated, moods: [Mood] = []) -> Gang {
+  members = seats.map(seat => {
+    name = names[seat]
+    if computer_names.has(name) { return Member { name, player: :computer, client: none } }
+    Member { name, player: :person("{seat}"), client: seat }
+  })
+
+  var gang = Gang { ..empty_gang(), members, game }
+  if not gang.computers().is_empty() { gang.moods = moods }
+  gang
 }
 
 fn new_gang(edit rng: random.Rng) -> Gang { gang_playing(Game.new(edit rng)) }
 
 // A new game that loses these jewels first, and then the others from the diamond on.
-fn game_losing(first: [Jewel], values: [Values; 5]) -> Game {
+pub fn game_losing(first: [Jewel], values: [Values; 5]) -> Game {
   Game.start(values, first + Jewel.all.filter(jewel => not first.has(jewel)))
 }
 
@@ -27,6 +34,19 @@ fn gang_losing(first: [Jewel]) -> Gang {
 }
 
 fn with_pearl_at_stake() -> Gang { gang_losing([:pearl, :emerald, :sapphire]) }
+
+// These five let den.tests reach inside a gang.
+pub fn names_in(gang: Gang) -> List<Text> { gang.names() }
+
+pub fn computers_in(gang: Gang) -> List<Seat> { gang.computers() }
+
+pub fn game_of(gang: Gang) -> read Game { gang.game else panic("the game has begun") }
+
+pub fn briefing_of(gang: Gang) -> List<Letter> { gang.briefing(Clock.monotonic()) }
+
+pub fn take_step_in(edit gang: Gang, seat: Seat, step: Step) -> List<Letter> {
+  gang.take_step(seat, step, Clock.monotonic())
+}
 
 // Returns what each seat hears. As in the server, a mistake goes only to whoever made it.
 fn Gang.type_line(edit self, seat: Seat, line: Str) -> List<Text> {

@@ -1,74 +1,12 @@
 // These tests type games against computers. Each person's client id is their seat.
 import tasks
 import ./deals { Deal, Pledge }
+import ./den { Den, any_moods, birds, cheapest_first, everything, five_people, pledge_by, worth_to }
 import ./game { View }
 import ./loot { Jewel, Outcome, Split, Values, gifts_to }
 import ./payment { Condition, Payment, Question }
 import ./promise { Promise }
 import ./reckoning { Ending }
-
-// The diamond is worth 30 and the opal 4.
-const usual_values = Values { points: [30, 22, 16, 12, 4, 7, 9] }
-const everything = "diamond ruby emerald sapphire opal pearl topaz"
-
-// A gang, and what each seat has been sent since it last read.
-type Den { gang: Gang, unread: List<Text> = List.filled(5, "") }
-
-// `order` has the five names, and those of birds are computers.
-fn Den.new(
-  order: Str,
-  moods: [Mood] = [128; mood_count],
-  values: [Values; 5] = [usual_values; 5],
-  losses: [Jewel] = [:pearl, :emerald, :sapphire, :diamond, :ruby, :opal, :topaz],
-) -> Den {
-  names = order.words().list()
-  members = seats.map(seat => {
-    name = names[seat]
-    if computer_names.has(name) { return Member { name, player: :computer, client: none } }
-    Member { name, player: :person(name), client: seat }
-  })
-
-  now = Clock.monotonic()
-  empty = Gang.new("den", Pace { bargain_time: 3m, move_time: 1m }, now)
-  var den = Den { gang: Gang { ..empty, members, game: Game.start(values, losses) } }
-  if not den.gang.computers().is_empty() { den.gang.moods = moods }
-  den.follow_up(den.gang.briefing(now))
-  den
-}
-
-// As in the server, the computers move after each change.
-fn Den.follow_up(edit self, letters: [Letter]) {
-  for letter in letters + @gang.move_computers(Clock.monotonic()) {
-    @unread[letter.client].add("{letter.text}\n")
-  }
-}
-
-fn Den.seat(self, name: Str) -> Seat { @gang.names().find(name) else panic("they're seated") }
-
-fn Den.receive(edit self, name: Str) -> Text { replace(edit @unread[@seat(name)], "") }
-
-// Types a line, and returns all that its typist has been sent since they last read.
-fn Den.send(edit self, name: Str, line: Str) -> Text {
-  parsed = command.parse(line)
-  seat = @seat(name)
-  letters = match parsed {
-    some(:move(move)) => @gang.play(seat, move, Clock.monotonic())
-    some(:auto) => @gang.hand_over(seat, [128; mood_count], Clock.monotonic())
-    else => panic("it's a move, or auto")
-  } catch e {
-    @gang.to(seat, "Error: {e}")
-  }
-
-  @follow_up(letters)
-  @receive(name)
-}
-
-fn Den.time_out(edit self) {
-  letters = @gang.time_out(Clock.monotonic())
-  @follow_up(letters)
-}
-
-fn Den.view(self, name: Str) -> View { @gang.narrator(@seat(name), Clock.monotonic()).view }
 
 test "the opening and look list the computers in turn order, and they're ready at once" {
   var den = Den("jay ann crow bob cat")
@@ -101,18 +39,6 @@ test "a lone player who has lost their vote still gets to bargain in each round"
   }
 
   expect heard.count("== The reckoning ==") == 1
-}
-
-// The mildest moods and the greediest.
-fn any_moods() -> [Mood; mood_count] { [each(u8(0), 255); mood_count] }
-
-// Makes an offer to a computer, which has to answer at once. Returns whether it signed.
-fn Den.offer(edit self, maker: Str, taker: Str, terms: Str) -> Bool {
-  heard = @send(maker, "offer {taker} {terms}")
-  label = (heard.cut_text("You offer (").1 else panic("{heard}")).cut(')').0
-  is_signed = heard.contains("\nSigned ({label}): ")
-  expect is_signed != heard.contains("\nDropped by {taker} ({label}).\n")
-  is_signed
 }
 
 test "a computer signs any offer that only pays it" {
@@ -162,12 +88,6 @@ test "a computer's yes can be bought" {
   _ = den.send("ann", "ready")
   _ = den.send("ann", "propose jay diamond, raven ruby emerald pearl, me sapphire opal topaz")
   expect den.send("ann", "vote yes").contains("For: ann, jay and raven. Against: crow and magpie.")
-}
-
-fn Den.ending(self) -> Ending { @gang.game?.ending() else panic("the game is over") }
-
-fn Den.run_out(edit self) {
-  while not @gang.is_finished() { @time_out() }
 }
 
 test "a computer's no can be bought" {
@@ -223,7 +143,7 @@ test "an unbound computer counts what it's paid if a proposal fails" {
 test "before an author types anything, the computers have offered their votes, and are ready" {
   var den = Den("ann crow jay magpie raven", any_moods())
   opening = den.receive("ann")
-  for name in computer_names[..4] {
+  for name in birds[..4] {
     expect opening.contains("\n{name} offers: {name} votes yes on ann's proposal if {name} gets ")
     expect opening.contains("Type sign {name} 1, or drop {name} 1.\n{name} is ready.\n")
   }
@@ -268,9 +188,9 @@ test "a computer frees its coins for a cheaper no, and doesn't pay one voter twi
 }
 
 fn Den.deals_between_computers(self) -> List<Deal> {
-  computers = @gang.computers()
+  computers = @computers()
   computers
-    .flat_map(seat => @gang.computer_in(seat).view.deals)
+    .flat_map(seat => @view_from(seat).deals)
     .filter(deal => computers.has(deal.offer.maker) and computers.has(deal.offer.taker))
 }
 
@@ -292,7 +212,7 @@ test "computers deal with each other once the bargaining is over, and in silence
 test "nothing that computers do in round 1 depends on a person's values, or on later stakes" (
   seed: Int,
 ) {
-  var rng = random.new(seed), order = computer_names[..4] + ["ann"]
+  var rng = random.new(seed), order = birds[..4] + ["ann"]
   rng.shuffle(edit order)
   moods = rng.bytes(mood_count)
   lines: List<Text> = [
@@ -311,7 +231,7 @@ test "nothing that computers do in round 1 depends on a person's values, or on l
   rng.shuffle(edit losses[1..])
   var other = Den(order.join(" "), moods, values, losses)
   for line in lines {
-    for name in computer_names[..4] { expect one.view(name) == other.view(name) }
+    for name in birds[..4] { expect one.view(name) == other.view(name) }
     _ = one.send("ann", line)
     _ = other.send("ann", line)
   }
@@ -323,7 +243,7 @@ test "nothing that computers do in round 1 depends on a person's values, or on l
 
 test "a computer answers 160 offers of eight terms, and then proposes and votes" {
   var den = Den("crow ann bob cat dan"), rng = random.new(each(0..3))
-  names = den.gang.names()
+  names = den.names()
   for count in 0..40 {
     for name in names[1..] {
       terms = List.filled_by(8, at => {
@@ -406,10 +326,6 @@ fn takings(seat: Seat, values: Values, deals: [Deal], outcome: Outcome) -> Int {
   })
 }
 
-fn pledge_by(seat: Seat, deal: Deal) -> Pledge {
-  if deal.offer.maker == seat { deal.offer.given } else { deal.offer.asked }
-}
-
 // Tries each of a computer's yeses on proposals that give one thief all that it doesn't name.
 fn expect_no_cheap_yes(view: View, deal: Deal) {
   for promise in pledge_by(view.seat, deal).promises {
@@ -426,9 +342,9 @@ fn expect_no_cheap_yes(view: View, deal: Deal) {
 }
 
 fn Den.expect_computers_behave(self) {
-  computers = @gang.computers()
+  computers = @computers()
   for seat in computers {
-    view = @gang.computer_in(seat).view
+    view = @view_from(seat)
     expect not view.awaited.has(seat)
     for deal in view.deals {
       expect deal.is_signed() or deal.offer.maker == seat
@@ -443,13 +359,13 @@ fn Den.expect_computers_behave(self) {
 }
 
 fn Den.expect_fair_offers(self) {
-  computers = @gang.computers()
+  computers = @computers()
   for seat in seats.filter(seat => not computers.has(seat)) {
     for author, news in @unread[seat].split_text("\n== Round ").list()[1..] {
-      expect computer_names.all(name => news.count("\n{name} offers: ") <= 3)
+      expect birds.all(name => news.count("\n{name} offers: ") <= 3)
       last = computers.last() else panic("there's a computer")
       if author == seat and last > seat {
-        expect news.cut_text("\n{@gang.names()[last]} is ready.").0.contains(" offers: ")
+        expect news.cut_text("\n{@names()[last]} is ready.").0.contains(" offers: ")
       }
     }
   }
@@ -459,7 +375,7 @@ fn Den.expect_fair_offers(self) {
 fn Den.expect_sound_ballots(self, proposals: Map<Seat, Split>) {
   ending = @ending()
   for poll in ending.polls {
-    for seat in @gang.computers().filter(seat => seat >= poll.author) {
+    for seat in @computers().filter(seat => seat >= poll.author) {
       if seat == poll.author {
         expect poll.ballots[seat] == :yes
         continue
@@ -479,7 +395,7 @@ fn Den.expect_sound_ballots(self, proposals: Map<Seat, Split>) {
 
 fn play_at_random(edit rng: random.Rng) {
   people = rng.between(1, 4)
-  var order = computer_names[people..] + "ann bob cat dan".words().map(name => "{name}")[..people]
+  var order = birds[people..] + "ann bob cat dan".words().map(name => "{name}")[..people]
   var losses = copy Jewel.all[..], proposals = Map<Seat, Split>()
   rng.shuffle(edit order)
   rng.shuffle(edit losses)
@@ -494,9 +410,8 @@ fn play_at_random(edit rng: random.Rng) {
     }
 
     step = random_step(edit rng, view)
-    letters = den.gang.take_step(view.seat, step, Clock.monotonic()) catch _ { continue }
-    den.follow_up(letters)
-    if step is :offer(taker, given, asked) and den.gang.computers().has(taker) {
+    if not den.try_step(view.seat, step) { continue }
+    if step is :offer(taker, given, asked) and den.computers().has(taker) {
       is_signed = den.view(order[view.seat]).deals.count(deal => deal.is_signed())
         > view.deals.count(deal => deal.is_signed())
       if asked == Pledge {} and given.promises.is_empty() and not given.payments.is_empty() {
@@ -523,16 +438,13 @@ type Style = plain | miser | sharer
 // Plays a whole game alone, as ann. Returns her seat too.
 fn play_alone(edit rng: random.Rng, style: Style) -> (Seat, Ending) {
   now = Clock.monotonic()
-  var den = Den { gang: Gang.new("den", Pace { bargain_time: 3m, move_time: 1m }, now) }
+  var den = Den { gang: empty_gang() }
   _ = den.gang.join(Member { name: "ann", player: :person("ann"), client: none }, 0, now)
   letters = den.gang.start(rng.next(), rng.bytes(mood_count), now)
   den.follow_up(letters)
   seat = den.seat("ann")
   while den.view("ann").stage is not :over {
-    for step in steps_of(style, den.view("ann")) {
-      news = den.gang.take_step(seat, step, now)
-      den.follow_up(news)
-    }
+    for step in steps_of(style, den.view("ann")) { expect den.try_step(seat, step) }
   }
 
   (seat, den.ending())
@@ -558,12 +470,6 @@ fn steps_of(style: Style, view: View) -> List<Step> {
     }
   }
 }
-
-fn cheapest_first(view: View) -> List<Jewel> {
-  Jewel.all.filter(jewel => not view.lost.has(jewel)).sorted_by(jewel => view.values.of(jewel))
-}
-
-fn worth_to(view: View, jewels: [Jewel]) -> Int { jewels.sum(jewel => view.values.of(jewel)) }
 
 fn jewels_asked(sale: Deal) -> List<Jewel> {
   sale.offer.given.promises[0].gifts.share(sale.offer.maker)
@@ -638,20 +544,13 @@ test "over 1,000 games, the computers give a plain player a good game" {
   ]
 }
 
-const five_people = "ann bob cat dan eve"
 const seat_is_taken = "Error: A computer is playing your seat.\n"
-
-fn Den.all_send(edit self, names: Str, line: Str) {
-  for name in names.words() { expect not @send(name, line).contains("Error") }
-}
-
-fn Den.skip_news(edit self) { @unread = List.filled(5, "") }
 
 // Types `auto`, and returns what that sends to each seat.
 fn Den.hand_over(edit self, name: Str) -> List<Text> {
   @skip_news()
   own = @send(name, "auto")
-  @gang.names().map(each => if each == name { own } else { @receive(each) })
+  @names().map(each => if each == name { own } else { @receive(each) })
 }
 
 test "a computer that takes over from the last to bargain ends the bargaining" {
@@ -752,7 +651,7 @@ test "once computers play every seat, they finish the game at once" {
 
 test "computers who inherit noes on every proposal play all five rounds at once" {
   var den = Den(five_people)
-  names = den.gang.names()
+  names = den.names()
   for seat, name in names {
     partner = names[(seat + 1) % 5]
     noes = names[..seat + 1].map(author => "i vote no on {author}'s")
@@ -790,12 +689,12 @@ test "a computer plans around a no that its thief promised on their own proposal
 // People deal at random, and hand over at any point, so computers inherit deals that they'd refuse.
 fn hand_over_at_random(edit rng: random.Rng) {
   people = rng.between(1, 5)
-  var order = computer_names[people..] + five_people.words().map(name => "{name}")[..people]
+  var order = birds[people..] + five_people.words().map(name => "{name}")[..people]
   rng.shuffle(edit order)
   var den = Den(order.join(" "), rng.bytes(mood_count), loot.draw_values(edit rng))
-  var inherited = Map.of(den.gang.computers(), seat => (seat, List<Deal>()))
+  var inherited = Map.of(den.computers(), seat => (seat, List<Deal>()))
   while not den.gang.is_finished() {
-    expect den.gang.computers() == inherited.keys().sorted()
+    expect den.computers() == inherited.keys().sorted()
     for seat, signed in inherited {
       own = den.view(order[seat])
       expect not own.awaited.has(seat) and signed.all(deal => own.deals.has(deal))
@@ -820,8 +719,7 @@ fn hand_over_at_random(edit rng: random.Rng) {
           else => random_step(edit rng, view)
         }
 
-        letters = den.gang.take_step(view.seat, step, Clock.monotonic()) catch _ { continue }
-        den.follow_up(letters)
+        _ = den.try_step(view.seat, step)
       }
     }
   }
@@ -830,25 +728,6 @@ fn hand_over_at_random(edit rng: random.Rng) {
 test "whenever people hand over, their deals stand, and nobody waits for a computer" (seed: Int) {
   var rng = random.new(seed)
   for _ in 0..5 { hand_over_at_random(edit rng) }
-}
-
-// From the cheapest: topaz 4, ruby 7, sapphire 9, pearl 12, emerald 16, diamond 22 and opal 30.
-const opal_lover = Values { points: [22, 7, 16, 9, 30, 12, 4] }
-
-// A game of five people, in which these jewels have been lost, and then one thief has typed `auto`.
-fn Den.after_auto(name: Str, lost: [Jewel] = []) -> Den {
-  losses = lost + Jewel.all.filter(jewel => not lost.has(jewel))
-  var den = Den(five_people, values: [opal_lover; 5], losses: losses)
-  while den.view(name).lost != lost { den.time_out() }
-  den.all_send(name, "auto")
-  den
-}
-
-// Has the people end the bargaining, and returns what the computer whose turn it is proposes.
-fn Den.await_proposal(edit self) -> Split {
-  for seat in @view("ann").awaited { @all_send(@gang.names()[seat], "ready") }
-  :voting(split) = @view("ann").stage else panic("a computer proposes at once")
-  split
 }
 
 test "a computer that's offered a yes for all the loot that's left keeps some" {
@@ -980,8 +859,7 @@ test "with no vote that it can use, a computer signs nothing that could lose it 
     given = Pledge { payments, promises: rng.sample(useless, rng.below(2)) }
     asked = Pledge { payments: [random_stake(edit rng)] }
     var trial = copy den
-    letters = trial.gang.take_step(1, :offer(0, given, asked), Clock.monotonic())
-    trial.follow_up(letters)
+    expect trial.try_step(1, :offer(0, given, asked))
     expect if trial.view("bob").deals.any(deal => deal.is_signed()) {
       endings.all(ending => given.cost(ending) >= asked.cost(ending))
     }
@@ -1034,7 +912,7 @@ test "a computer signs a no at any price up to its open bid, and never pays for 
   var den = Den(order, rng.bytes(mood_count))
   while den.view("ann").author < round { den.time_out() }
   no = Promise { author: round, vote: :no }
-  for name in rng.sample(den.gang.names()[round + 2..], 3) {
+  for name in rng.sample(den.names()[round + 2..], 3) {
     bid = den.view(name).deals.first_where(deal => not deal.is_signed())
     coins = rng.between(-2, 15)
     condition = if rng.chance(0.5) { "unless {author}'s passes" } else { "" }
