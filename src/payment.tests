@@ -1,3 +1,4 @@
+import random
 import ./loot { Split }
 
 fn if_gets(coins: Coins, seat: Seat, jewel: Jewel) -> Payment {
@@ -10,6 +11,27 @@ fn unless_gets(coins: Coins, seat: Seat, jewel: Jewel) -> Payment {
 
 fn if_passes(coins: Coins, author: Seat) -> Payment {
   Payment { coins, condition: Condition { question: :author, answer: author } }
+}
+
+// Its condition names one of `thieves`, and either their proposal or one of `jewels`.
+pub fn random_payment(
+  edit rng: random.Rng,
+  most_coins: Coins = purse,
+  thieves: [Seat] = seats,
+  jewels: [Jewel] = Jewel.all,
+  chance_certain: F64 = 0.0,
+  chance_on_proposal: F64 = 0.2,
+) -> Payment {
+  coins = rng.between(1, most_coins)
+  if rng.chance(chance_certain) { return Payment { coins } }
+  jewel = jewels[rng.below(jewels.size)]
+  condition = Condition {
+    question: if rng.chance(chance_on_proposal) { :author } else { :owner(jewel) },
+    answer: thieves[rng.below(thieves.size)],
+    is_unless: rng.chance(0.3),
+  }
+
+  Payment { coins, condition }
 }
 
 fn having_lost(lost: [Jewel]) -> Outlook { Outlook { lost, at_stake: :topaz } }

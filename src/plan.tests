@@ -1,6 +1,6 @@
 import random
 import ./loot { Values, Vote }
-import ./payment { Condition, Payment }
+import ./payment { Condition, Payment, random_payment }
 import ./promise { Promise }
 
 // What an author knows, if jewels are lost from the topaz back, and are worth less in that order.
@@ -52,17 +52,6 @@ test "it gives an unbound voter fewer jewels, if two would leave it nothing to g
   failing = Condition { question: :author, answer: 3, is_unless: true }
   ledger = Ledger { income: List.filled(coins, Payment { coins: 1, condition: failing }) }
   expect Planner(view_of(3), ledger).proposal().share(4).size == share
-}
-
-fn random_payment(edit rng: random.Rng) -> Payment {
-  question: payment.Question = if rng.chance(0.2) {
-    :author
-  } else {
-    :owner(Jewel.all[rng.below(7)])
-  }
-
-  condition = Condition { question, answer: rng.below(5), is_unless: rng.chance(0.3) }
-  Payment { coins: rng.between(1, 30), condition }
 }
 
 fn random_backing(edit rng: random.Rng) -> Backing {

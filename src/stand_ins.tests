@@ -4,7 +4,7 @@ import ./deals { Deal, Pledge }
 import ./den { Den, any_moods, birds, cheapest_first, everything, five_people, pledge_by, worth_to }
 import ./game { View }
 import ./loot { Jewel, Outcome, Split, Values, gifts_to }
-import ./payment { Condition, Payment, Question }
+import ./payment { random_payment }
 import ./promise { Promise }
 import ./reckoning { Ending }
 
@@ -280,14 +280,17 @@ fn random_pledge(edit rng: random.Rng, seat: Seat, view: View, most_coins: Int) 
       gifts.owners[Int(jewel)] = if rng.chance(0.9) { seat } else { seats[rng.below(5)] }
     }
 
-    coins = rng.between(1, most_coins)
-    question: Question = if rng.chance(0.5) { :author } else { :owner(left[rng.below(left.size)]) }
     match rng.below(5) {
-      0 => pledge.payments.push(Payment { coins })
-      1 => pledge.payments.push(Payment {
-        coins,
-        condition: Condition { question, answer: author, is_unless },
-      })
+      0..=1 => pledge.payments.push(
+        random_payment(
+          edit rng,
+          most_coins,
+          [author],
+          left,
+          chance_certain: 0.5,
+          chance_on_proposal: 0.5,
+        )
+      )
       2 => pledge.promises.push(Promise { author, vote: :no, gifts, is_unless })
       else => pledge.promises.push(Promise { author, vote: :yes, gifts, is_unless })
     }
@@ -833,13 +836,6 @@ test "a computer pays nothing for a yes on a proposal that can't pass, or can't 
   expect den.offer("eve", "dan", "you pay 1, i vote yes on yours") == is_usable
 }
 
-// A payment that's certain, or else depends on the topaz, or on ann's or bob's proposal.
-fn random_stake(edit rng: random.Rng) -> Payment {
-  question: Question = if rng.chance(0.5) { :author } else { :owner(:topaz) }
-  condition = Condition { question, answer: rng.below(2), is_unless: rng.chance(0.3) }
-  Payment { coins: rng.between(1, 15), condition: if rng.chance(0.8) { condition } else { none } }
-}
-
 test "with no vote that it can use, a computer signs nothing that could lose it a coin" (
   seed: Int,
 ) {
@@ -855,9 +851,19 @@ test "with no vote that it can use, a computer signs nothing that could lose it 
   })
 
   for _ in 0..50 {
-    payments = List.filled_by(2, _ => random_stake(edit rng))
-    given = Pledge { payments, promises: rng.sample(useless, rng.below(2)) }
-    asked = Pledge { payments: [random_stake(edit rng)] }
+    stakes = List.filled_by(3, _ => {
+      random_payment(
+        edit rng,
+        15,
+        seats[..2],
+        [:topaz],
+        chance_certain: 0.2,
+        chance_on_proposal: 0.5,
+      )
+    })
+
+    given = Pledge { payments: stakes[..2], promises: rng.sample(useless, rng.below(2)) }
+    asked = Pledge { payments: stakes[2..] }
     var trial = copy den
     expect trial.try_step(1, :offer(0, given, asked))
     expect if trial.view("bob").deals.any(deal => deal.is_signed()) {
