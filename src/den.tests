@@ -58,6 +58,13 @@ pub fn Den.view(self, name: Str) -> View { @view_from(@seat(name)) }
 
 pub fn Den.view_from(self, seat: Seat) -> View { game_of(@gang).view(seat) }
 
+pub fn Den.deals_between_computers(self) -> List<Deal> {
+  computers = @computers()
+  computers
+    .flat_map(seat => @view_from(seat).deals)
+    .filter(deal => computers.has(deal.offer.maker) and computers.has(deal.offer.taker))
+}
+
 pub fn Den.ending(self) -> Ending { game_of(@gang).ending() else panic("the game is over") }
 
 // As in the server, the computers move after each change.

@@ -8,6 +8,21 @@ import ./loot { Jewel, Outcome, Seat, Split, Values, seats }
 import ./payment { random_payment }
 import ./promise { Promise }
 
+// Computers have the other seats.
+fn random_den(edit rng: random.Rng, people: Size) -> Den {
+  var order = birds[people..] + five_people.words().map(name => "{name}")[..people]
+  var losses = copy Jewel.all[..]
+  rng.shuffle(edit order)
+  rng.shuffle(edit losses)
+  Den(order.join(" "), rng.bytes(mood_count), loot.draw_values(edit rng), losses)
+}
+
+// What one of the people sees. They may have handed over.
+fn Den.random_view(self, edit rng: random.Rng) -> View {
+  people = @gang.clients()
+  @view_from(people[rng.below(people.size)])
+}
+
 // Terms that a thief could give in this round. The jewels that they name mostly go to that thief.
 fn random_pledge(edit rng: random.Rng, seat: Seat, view: View, most_coins: Int) -> Pledge {
   var pledge = Pledge {}
@@ -84,21 +99,21 @@ fn expect_no_cheap_yes(view: View, deal: Deal) {
   }
 }
 
-fn Den.expect_computers_behave(self) {
-  computers = @computers()
-  for seat in computers {
-    view = @view_from(seat)
-    expect not view.awaited.has(seat)
-    for deal in view.deals {
-      expect deal.is_signed() or deal.offer.maker == seat
-      expect_no_cheap_yes(view, deal)
-      if view.stage is :bargaining
-          and computers.has(deal.offer.maker)
-          and computers.has(deal.offer.taker) {
-        expect deal.signed_in is some(round) and round < view.author
-      }
-    }
+// `inherited` has the deals that the seat's thief had signed when they handed over.
+fn Den.expect_computer_behaves(self, seat: Seat, inherited: [Deal]) {
+  view = @view_from(seat)
+  expect not view.awaited.has(seat)
+  expect inherited.all(deal => view.deals.has(deal))
+  for deal in view.deals.filter(deal => not inherited.has(deal)) {
+    expect deal.is_signed() or not @computers().has(deal.offer.taker)
+    expect_no_cheap_yes(view, deal)
   }
+}
+
+fn Den.expect_no_early_deals_between_computers(self) {
+  View { stage, author, .. } = @view_from(0)
+  if stage is not :bargaining { return }
+  for deal in @deals_between_computers() { expect deal.signed_in is some(round) and round < author }
 }
 
 fn Den.expect_fair_offers(self) {
@@ -138,14 +153,11 @@ fn Den.expect_sound_ballots(self, proposals: Map<Seat, Split>) {
 
 fn play_at_random(edit rng: random.Rng) {
   people = rng.between(1, 4)
-  var order = birds[people..] + "ann bob cat dan".words().map(name => "{name}")[..people]
-  var losses = copy Jewel.all[..], proposals = Map<Seat, Split>()
-  rng.shuffle(edit order)
-  rng.shuffle(edit losses)
-  var den = Den(order.join(" "), rng.bytes(mood_count), loot.draw_values(edit rng), losses)
+  var den = random_den(edit rng, people), proposals = Map<Seat, Split>()
   while not den.gang.is_finished() {
-    den.expect_computers_behave()
-    view = den.view(order[den.gang.clients()[rng.below(people)]])
+    for seat in den.computers() { den.expect_computer_behaves(seat, inherited: []) }
+    den.expect_no_early_deals_between_computers()
+    view = den.random_view(edit rng)
     if view.stage is :voting(split) { proposals[view.author] = split }
     if rng.chance(0.03) {
       den.time_out()
@@ -155,7 +167,7 @@ fn play_at_random(edit rng: random.Rng) {
     step = random_step(edit rng, view)
     if not den.try_step(view.seat, step) { continue }
     if step is :offer(taker, given, asked) and den.computers().has(taker) {
-      is_signed = den.view(order[view.seat]).deals.count(deal => deal.is_signed())
+      is_signed = den.view_from(view.seat).deals.count(deal => deal.is_signed())
         > view.deals.count(deal => deal.is_signed())
       if asked == Pledge {} and given.promises.is_empty() and not given.payments.is_empty() {
         expect is_signed
@@ -177,28 +189,18 @@ test "whatever people do, computers keep to their rules, and nobody waits for th
 // People deal at random, and hand over at any point, so computers inherit deals that they'd refuse.
 fn hand_over_at_random(edit rng: random.Rng) {
   people = rng.between(1, 5)
-  var order = birds[people..] + five_people.words().map(name => "{name}")[..people]
-  rng.shuffle(edit order)
-  var den = Den(order.join(" "), rng.bytes(mood_count), loot.draw_values(edit rng))
+  var den = random_den(edit rng, people)
   var inherited = Map.of(den.computers(), seat => (seat, List<Deal>()))
   while not den.gang.is_finished() {
     expect den.computers() == inherited.keys().sorted()
-    for seat, signed in inherited {
-      own = den.view(order[seat])
-      expect not own.awaited.has(seat) and signed.all(deal => own.deals.has(deal))
-      for deal in own.deals.filter(deal => not signed.has(deal)) {
-        expect deal.is_signed() or not inherited.has(deal.offer.taker)
-        expect_no_cheap_yes(own, deal)
-      }
-    }
-
-    view = den.view(order[den.gang.clients()[rng.below(people)]])
+    for seat, signed in inherited { den.expect_computer_behaves(seat, signed) }
+    view = den.random_view(edit rng)
     if inherited.has(view.seat) { continue }
     match rng.below(50) {
       0 => den.time_out()
       1 => {
         inherited[view.seat] = view.deals.filter(deal => deal.is_signed())
-        den.all_send(order[view.seat], "auto")
+        den.all_send(den.names()[view.seat], "auto")
       }
       else => {
         step: Step = match view.deals.last() {

@@ -1,6 +1,6 @@
 // These tests type games against computers. Each person's client id is their seat.
 import tasks
-import ./deals { Deal, Pledge }
+import ./deals { Pledge }
 import ./den { Den, any_moods, birds, cheapest_first, everything, five_people, pledge_by, worth_to }
 import ./loot { Jewel, Outcome, Split, gifts_to }
 import ./payment { random_payment }
@@ -183,13 +183,6 @@ test "a computer frees its coins for a cheaper no, and doesn't pay one voter twi
   // Its own bid for cat's no is still open.
   expect not den.offer("cat", "crow", "you pay 16, i vote no on ann's")
   expect den.send("cat", "sign crow 1").starts_with("Signed (crow 1): crow pays 15 ")
-}
-
-fn Den.deals_between_computers(self) -> List<Deal> {
-  computers = @computers()
-  computers
-    .flat_map(seat => @view_from(seat).deals)
-    .filter(deal => computers.has(deal.offer.maker) and computers.has(deal.offer.taker))
 }
 
 test "computers deal with each other once the bargaining is over, and in silence" {
