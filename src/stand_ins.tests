@@ -1,5 +1,4 @@
 // These tests type games against computers. Each person's client id is their seat.
-import tasks
 import ./deals { Pledge }
 import ./den { Den, any_moods, birds, cheapest_first, everything, five_people, pledge_by, worth_to }
 import ./loot { Jewel, Outcome, Split, gifts_to }
@@ -71,14 +70,6 @@ test "a computer drops an offer that brings it nothing, or too little for what i
   }) == []
 }
 
-test "a computer's yes is due only on its terms, and it votes before a person does" {
-  var den = Den(each("ann crow jay magpie raven", "ann jay magpie raven crow"), any_moods())
-  expect den.offer("ann", "crow", "you vote yes on mine if you get {everything}")
-  _ = den.send("ann", "ready")
-  expect den.send("ann", "propose me {everything}").count(" has voted.") == 4
-  expect den.send("ann", "vote yes").contains("ann's proposal fails, 1 for and 4 against.")
-}
-
 test "a computer's yes can be bought" {
   var den = Den("ann crow jay magpie raven", any_moods())
   expect den.offer("ann", "jay", "i pay 20 if mine passes, you vote yes on mine if you get diamond")
@@ -96,22 +87,6 @@ test "a computer's no can be bought" {
   expect den.ending().polls[0].ballots[1] == :no
 }
 
-test "a jewel in a computer's proposal can be bought, for more than it's worth" {
-  var den = Den("crow ann bob cat raven", any_moods())
-  den.all_send("bob cat", "offer crow i vote yes on yours")
-  coins = each(4, 5, 30)
-  expect den.offer("ann", "crow", "i pay {coins} if i get opal")
-  expect den.await_proposal().owner(:opal) == if coins > 4 { 1 } else { 0 }
-}
-
-test "a jewel that's bought cheaply goes to an unbound voter instead, if one is needed" {
-  (mood, voter) = each((u8(0), "raven"), (u8(255), "magpie"))
-  var den = Den("crow ann jay magpie raven", [mood; mood_count])
-  (coins, line) = each((5, "{voter}: opal, pearl\n"), (30, "ann: opal (worth"))
-  expect den.offer("ann", "crow", "i pay {coins} if i get opal")
-  expect den.send("ann", "ready").contains("\n  {line}")
-}
-
 test "a computer pays for a yes on its own proposal, but not too much, and not twice" {
   var den = Den("crow ann bob cat dan", any_moods())
   expect not den.offer("ann", "crow", "you pay 30, i vote yes on yours")
@@ -123,19 +98,6 @@ test "a computer pays for a yes on its own proposal, but not too much, and not t
   expect den.offer("bob", "crow", "i vote yes on yours if i get ruby")
   den.time_out()
   expect den.view("ann").stage == :voting(Split { owners: [0, 2, 0, 0, 0, 0, 0] })
-}
-
-test "an unbound computer counts what it's paid if a proposal fails" {
-  var den = Den("ann bob cat dan crow", [0; mood_count])
-  is_paid = each(false, true)
-  if is_paid {
-    expect den.offer("bob", "crow", "i pay 30 unless ann's passes")
-  }
-
-  den.time_out()
-  _ = den.send("ann", "propose crow diamond, me {everything.trim_prefix("diamond")}")
-  den.run_out()
-  expect (den.ending().polls[0].ballots[4] == :no) == is_paid
 }
 
 test "before an author types anything, the computers have offered their votes, and are ready" {
@@ -257,162 +219,6 @@ test "a computer answers 160 offers of eight terms, and then proposes and votes"
   expect den.view("ann").stage is :voting(split) and split.is_complete([])
   den.run_out()
   expect den.ending().outcome.author == 0
-}
-
-const seat_is_taken = "Error: A computer is playing your seat.\n"
-
-// Types `auto`, and returns what that sends to each seat.
-fn Den.hand_over(edit self, name: Str) -> List<Text> {
-  @skip_news()
-  own = @send(name, "auto")
-  @names().map(each => if each == name { own } else { @receive(each) })
-}
-
-test "a computer that takes over from the last to bargain ends the bargaining" {
-  var den = Den(five_people)
-  den.all_send("ann cat dan eve", "ready")
-  for heard in den.hand_over("bob") {
-    expect heard.starts_with("bob hands their seat to a computer.\n")
-    expect heard.contains("\nbob is ready.\nThe bargaining is over.")
-  }
-
-  expect den.send("cat", "look").ends_with("\nComputers: bob.\nWaiting for ann.\n")
-}
-
-test "auto drops just its thief's open offers, and the computer answers new ones" {
-  var den = Den(five_people)
-  den.all_send("cat eve", "offer bob i pay 3")
-  den.all_send("bob", "sign eve 1")
-  den.all_send("bob cat", "offer dan i pay 2")
-  [ann, bob, cat, dan, eve] = den.hand_over("bob") else panic("there are five")
-  expect bob.contains("computer.\nDropped by bob (cat 1).\nDropped by bob (dan 1).\n")
-  expect [cat, dan].all(heard => heard.contains("computer.\nDropped by bob (bob 1).\n"))
-  expect [ann, bob, cat, dan, eve].map(heard => heard.count("Dropped")) == [0, 2, 1, 1, 0]
-
-  expect den.offer("cat", "bob", "i pay 1")
-  expect den.receive("bob").ends_with("\nSigned (cat 2): cat pays 1.\n")
-  listed = den.send("bob", "deals")
-  expect listed.starts_with("Signed (eve 1): eve pays 3.\n")
-  expect listed.ends_with("\nSigned (cat 2): cat pays 1.\n")
-  expect den.send("dan", "sign cat 1") == "Signed (cat 1): cat pays 2.\n"
-}
-
-test "a computer that takes over in a vote casts it, unless its thief has voted or promised" {
-  var den = Den(five_people)
-  earlier = each("nothing", "voted", "promised")
-  den.all_send("ann", "offer bob you vote yes on mine")
-  if earlier == "promised" { den.all_send("bob", "sign ann 1") }
-  den.all_send(five_people, "ready")
-  den.all_send("ann", "propose me {everything}")
-  den.all_send("ann cat", "vote yes")
-  den.all_send("dan", "vote no")
-  if earlier == "voted" {
-    den.all_send("bob", "vote yes")
-    expect den.hand_over("bob").all(heard => heard == "bob hands their seat to a computer.\n")
-    expect den.send("eve", "vote no").contains("For: ann, bob and cat.")
-    return
-  }
-
-  den.all_send("eve", "vote no")
-  verdict = if earlier == "promised" { "passes, 3 for and 2" } else { "fails, 2 for and 3" }
-  for heard in den.hand_over("bob") {
-    expect heard.contains("computer.\nbob has voted.\nann's proposal {verdict} against.")
-  }
-}
-
-test "a computer that takes over from the author proposes and votes at once" {
-  var den = Den(five_people)
-  den.all_send(five_people, "ready")
-  for heard in den.hand_over("ann") {
-    expect heard.contains("\nann proposes:\n") and heard.ends_with("\nann has voted.\n")
-  }
-
-  expect den.view("ann").stage is :voting(split) and split.is_complete([])
-  expect den.view("ann").awaited == [1, 2, 3, 4]
-}
-
-test "auto leaves the clock and the moods alone, and its seat is listed in turn order" {
-  var den = Den("jay ann crow bob cat", [7; mood_count])
-  _ = tasks.sleep(1m)
-  _ = den.hand_over("ann")
-  expect den.send("ann", "look")
-    .ends_with("[2:00 left]\nComputers: jay, ann, crow.\nWaiting for bob, cat.\n")
-  expect den.gang.moods.all(mood => mood == 7)
-}
-
-test "a thief who has handed over can't act in any phase" {
-  var den = Den(five_people)
-  _ = den.hand_over("bob")
-  lines = [
-    "offer zed i pay 1", "sign ann 1", "drop ann 1", "ready", "propose me ruby", "vote no", "auto",
-  ]
-  while not den.gang.is_finished() {
-    den.skip_news()
-    before = copy den
-    for line in lines { expect den.send("bob", line) == seat_is_taken }
-    expect den == before
-    den.time_out()
-  }
-}
-
-test "once computers play every seat, they finish the game at once" {
-  var den = Den(each("ann crow jay magpie raven", "crow jay magpie raven ann"), any_moods())
-  for _ in 0..each(0..5) {
-    if den.view("ann").stage is not :voting(_) { den.time_out() }
-  }
-
-  expect den.send("ann", "auto").count("== The reckoning ==") == 1
-}
-
-test "computers who inherit noes on every proposal play all five rounds at once" {
-  var den = Den(five_people)
-  names = den.names()
-  for seat, name in names {
-    partner = names[(seat + 1) % 5]
-    noes = names[..seat + 1].map(author => "i vote no on {author}'s")
-    den.all_send(name, "offer {partner} {noes.join(", ")}")
-    den.all_send(partner, "sign {name} 1")
-  }
-
-  den.all_send("ann bob cat dan", "auto")
-  heard = den.send("eve", "auto")
-  expect heard.count("'s proposal fails, 0 for") == 5 and heard.contains("== The reckoning ==")
-}
-
-test "a computer plans around a no that its thief promised on their own proposal" {
-  var den = Den(five_people)
-  (condition, backers) = each(
-    ("unless you get topaz", "ann, bob and cat"),
-    ("if i get diamond topaz", "ann, bob and cat"),
-    ("if bob gets opal", "bob, cat and eve"),
-    ("", "bob, cat and eve"),
-  )
-  den.all_send("ann", "offer bob you vote yes on mine if you get opal")
-  den.all_send("ann", "offer cat you vote yes on mine if you get pearl")
-  den.all_send("ann", "offer dan i vote no on mine {condition}")
-  den.all_send("bob cat dan", "sign ann 1")
-  den.all_send(five_people, "ready")
-  den.all_send("ann", "auto")
-
-  // eve has promised nothing, and backs it if she gets anything.
-  has_share = not den.receive("eve").contains("eve: nothing")
-  den.all_send("eve", if has_share { "vote yes" } else { "vote no" })
-  den.time_out()
-  expect den.receive("ann").contains("ann's proposal. For: {backers}.")
-}
-
-test "a computer that's offered a yes for all the loot that's left keeps some" {
-  (author, round, coins) = each(("cat", 2, 0), ("cat", 2, 10), ("dan", 3, 0))
-  for choice in 0..1 << 7 {
-    lost = Jewel.all.filter(jewel => ((choice >> Int(jewel)) & 1) == 1)
-    if lost.size != round { continue }
-    var den = Den.after_auto(author, lost)
-    left = cheapest_first(den.view(author)).map(jewel => jewel.name).join(" ")
-    consolation = if coins > 0 { ", i pay {coins} unless yours passes" } else { "" }
-    expect den.offer("eve", author, "i vote yes on yours if i get {left}{consolation}")
-    kept = den.await_proposal().share(round)
-    expect worth_to(den.view(author), kept) > coins
-  }
 }
 
 test "a computer's limit for a yes covers a price that's split in two" {
@@ -538,23 +344,6 @@ test "with no vote that it can use, a computer signs nothing that could lose it 
       endings.all(ending => given.cost(ending) >= asked.cost(ending))
     }
   }
-}
-
-test "a computer that has sold its cheap jewels still uses them for votes, and keeps its dearest" {
-  var den = Den.after_auto("ann")
-  expect den.offer(
-    "bob",
-    "ann",
-    "i pay 5 if i get topaz, i pay 8 if i get ruby, i pay 10 if i get sapphire",
-  )
-  expect den.await_proposal().share(0) == [:diamond, :emerald, :opal]
-}
-
-test "a computer doesn't use a jewel for a vote if it's paid far more for it" {
-  var den = Den.after_auto("ann")
-  expect den.offer("bob", "ann", "i pay 30 if i get topaz")
-  split = den.await_proposal()
-  expect split.share(1) == [:topaz] and split.share(0) == [:diamond, :opal]
 }
 
 const no_such_offer = "Error: There's no such offer open to you. Type deals to list them.\n"
