@@ -17,7 +17,7 @@ fn Member.token(self) -> Str? {
   }
 }
 
-fn Member.is_played_by_computer(self) -> Bool { @player is :computer | :handed_over(_) }
+fn Member.is_played_by_computer(self) -> Bool { @player is not :person(_) }
 
 fn Gang.computers(self) -> List<Seat> {
   seats.filter(seat => @members[seat].is_played_by_computer())
