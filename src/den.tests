@@ -12,7 +12,6 @@ import ./post { Letter }
 import ./reckoning { Ending }
 
 pub const five_people = "ann bob cat dan eve"
-pub const birds: List<Text> = ["crow", "jay", "magpie", "raven", "rook"]
 pub const everything = "diamond ruby emerald sapphire opal pearl topaz"
 
 // The diamond is worth 30 and the opal 4.

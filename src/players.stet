@@ -30,7 +30,7 @@ fn Gang.check_can_act(self, seat: Seat) {
   }
 }
 
-const computer_names: List<Text> = ["crow", "jay", "magpie", "raven", "rook"]
+pub const computer_names: List<Text> = ["crow", "jay", "magpie", "raven", "rook"]
 
 // Fills the empty seats with computers, and begins the game.
 pub fn Gang.start(edit self, seed: u64, moods: [Mood], now: MonotonicTime) -> List<Letter> {

@@ -1,16 +1,16 @@
 // People take random steps for whole games, and the computers have to keep to their rules.
 import random
 import ./deals { Deal, Pledge }
-import ./den { Den, birds, cheapest_first, five_people, pledge_by, worth_to }
+import ./den { Den, cheapest_first, five_people, pledge_by, worth_to }
 import ./game { Step, View }
-import ./gang { mood_count }
+import ./gang { computer_names, mood_count }
 import ./loot { Jewel, Outcome, Seat, Split, Values, seats }
 import ./payment { random_payment }
 import ./promise { Promise }
 
 // Computers have the other seats.
 fn random_den(edit rng: random.Rng, people: Size) -> Den {
-  var order = birds[people..] + five_people.words().map(name => "{name}")[..people]
+  var order = computer_names[people..] + five_people.words().map(name => "{name}")[..people]
   var losses = copy Jewel.all[..]
   rng.shuffle(edit order)
   rng.shuffle(edit losses)
@@ -120,7 +120,7 @@ fn Den.expect_fair_offers(self) {
   computers = @computers()
   for seat in seats.filter(seat => not computers.has(seat)) {
     for author, news in @unread[seat].split_text("\n== Round ").list()[1..] {
-      expect birds.all(name => news.count("\n{name} offers: ") <= 3)
+      expect computer_names.all(name => news.count("\n{name} offers: ") <= 3)
       last = computers.last() else panic("there's a computer")
       if author == seat and last > seat {
         expect news.cut_text("\n{@names()[last]} is ready.").0.contains(" offers: ")

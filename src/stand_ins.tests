@@ -1,5 +1,5 @@
 // Computers take their turns at once, and give no secrets away.
-import ./den { Den, birds, everything }
+import ./den { Den, everything }
 import ./loot { Jewel }
 
 test "the opening and look list the computers in turn order, and they're ready at once" {
@@ -53,7 +53,7 @@ test "computers deal with each other once the bargaining is over, and in silence
 test "nothing that computers do in round 1 depends on a person's values, or on later stakes" (
   seed: Int,
 ) {
-  var rng = random.new(seed), order = birds[..4] + ["ann"]
+  var rng = random.new(seed), order = computer_names[..4] + ["ann"]
   rng.shuffle(edit order)
   moods = rng.bytes(mood_count)
   lines: List<Text> = [
@@ -72,7 +72,7 @@ test "nothing that computers do in round 1 depends on a person's values, or on l
   rng.shuffle(edit losses[1..])
   var other = Den(order.join(" "), moods, values, losses)
   for line in lines {
-    for name in birds[..4] { expect one.view(name) == other.view(name) }
+    for name in computer_names[..4] { expect one.view(name) == other.view(name) }
     _ = one.send("ann", line)
     _ = other.send("ann", line)
   }

@@ -1,9 +1,10 @@
-import ../den { Den, any_moods, birds }
+import ../den { Den, any_moods }
+import ../gang { computer_names }
 
 test "before an author types anything, the computers have offered their votes, and are ready" {
   var den = Den("ann crow jay magpie raven", any_moods())
   opening = den.receive("ann")
-  for name in birds[..4] {
+  for name in computer_names[..4] {
     expect opening.contains("\n{name} offers: {name} votes yes on ann's proposal if {name} gets ")
     expect opening.contains("Type sign {name} 1, or drop {name} 1.\n{name} is ready.\n")
   }
