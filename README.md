@@ -1,15 +1,25 @@
 # Five Thieves, Seven Jewels
 
-A bargaining game for five players, who sign private side deals that the server enforces. Players need only a client that sends and shows lines of text.
+This is a server for a bargaining game. Five thieves take turns proposing how to divide seven jewels, and each knows only what the jewels are worth to themselves. They buy and sell votes in private deals, which the server enforces, and reveals at the end. One to five people can play, and computers take the other seats.
+
+## Running a game
+Build the server, and start it:
 
     stet build
     tmp/main --listen 127.0.0.1:9000
 
-Then each player runs `nc 127.0.0.1 9000` and types `join NAME`. Friends can keep a game to themselves with `join NAME HIDEOUT`. The game starts when five have joined, and `help` lists the commands. `auto`, `quit`, `start` and `ready` are refused if any word follows, in case it's talk with the `say` forgotten.
+Each player connects with any client that sends and shows lines of text, such as `nc 127.0.0.1 9000`. To try it alone, connect from another terminal, and type these lines:
 
-**To play alone,** or with fewer than five, join and then type `start`. Computers fill the empty seats. If you're cut off, such a game is kept for five minutes, and `resume TOKEN` gets you back in.
+    join ann
+    start
+    offer crow i pay 1 if i get ruby
+    offer jay you pay 5
+    deals
+    auto
 
-**If you're called away,** type `auto`, at any point in any game. Your open offers, made or received, are dropped, and a computer plays your seat from then on, under your name and with your values. What you've done stands, the clock runs on, and the score is yours, but you can't take the seat back. You can stay to watch, use `say`, `tell`, `look`, `deals` and `help`, or leave and `resume`. The game now counts as one with computers, and once they play all five seats, they finish it at once.
+`start` seats four computers, and shows your values and the order of the turns, which are random. crow signs your offer, and jay drops the other. `deals` lists the signed deal, and any offers that the computers have made you. `auto` then has a computer play for you, so you see the rest of the game and the scores at once. To play it yourself, type `ready` in place of `auto`, and follow the prompts.
+
+To play with friends, have each type `join NAME`, or `join NAME HIDEOUT` to keep the game to yourselves. It begins when five have joined, or when one of you types `start`. `help` lists the commands. `auto`, `quit`, `start` and `ready` are refused if any word follows, in case it's talk with the `say` forgotten.
 
 Games are kept in memory, so stopping the server ends them. The connection isn't encrypted.
 
@@ -17,28 +27,26 @@ Games are kept in memory, so stopping the server ends them. The connection isn't
 Each thief has 30 coins, one vote, and secret values for the seven jewels, which add up to 100. Turns go in a random order, and each round has three phases:
 
 1. **Bargain** until all five type `ready`, or for 3 minutes (`--bargain-time`). Talk with `say` and `tell`, and make deals.
-2. **Propose.** The thief whose turn it is gives out every jewel that's left, within 90 seconds (`--move-time`). Deals can be made until then.
-3. **Vote** in secret, with the same time limit. More than half of the remaining votes accept the proposal, and end the game. Otherwise its author loses their vote, and the jewel that was announced as at stake is lost. If all five proposals fail, so is the rest.
+2. **Propose.** The thief whose turn it is, who is called the author, gives out every jewel that's left, within 90 seconds (`--move-time`). They might type `propose me ruby diamond topaz, bob opal, eve pearl emerald sapphire`. Deals can be made until then.
+3. **Vote** in secret, with `vote yes` or `vote no`, and the same time limit. Everyone sees who has voted, and then the totals. More than half of the remaining votes accept the proposal, and end the game. Otherwise its author loses their vote, and the jewel that was announced as at stake is lost. If all five proposals fail, so is the rest.
 
-At the end the deals are paid, and each thief scores their coins plus what their jewels are worth to them. Everyone then sees all the values, ballots and signed deals, and who was playing both sides.
+At the end the deals are paid, and each thief scores their coins plus what their jewels are worth to them. The highest score wins, and a tie shares the win. Everyone then sees the reckoning, which has all the values, ballots and signed deals.
 
-Here it's ann's turn:
+### Deals
+A deal is between two thieves, and nobody else sees it until the end. Suppose that ann types this before her turn to propose is over, and that bob's turn comes after hers:
 
-    ann:  offer bob i pay 5 if i get ruby, you vote yes on mine if you get opal
-    bob:  sign ann 1
-    cat:  offer dan i pay 10 unless ann's passes, you vote no on ann's
-    dan:  drop cat 1
-    all:  ready
-    ann:  propose me ruby diamond topaz, bob opal, eve pearl emerald sapphire
-    bob:  vote no
-          Error: You signed a deal to vote yes.
+    offer bob i pay 5 if i get ruby, you vote yes on mine if you get opal
 
-A payment can depend on who gets one jewel, or on whose proposal passes. A promised vote can depend on who that proposal gives any number of jewels to. The same coins can back payments that can't both fall due, such as 30 if bob gets the ruby and 30 if cat does. Your open offers bind you like signed deals, until they're dropped or a proposal is made.
+bob is shown the terms and the offer's number, and answers `sign ann 1` or `drop ann 1`. If he signs, and her proposal gives him the opal, the server won't let him vote no.
+
+A payment can depend on who gets one jewel, or on whose proposal passes. A promised vote can depend on who that proposal gives any number of jewels to. `help deals` shows how to word them.
+
+A deal is refused if it could make you vote both ways, or pay more than your 30 coins. The same coins can back payments that can't both fall due, such as 30 if bob gets the ruby and 30 if cat does. Your open offers bind you like signed deals, until they're dropped or a proposal is made.
 
 Talk can be dressed up to look like the server's words. Only `deals` shows what's really signed.
 
 ### Playing both sides
-This goes by the terms of the deals, and not by the ballots. For each proposal that came to a vote, take the deals signed by then:
+The reckoning also names each thief who played both sides. That goes by the terms of the deals, and not by the ballots. For each proposal that came to a vote, take the deals signed by then:
 - A term is *for* the proposal if it promises a yes on it, whatever the condition, or pays if it passes.
 - A term is *against* it if it promises a no on it, whatever the condition, or pays unless it passes, or pays if a later proposal passes.
 - Payments on jewels take no side, and nor does any other term. It doesn't matter which signer a term binds.
@@ -47,8 +55,24 @@ This goes by the terms of the deals, and not by the ballots. For each proposal t
 
 The reckoning lists, in turn order, all of that thief's partners in deals for, and then all in deals against, so a partner may be in both lists.
 
-## The computers
-A computer has a person's coins, values and limits, and knows only what a person in its seat would. It never talks, and it moves at once. Its only chance is a secret mood, drawn for each round, that places its prices in the ranges below. Percentages are of what the remaining loot is worth to it, rounded up, so in round 1 they're points.
+### Leaving and coming back
+**If you're cut off,** your seat and your deals stand, and the clock plays for you. Connect again and type `resume TOKEN`, with the token that you were shown as the game began. Once everyone has left, a game with computers is kept for five minutes, and any other is forgotten.
+
+**If you're called away,** type `auto`, at any point in any game. Your open offers, made or received, are dropped, and a computer plays your seat from then on, under your name and with your values. What you've done stands, the clock runs on, and the score is yours, but you can't take the seat back. You can stay to watch, use `say`, `tell`, `look`, `deals` and `help`, or leave and `resume`. The game now counts as one with computers, and once they play all five seats, they finish it at once.
+
+## Known limits
+- A computer may give jewels to voters who have promised it a no.
+- A computer's open offers outlast its later deals, so it can buy a spare no, or sell its yes at an old price.
+- A computer's price on the fourth proposal leaves out coins that depend on the fifth.
+- A deal that gains a computer one coin can tie up its purse.
+- A vote that's paid for in advance may never fall due, if a jewel that it names is lost later.
+- Talk can be padded with characters that only look blank.
+- A stranger who deserts enough games pushes out those that are being kept.
+
+## How the computers play
+You can play without reading this section. A computer has a person's coins, values and limits, and knows only what a person in its seat would. It never talks, and it moves at once. It plays as follows, apart from the known limits above.
+
+Its only chance is a secret mood, drawn for each round, that places its prices in the ranges below. Percentages are of what the remaining loot is worth to it, rounded up, so in round 1 they're points.
 
 | | Its price |
 |-|-|
@@ -66,7 +90,7 @@ A computer has a person's coins, values and limits, and knows only what a person
 A computer that takes over a seat keeps its thief's deals, even those that it would have refused. If they promised a no on their own proposal, it looks for jewels that get it out of that, or else for one more voter, and may miss the best split.
 
 ### How good a game it is
-Each row is 1,000 games of one player and four computers, in percent, with a shared win split evenly. A test in src/stand_ins.tests plays them.
+Each row is 1,000 games of one player and four computers, in percent, with a shared win split evenly. A test in src/balance.tests plays them.
 
 | The player | Wins | Won by 1st to propose | 2nd | 3rd | 4th | 5th | Past round 1 |
 |-|-:|-:|-:|-:|-:|-:|-:|
@@ -111,30 +135,38 @@ That proof is about the words written for each seat, and not about delivering th
 - A computer moves only for a seat that was empty or handed over. A thief who has handed over can't offer, sign, drop, be ready, propose or vote.
 
 ## What's checked at run time
-- That the game isn't waiting for a computer, each time that they've moved.
-- That the order in which jewels are lost has each of the seven once, as each game starts.
+- Each time that the computers have moved, the server checks that the game isn't waiting for one.
+- As each game starts, it checks that the order in which jewels are lost has each of the seven once.
 
 ## What's only tested
-- That news and refusals reach the right connection, that a connection has one seat, that whispers and tokens stay private, and that a whisper to a thief who has gone is refused.
-- That nothing but the roll call, a token and the opening is sent as a game starts, before any computer moves.
-- That the seed gives each game different values, turns and stakes, and that no two thieves have the same values.
-- That fair deals are accepted. Random games are checked against a plain model, with terms on up to three jewels. NOTES.md says which fair deals are still refused.
-- What a thief's jewels are worth, the scores and the winners, and that a thief who played both sides is named only once for each proposal.
-- Reading commands, refusing words after `auto`, `quit`, `start` and `ready`, the white space in talk, the reserved names, and that the words of the news and the reveal match the game.
-- That the server notices each deadline, and the hideouts, resuming a seat, and players who act at the same time.
-- The limits on floods and on silence, and how long and how many deserted games are kept.
-- That computers move after every change, answer each offer at once with steps that the game accepts, and are quick with 160 offers.
-- That `auto` drops just its thief's open offers, tells the others of none but their own, and is quick with 200 deals. That a watcher is sent their seat's news, and can talk and resume.
-- The rest of the computers' judgment: what they sign, withdraw and offer, that each makes a person at most three offers in a round, that they deal with each other only after the bargaining, that they find the best split that's sure to pass, and that they give unbound voters the jewels that cost least. Bugs 3 and 4 of each review in REVIEWS.md are cases where they still play worse than this page says.
+Tests check each of these, but no proof does.
+- News and refusals reach the right connection, and a connection has one seat. Whispers and tokens stay private, and a whisper to a thief who has gone is refused.
+- As a game starts, nothing but the roll call, a token and the opening is sent before any computer moves.
+- The seed gives each game different values, turns and stakes, and no two thieves have the same values.
+- Fair deals are accepted, apart from those that NOTES.md says are refused. Random games are checked against a plain model, with terms on up to three jewels.
+- The worth of a thief's jewels, the scores and the winners are right. A thief who played both sides is named only once for each proposal.
+- Commands are read correctly, and the words of the news and the reckoning match the game. White space in talk is collapsed. Reserved names are refused, and so are words after `auto`, `quit`, `start` and `ready`.
+- The server notices each deadline. Hideouts and resuming work, and so do moves that players make at the same time.
+- The limits on floods and on silence hold, and so do those on how long and how many deserted games are kept.
+- Computers move after every change, answer each offer at once with steps that the game accepts, and are quick with 160 offers.
+- `auto` drops just its thief's open offers, tells the others of none but their own, and is quick with 200 deals. A watcher is sent their seat's news, and can talk and resume.
+- Computers sign, withdraw and offer as this page says. Each makes a person at most three offers in a round, and they deal with each other only after the bargaining. They find the best split that's sure to pass, and give unbound voters the jewels that cost least.
 
 ## The code
-All of it is in src/.
+The program is in src/.
 
 | Files | Job |
 |-|-|
 | loot, promise, payment, deals, game, reckoning | The rules, with no text or clock |
 | command, phrase | Reading what players type |
 | story, wording, finale, help | What players are told |
-| computer, haggling, offers, plan, ledger | How a computer plays |
-| gang, stand_ins, state, post, talk, main | Seats, deadlines, outboxes and connections |
-| deadlines, handover, secrecy/ | Proofs about the clock, `auto` and the secrets, which nothing runs |
+| computer, plan, ledger | How a computer proposes, votes and adds up its deals |
+| prices, answers, offers and noes, in computer/ | How a computer bargains |
+| gang, players, stand_ins | One game's clock and news, who plays each seat, and the computers' turns |
+| state, deserted, post | All of the server's games and outboxes |
+| main, session, silence | The flags, each connection, and how long it may be silent |
+| lemmas/, secrecy/, computer/specs | Proofs, and the models and terms that claims use. Nothing runs them |
+
+Most tests are beside the code that they test. main.tests runs the whole server on a simulated network, and test/run.stet plays the largest games on real sockets. random_games.tests and balance.tests play whole games against computers, with the helpers in den.tests.
+
+To check everything, run `stet prove --thorough`, and then `stet test --thorough --scripts`.

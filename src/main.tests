@@ -770,6 +770,22 @@ test "a newcomer is told how to play alone, and can see a game through" with sce
   })
 }
 
+// README.md has these lines, so change it too.
+test "the README's first game goes as it says, whoever has the first turn" with scenarios {
+  with_server(() => {
+    var first_authors = Set<Text>()
+    while first_authors.size < 5 {
+      wait(1s)  // This keeps it under the line rate.
+      _ = send("ann", "join ann")
+      first_authors.add(between(send("ann", "start"), "in this order: ", ","))
+      expect send("ann", "offer crow i pay 1 if i get ruby").contains("\nSigned (crow ")
+      expect send("ann", "offer jay you pay 5").contains("\nDropped by jay ")
+      expect send("ann", "deals").contains("): ann pays 1 if ann gets ruby.\n")
+      expect send("ann", "auto").contains("\nThe scores:\n")
+    }
+  })
+}
+
 test "auto is refused outside a game, in the same words as ready" with scenarios {
   line = each("auto", "ready")
   with_server(() => {
