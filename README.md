@@ -33,13 +33,13 @@ Each thief has 30 coins, one vote, and secret values for the seven jewels, which
 At the end the deals are paid, and each thief scores their coins plus what their jewels are worth to them. The highest score wins, and a tie shares the win. Everyone then sees the reckoning, which has all the values, ballots and signed deals.
 
 ### Deals
-A deal is between two thieves, and nobody else sees it until the end. Suppose that ann types this before her turn to propose is over, and that bob's turn comes after hers:
+A deal is between two thieves, and nobody else sees it until the end. For example, ann can make bob this offer in the first round, whoever's turn it is:
 
-    offer bob i pay 5 if i get ruby, you vote yes on mine if you get opal
+    offer bob i pay 5 if i get ruby, you pay 3 if you get opal
 
-bob is shown the terms and the offer's number, and answers `sign ann 1` or `drop ann 1`. If he signs, and her proposal gives him the opal, the server won't let him vote no.
+bob is shown the terms and the offer's number, and answers `sign ann 1` or `drop ann 1`.
 
-A payment can depend on who gets one jewel, or on whose proposal passes. A promised vote can depend on who that proposal gives any number of jewels to. `help deals` shows how to word them.
+A payment can depend on who gets one jewel, or on whose proposal passes. A deal can also promise a vote, as in `you vote yes on mine if you get opal`, and the server then refuses any ballot that would break the promise. A vote can depend on who that proposal gives any number of jewels to. `help deals` has more examples.
 
 A deal is refused if it could make you vote both ways, or pay more than your 30 coins. The same coins can back payments that can't both fall due, such as 30 if bob gets the ruby and 30 if cat does. Your open offers bind you like signed deals, until they're dropped or a proposal is made.
 
